@@ -1,0 +1,106 @@
+// Finds the cells that an exposure covers. A row of cells lands on the camera as a straight line,
+// so the columns that cross a detector are found by division, without trying each cell on each
+// detector.
+import ./camera { Camera, Detector, Exposure }
+import ./geometry { CameraPoint, Grid, Rect }
+
+// The columns from `first` up to, but not including, `end`.
+pub data Span { first: Int, end: Int }
+
+// Where the centers of one row's cells land on the camera.
+data Line { start: CameraPoint, step: CameraPoint }
+
+fn Line.at(self, column: Int) -> CameraPoint {
+  CameraPoint { x: @start.x + column * @step.x, y: @start.y + column * @step.y }
+}
+
+fn line_of(grid: Grid, pose: geometry.Pose, row: Int) -> Line {
+  require 0 <= row < grid.rows
+
+  claim every column in 0..grid.columns {
+    result.at(column)
+      == geometry.rotation(pose.angle).project(pose.center, grid.center_of(column, row))
+  }
+
+  turn = geometry.rotation(pose.angle)
+  Line {
+    start: turn.project(pose.center, grid.center_of(0, row)),
+    step: CameraPoint { x: -grid.cell_size() * turn.cos, y: -grid.cell_size() * turn.sin },
+  }
+}
+
+// Returns the columns, out of `count`, at which `start + column * step` is in `low..high`.
+fn span_between(start: Int, step: Int, low: Int, high: Int, count: Int) -> Span {
+  claim every column in 0..count {
+    (result.first <= column < result.end) == (low <= start + column * step < high)
+  }
+
+  if step > 0 {
+    Span { first: (low - start).ceil_div(step), end: (high - start).ceil_div(step) }
+  } else if step < 0 {
+    Span { first: (start - high).floor_div(-step) + 1, end: (start - low).floor_div(-step) + 1 }
+  } else {
+    Span { first: 0, end: if low <= start < high { count } else { 0 } }
+  }
+}
+
+fn Line.span_in(self, area: Rect, count: Int) -> Span {
+  claim 0 <= result.first and result.end <= count
+  claim every column in 0..count {
+    (result.first <= column < result.end) == area.has(@at(column))
+  }
+
+  unit = geometry.unit
+  in_x = span_between(@start.x, @step.x, area.low_x * unit, area.high_x * unit, count)
+  in_y = span_between(@start.y, @step.y, area.low_y * unit, area.high_y * unit, count)
+  Span { first: max(0, max(in_x.first, in_y.first)), end: min(count, min(in_x.end, in_y.end)) }
+}
+
+spec fn is_live_at(detector: Detector, point: CameraPoint) -> Bool {
+  detector.area.has(point) and not detector.dead_areas.any(dead => dead.has(point))
+}
+
+fn mark_detector(edit covered: List<Bool>, line: Line, detector: Detector) {
+  claim covered.size == old covered.size
+  claim every column in 0..covered.size {
+    covered[column] == ((old covered)[column] or is_live_at(detector, line.at(column)))
+  }
+
+  span = line.span_in(detector.area, covered.size)
+  for column in span.first..span.end {
+    invariant covered.size == old covered.size
+    invariant every other in 0..covered.size {
+      covered[other]
+        == ((old covered)[other] or (other < column and is_live_at(detector, line.at(other))))
+    }
+
+    if not detector.dead_areas.any(dead => dead.has(line.at(column))) { covered[column] = true }
+  }
+}
+
+// Returns whether the exposure covers the center of each cell in this row.
+pub fn covered_in_row(grid: Grid, instrument: Camera, exposure: Exposure, row: Int) -> List<Bool> {
+  require 0 <= row < grid.rows
+
+  claim result.size == grid.columns
+  claim every column in 0..grid.columns {
+    result[column] == camera.covers(instrument, exposure, grid.center_of(column, row))
+  }
+
+  line = line_of(grid, exposure.pose, row)
+  var covered = List.filled(grid.columns, false)
+  for done, detector in instrument.detectors {
+    invariant covered.size == grid.columns
+    invariant every column in 0..grid.columns {
+      covered[column] == any earlier in instrument.detectors[..done] {
+        camera.sees(earlier, exposure, grid.center_of(column, row))
+      }
+    }
+
+    if detector.is_working and not exposure.failed_detectors.has(detector.name) {
+      mark_detector(edit covered, line, detector)
+    }
+  }
+
+  covered
+}
