@@ -37,3 +37,8 @@ pub spec fn seconds_from(camera: Camera, exposure: Exposure, filter: Str, point:
     0
   }
 }
+
+// A point's total, as SPEC.md defines it.
+pub spec fn total_at(camera: Camera, exposures: [Exposure], filter: Str, point: Point) -> Int {
+  exposures.sum(exposure => seconds_from(camera, exposure, filter, point))
+}
