@@ -1,6 +1,9 @@
 // A small sky for the tests. Lengths here are in arcseconds.
 import ./camera { Camera, Detector, Exposure }
+import ./field { Archived, Field }
 import ./geometry { Grid, Point, Pose, Rect }
+import ./plan { Plan, Pointing }
+import ./sky
 
 pub const small_grid = Grid { columns: 11, rows: 7, cell_arcseconds: 10 }
 
@@ -35,3 +38,52 @@ pub data NearPose { east: i16, north: i16, angle: geometry.Angle }
 pub fn NearPose.pose(self) -> Pose {
   Pose { center: Point { east: Int(@east) * 2, north: Int(@north) * 2 }, angle: @angle }
 }
+
+// The archive has one good exposure in r, a rejected one in r and a good one in g.
+pub fn small_field() -> Field {
+  Field {
+    name: "Test patch",
+    center: sky.Center { ra: 0.0, dec: -60.0 },
+    grid: small_grid,
+    camera: small_camera(),
+    filters: ["r", "g"],
+    goal: 100,
+    exposure_seconds: 100,
+    archive: [
+      Archived { id: "good", exposure: exposure(pose(0, 0)) },
+      Archived { id: "cloudy", exposure: Exposure { ..exposure(pose(10, 0)), is_rejected: true } },
+      Archived { id: "green", exposure: Exposure { ..exposure(pose(0, 0), 40), filter: "g" } },
+    ],
+  }
+}
+
+pub fn pointing(aim: Pose) -> Pointing { Pointing { pose: aim, filter: "r", seconds: 100 } }
+
+// The target is the 6 by 3 cells that the small camera spans, of which the good exposure leaves the
+// 3 in the gap and 1 in the dead corner short.
+pub fn small_plan(take pointings: List<Pointing> = []) -> Plan {
+  outline = [point(30, 10), point(-20, 10), point(-20, -10), point(30, -10)]
+  Plan { filter: "r", outline, pointings }
+}
+
+// These two files hold `small_field`.
+pub const field_json = `
+  {
+    "name": "Test patch", "center": {"ra": 0, "dec": -60},
+    "columns": 11, "rows": 7, "cell_arcseconds": 10,
+    "filters": ["r"], "goal_seconds": 100, "exposure_seconds": 100,
+    "detectors": [
+      {"name": "E", "x": [5, 35], "y": [-15, 15], "dead": [{"x": [25, 35], "y": [5, 15]}]},
+      {"name": "W", "x": [-25, -5], "y": [-15, 15]},
+      {"name": "N", "x": [-25, 35], "y": [15, 25], "working": false}
+    ]
+  }
+  `
+
+pub const exposures_csv = """
+  id,ra,dec,angle,filter,seconds,rejected,failed_detectors
+  good,0,-60,0,r,100,no,
+  cloudy,0.00555556,-60,0,r,100,yes,
+  green,360,-60,-360,g,40.0,no,
+
+  """

@@ -1,0 +1,27 @@
+// What the scientist is given: a patch of sky, a camera and its past exposures. None of it changes
+// while the program runs.
+import ./camera { Camera, Exposure }
+import ./geometry { Grid }
+import ./sky
+
+// The most cells along a side. A Grid may be a little larger, to leave a margin around a field.
+pub const max_side = 2000
+
+// The total that a target cell needs, in seconds.
+pub type Goal = Int where 1 <= it <= 1_000_000_000
+
+pub type PlannedSeconds = camera.Seconds where it >= 1
+
+pub data Archived { id: Text, exposure: Exposure }
+
+pub data Field {
+  name: Text,
+  center: sky.Center,
+  grid: Grid,
+  camera: Camera,
+  filters: List<Text>,
+  // These two apply until the scientist chooses others.
+  goal: Goal,
+  exposure_seconds: PlannedSeconds,
+  archive: List<Archived>,
+} where filters.size > 0

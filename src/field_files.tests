@@ -1,0 +1,63 @@
+import ./samples { exposures_csv, field_json, small_field }
+
+const header = "id,ra,dec,angle,filter,seconds,rejected,failed_detectors"
+
+// Returns why the sample field is refused once `from` is replaced in it.
+fn field_refusal(from: Str, to: Str) -> Text {
+  _ = read_field(field_json.replace(from, to)) catch e { return e.reason }
+  "accepted"
+}
+
+fn archive_refusal(text: Str) -> Text {
+  _ = with_archive(small_field(), text) catch e { return e.reason }
+  "accepted"
+}
+
+test "the sample files hold the sample field" {
+  expect with_archive(read_field(field_json), exposures_csv) == small_field()
+}
+
+test "columns may come in any order, among others" {
+  text = "seeing,failed_detectors,rejected,seconds,filter,angle,dec,ra,id\r\n0.8,E; W,TRUE,9,i,-90.5,-60,0,x\r\n"
+  read = with_archive(small_field(), text).archive[0].exposure
+  expect read.failed_detectors == ["E", "W"] and read.is_rejected and read.pose.angle == 269_500
+}
+
+test "an archive may be empty" {
+  expect with_archive(small_field(), header).archive.is_empty()
+}
+
+test "an impossible camera is refused" {
+  expect field_refusal("[-25, -5]", "[-25, 6]") == "detectors E and W overlap"
+  expect field_refusal("[-25, -5]", "[-25, 5]") == "accepted"
+  expect field_refusal(`"W"`, `"E"`) == "two detectors are named E"
+  expect field_refusal(`"x": [25, 35]`, `"x": [25, 36]`)
+    == "a dead area of detector E isn't inside it"
+  expect field_refusal("[-25, -5]", "[-5, -25]").contains("must go from low to high")
+  expect field_refusal("working", "works").contains("line 8: the name at column 50 isn't allowed")
+}
+
+test "a patch that can't be flat is refused" {
+  expect field_refusal("-60", "-80.1").contains("too near a pole")
+  expect field_refusal(
+    `11, "rows": 7, "cell_arcseconds": 10`,
+    `121, "rows": 7, "cell_arcseconds": 300`,
+  ).contains("10 degrees")
+}
+
+test "a row that would give a wrong depth is refused" {
+  expect archive_refusal("{header}\na,0,0,0,r,1,no,\na,0,0,0,r,1,no,")
+    == "exposure a is listed twice"
+  expect archive_refusal("{header}\na,0,0,0,r,1,,") == "exposure a: rejected must be yes or no"
+  expect archive_refusal("{header}\na,0,0,0,r,1,no,Q") == "exposure a: there's no detector named Q"
+  expect archive_refusal("{header}\na,0,0,0,r,{each("1.5", "-1", "86401")},no,")
+    .contains("whole number")
+  expect archive_refusal("{header}\na,0,{each("91", "NaN", "")},0,r,1,no,").contains("dec")
+}
+
+test "a misspelled column isn't taken for an empty one" {
+  name = each("rejected", "failed_detectors")
+  expect archive_refusal(exposures_csv.replace(name, "oops")).contains(name)
+}
+
+test "an empty file isn't taken for an empty archive" { expect archive_refusal("") != "accepted" }

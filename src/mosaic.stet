@@ -1,0 +1,103 @@
+// A plan laid over a field, with the depth, the target and the shortfall that follow from the two.
+import ./camera
+import ./depth { Depth, fits }
+import ./field { Field }
+import ./plan { Plan }
+import ./target
+
+pub type Mosaic {
+  pub readonly field: Frozen<Field>,
+  pub readonly plan: Plan,
+  pub readonly depth: Depth,
+  // Whether each cell is in the target, by row and then by column.
+  pub readonly target: List<List<Bool>>,
+  // How many target cells are below the goal.
+  pub readonly short_count: Int,
+}
+  // Nothing here is ever out of date.
+  claim @depth.grid == @field.grid and @depth.camera == @field.camera
+  claim @depth.filter == @plan.filter and @depth.exposures == @plan.exposures(@field.archive)
+  claim fits(@target, @field.grid) and @target == target.cells(@field.grid, @plan.outline)
+  claim @short_count == short_cells(@depth.totals, @target, @plan.goal(@field.value), @target.size)
+
+// The number of target cells in the first `rows` rows whose totals are below the goal.
+spec fn short_cells(totals: [[Int]], wanted: [[Bool]], goal: Int, rows: Int) -> Int {
+  if rows <= 0 or rows > totals.size or rows > wanted.size { return 0 }
+  short_cells(totals, wanted, goal, rows - 1)
+    + short_in_row(totals[rows - 1], wanted[rows - 1], goal, wanted[rows - 1].size)
+}
+
+spec fn short_in_row(totals: [Int], wanted: [Bool], goal: Int, columns: Int) -> Int {
+  if columns <= 0 or columns > totals.size or columns > wanted.size { return 0 }
+  short_in_row(totals, wanted, goal, columns - 1)
+    + if wanted[columns - 1] and totals[columns - 1] < goal { 1 } else { 0 }
+}
+
+fn count_short(totals: [List<Int>], wanted: [List<Bool>], goal: Int) -> Int {
+  claim result == short_cells(totals, wanted, goal, wanted.size)
+
+  var count = 0
+  for row in 0..wanted.size {
+    invariant count == short_cells(totals, wanted, goal, row)
+
+    count += count_short_in_row(totals[row], wanted[row], goal)
+  }
+
+  count
+}
+
+fn count_short_in_row(totals: [Int], wanted: [Bool], goal: Int) -> Int {
+  require totals.size == wanted.size
+
+  claim result == short_in_row(totals, wanted, goal, wanted.size)
+
+  var count = 0
+  for column in 0..wanted.size {
+    invariant count == short_in_row(totals, wanted, goal, column)
+
+    if wanted[column] and totals[column] < goal { count += 1 }
+  }
+
+  count
+}
+
+pub fn Mosaic.new(take given: Frozen<Field>, take chosen: Plan) -> Mosaic {
+  claim identical(result.field, given) and identical(result.plan, chosen)
+
+  sums = Depth.new(given.grid, given.camera, chosen.filter, chosen.exposures(given.archive))
+  wanted = target.cells(given.grid, chosen.outline)
+  short_count = count_short(sums.totals, wanted, chosen.goal(given.value))
+  Mosaic { field: given, plan: chosen, depth: sums, target: wanted, short_count }
+}
+
+// Every change comes through here, and only what it affects is worked out again.
+pub fn Mosaic.set_plan(edit self, take chosen: Plan) {
+  claim identical(@field, old @field) and identical(@plan, chosen)
+
+  exposures = chosen.exposures(@field.archive)
+  if chosen.filter == @plan.filter {
+    @depth.set_exposures(exposures)
+  } else {
+    @depth = Depth.new(@field.grid, @field.camera, chosen.filter, exposures)
+  }
+
+  if chosen.outline != @plan.outline { @target = target.cells(@field.grid, chosen.outline) }
+  @short_count = count_short(@depth.totals, @target, chosen.goal(@field.value))
+  @plan = chosen
+}
+
+pub fn Mosaic.goal(self) -> field.Goal { @plan.goal(@field.value) }
+
+pub fn Mosaic.target_size(self) -> Int { @target.sum(row => row.count(is_wanted => is_wanted)) }
+
+// The totals are exact for the archive and the plan as they are now.
+pub proof fn totals_are_exact(shown: Mosaic, column: Int, row: Int) {
+  require 0 <= column < shown.field.grid.columns, 0 <= row < shown.field.grid.rows
+
+  claim shown.depth.totals[row][column] == camera.total_at(
+    shown.field.camera,
+    shown.plan.exposures(shown.field.archive),
+    shown.plan.filter,
+    shown.field.grid.center_of(column, row),
+  )
+}

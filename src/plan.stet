@@ -1,0 +1,57 @@
+// What the scientist decides: the target, the goals, the new pointings and her own rejections.
+import ./camera { Exposure }
+import ./field { Archived, Field, Goal, PlannedSeconds }
+import ./geometry { Point, Pose }
+
+// A new pointing stays where the sky can still be treated as flat.
+pub const max_reach = 10 * geometry.degree
+
+pub fn is_in_reach(point: Point) -> Bool {
+  point.east.abs() <= max_reach and point.north.abs() <= max_reach
+}
+
+pub data Pointing { pose: Pose, filter: Text, seconds: PlannedSeconds }
+  where is_in_reach(pose.center)
+
+pub data Plan {
+  // The selected filter.
+  filter: Text,
+  goals: Map<Text, Goal> = Map(),
+  outline: List<Point> = [],
+  pointings: List<Pointing> = [],
+  // Whether each exposure is rejected, by its id, where she has overruled the archive.
+  verdicts: Map<Text, Bool> = Map(),
+}
+
+pub fn Plan.new(given: Field) -> Plan { Plan { filter: given.filters[0] } }
+
+pub fn Plan.goal(self, given: Field) -> Goal { @goals.get(@filter) else given.goal }
+
+pub fn Plan.rejects(self, past: Archived) -> Bool {
+  @verdicts.get(past.id) else past.exposure.is_rejected
+}
+
+// The archive's exposures with her verdicts, and then one for each pointing.
+pub fn Plan.exposures(self, archive: [Archived]) -> List<Exposure> {
+  claim result.size == archive.size + @pointings.size
+  claim every i in 0..archive.size {
+    result[i] == Exposure { ..archive[i].exposure, is_rejected: @rejects(archive[i]) }
+  }
+
+  claim every i, new in @pointings {
+    result[archive.size + i]
+      == Exposure { pose: new.pose, filter: new.filter, seconds: new.seconds }
+  }
+
+  past = archive.map(each => Exposure { ..each.exposure, is_rejected: @rejects(each) })
+  past
+    + @pointings.map(new => Exposure { pose: new.pose, filter: new.filter, seconds: new.seconds })
+}
+
+pub fn Plan.with_pose(self, index: Size, pose: Pose) -> Plan {
+  require index < @pointings.size, is_in_reach(pose.center)
+
+  var pointings = copy @pointings
+  pointings[index] = Pointing { ..pointings[index], pose }
+  Plan { ..self, pointings }
+}
