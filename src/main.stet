@@ -1,41 +1,54 @@
-// skymosaic
+// skymosaic FOLDER
 //
-// Shows a screen on the terminal until the user quits.
+// Loads the field in FOLDER, and shows it on the terminal until the scientist quits.
 import cli
 import io
 import screen_io { ScreenIo }
+import system
 import terminal
 import extra/term_ui as ui
 import ./app { App }
+import ./folder { Problem }
+import ./plan { Plan }
 import ./view
 
-// Plans the pointings that bring a patch of sky to even depth.
-data Options is cli.Cli {}
+// Plans the pointings that bring a patch of sky to even depth. FOLDER holds field.json and
+// exposures.csv.
+data Options { folder: cli.File }
+
+Options is cli.Cli { folder as "FOLDER" }
 
 // How long the program has to finish after a signal such as SIGTERM.
 const time_to_stop = 5s
 
 // Takes over the terminal, runs the view until it ends, and then puts the terminal back.
-fn run_on_screen(edit app: App) -> ui.Ending {
+fn run_on_screen(edit state: App) -> ui.Ending {
+  options = ui.Options { uses_mouse: false, uses_alt: false }
   (ending, received) = terminal.full_screen(time_to_stop, screen => with ScreenIo = screen.io() {
-    ui.run(edit app, (edit draft, edit provider) => with ui.View = edit provider {
+    ui.run(edit state, options, (edit draft, edit provider) => with ui.View = edit provider {
       view.show(edit draft)
     })
-  })
+  }) catch e {
+    fail Problem { message: "can't use the terminal: {e}" }
+  }
 
   // If a signal stopped the program, it exits by that signal once main has returned.
   if received is some(signal) { Signals.exit_with_signal(signal) }
   ending
 }
 
+fn run(path: Path) -> ui.Ending {
+  given = folder.load_field(path)
+  var state = App.new(given, Plan.new(given))
+  run_on_screen(edit state)
+}
+
 fn main() -> u8 {
-  _ = cli.read<Options>("skymosaic") catch e { return cli.report(e) }
-  var app = App.new()
-  ending = run_on_screen(edit app) catch e {
-    return io.report(1, "skymosaic: can't use the terminal: {e}")
+  options = cli.read<Options>("skymosaic") catch e { return cli.report(e) }
+  ending = run(options.folder.path()) catch e {
+    return io.report(1, "skymosaic: {system.unquoted_line(e.message)}")
   }
 
-  // Save the user's work however it ended, but act on what they chose only after a quit.
   match ending {
     :quit => 0
     :interrupted => 130  // as a shell reports Ctrl-C

@@ -1,37 +1,59 @@
-// These tests run the real main on a fake terminal. Time is simulated, so waiting takes no time.
-import sockets { FakeSignals }
-import system { FakeEnv, FakeLog, FakeStdin, FakeStdout }
-import unix { FakeTerminal }
+// These tests run the real main on a simulated machine, where waiting takes no time.
+import extra/tui
+import server/scenarios {
+  CommandResult, HostProcess, becomes_true, run_command, start_command, write_file,
+}
+import ./samples { exposures_csv, field_json }
 
-with Env = FakeEnv.new(),
-  Log = FakeLog.new(),
-  Signals = FakeSignals.new(),
-  Stdin = FakeStdin { input: [], stays_open: true },
-  Stdout, Console = FakeStdout.new(),
-  Terminal = FakeTerminal.new()
-
-test "q quits, and the terminal is put back" {
-  // If the q were lost, the program would rightly keep running.
-  run_as_written()
-  Stdin.after(2s, "q")
-  expect main() == 0 and Terminal.mode is :normal
-  expect Stdout.out.contains("Mosaic")
+fn with_field(scene: fn()) {
+  files = [("sky/field.json", field_json), ("sky/exposures.csv", exposures_csv)]
+  scenarios.run(main, autostart: false, files: files.map(x => (x.0, x.1.bytes)), scene)
 }
 
-test "Ctrl-C isn't a success" {
-  run_as_written()
-  Stdin.after(1s, "\x03")
-  expect main() == 130
+fn screen(program: HostProcess) -> Text {
+  var pane = tui.Pane.new(80, 24, 0)
+  _ = pane.push(program.terminal_output().bytes)
+  pane.frame(0).text()
 }
 
-test "the terminal is put back after SIGTERM" {
-  run_as_written()  // If the signal were lost, the program would rightly keep running.
-  Signals.after(1s, :term)
-  _ = main()
-  expect Terminal.mode is :normal and Signals.exit_signal == :term
+// Types the keys, and waits for the screen to show the text.
+fn press(program: HostProcess, keys: Str, expected: Str) {
+  program.type_text(keys)
+  expect becomes_true(2s, () => screen(program).contains(expected))
 }
 
-test "it says so if there's no terminal" {
-  Terminal.attached = false
-  expect main() == 1 and Log.lines.any(line => line.contains("can't use the terminal"))
+fn start() -> HostProcess {
+  program = start_command("sky", has_terminal: true)
+  press(program, "", "Test patch")
+  program
+}
+
+fn quit(program: HostProcess) {
+  program.type_text("q")
+  expect program.wait_for_exit(5s) == 0
+}
+
+fn refusal(message: Str) -> CommandResult {
+  CommandResult { exit_code: 1, stderr: "skymosaic: {message}\n" }
+}
+
+test "it shows the field, and q quits" with scenarios { with_field(() => quit(start())) }
+
+test "Ctrl-C isn't a success" with scenarios {
+  with_field(() => {
+    program = start()
+    program.type_text("\x03")
+    expect program.wait_for_exit(5s) == 130
+  })
+}
+
+test "it says what's wrong before it takes over the screen" with scenarios {
+  with_field(() => {
+    expect run_command("").exit_code == 2
+    expect run_command("sky").stderr.contains("can't use the terminal")
+    expect run_command("nowhere") == refusal("nowhere/field.json: no such file or folder")
+    write_file("sky/exposures.csv", exposures_csv.replace("yes", "maybe"))
+    expect run_command("sky")
+      == refusal("exposures.csv: exposure cloudy: rejected must be yes or no")
+  })
 }

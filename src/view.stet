@@ -2,8 +2,8 @@
 import extra/term_ui as ui
 import ./app { App }
 
-pub fn show(edit _app: App) {
-  ui.label("Sky Mosaic")
+pub fn show(edit state: App) {
+  ui.label("{state.mosaic.field.name}: {state.mosaic.field.archive.size} exposures")
   if ui.is_pressed(:char('q'), help: "quit") { ui.quit() }
   ui.key_help()
 }

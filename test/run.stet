@@ -1,11 +1,13 @@
 // Types into the built program, PROGRAM, on a terminal of its own, and checks what it draws.
-//
-// Keep this to starting, a key or two and quitting. Test whole screens with a ui.Session.
 import exec
+import io
 import net
 import settings
 import tasks
 import extra/tui
+
+const demo_field: [u8] = embed "../demo/field.json"
+const demo_exposures: [u8] = embed "../demo/exposures.csv"
 
 // Plays the program's output on `screen`, which is a terminal emulator, until that shows `text`.
 fn wait_for(terminal: net.Conn, edit screen: tui.Pane, text: Str) {
@@ -25,11 +27,13 @@ fn main() {
     input_permit: exec.any_input(),
   }
 
-  // To pass arguments, write "{program} ARG" in place of `program`.
-  :started(child) = exec.start(program, options) else panic("it didn't start")
+  io.make_folders("sky")
+  io.save("sky/field.json", demo_field)
+  io.save("sky/exposures.csv", demo_exposures)
+  :started(child) = exec.start("{program} sky", options) else panic("it didn't start")
   terminal = Exec.stream(child, :input) else panic("it has no terminal")
   var screen = tui.Pane.new(80, 24, 0)
-  wait_for(terminal, edit screen, "Sky Mosaic")
+  wait_for(terminal, edit screen, "Fornax core")
   terminal.add("q".bytes)
 
   // Read to the end, since it can't end while the terminal's buffer is full.
