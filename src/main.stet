@@ -10,6 +10,7 @@ import extra/term_ui as ui
 import ./app { App }
 import ./folder { Problem }
 import ./plan { Plan }
+import ./sky_map
 import ./view
 
 // Plans the pointings that bring a patch of sky to even depth. FOLDER holds field.json and
@@ -23,10 +24,12 @@ const time_to_stop = 5s
 
 // Takes over the terminal, runs the view until it ends, and then puts the terminal back.
 fn run_on_screen(edit state: App) -> ui.Ending {
+  has_many_colors = terminal.palette(:output) is :ansi256 | :true_color
+  rendering: sky_map.Rendering = if has_many_colors { :colors } else { :glyphs }
   options = ui.Options { uses_mouse: false, uses_alt: false }
   (ending, received) = terminal.full_screen(time_to_stop, screen => with ScreenIo = screen.io() {
     ui.run(edit state, options, (edit draft, edit provider) => with ui.View = edit provider {
-      view.show(edit draft)
+      view.show(edit draft, rendering)
     })
   }) catch e {
     fail Problem { message: "can't use the terminal: {e}" }
