@@ -1,22 +1,44 @@
 // The state of the interface, and what the scientist can do to it. There are no ports here.
-import ./field { Field }
-import ./geometry { Cell, Grid }
+import ./field { Field, PlannedSeconds }
+import ./geometry { Cell, Grid, Point, Pose }
 import ./mosaic { Mosaic }
-import ./plan { Plan }
+import ./plan { Plan, Pointing }
+import ./planner { Planner }
 
 const max_zoom = 64
 
-pub data App { mosaic: Mosaic, cursor: Cell, zoom: Int = 1 }
+pub data App {
+  planner: Planner,
+  cursor: Cell,
+  zoom: Int = 1,
+  // A pointing in the selected filter, which the arrows move in place of the cursor.
+  selected: Size? = none,
+  // The length of the next pointing to be stamped.
+  seconds: PlannedSeconds,
+  // True during a run of moves and turns, which is undone as one change.
+  is_adjusting: Bool = false,
+  // Shown until the next key.
+  notice: Text = "",
+}
 
 pub fn App.new(take given: Field, take chosen: Plan) -> App {
   cursor = Cell { column: given.grid.columns / 2, row: given.grid.rows / 2 }
-  App { mosaic: Mosaic.new(Frozen.of(given), chosen), cursor }
+  seconds = given.exposure_seconds
+  App { planner: Planner.new(Mosaic.new(Frozen.of(given), chosen)), cursor, seconds }
 }
 
-pub fn App.grid(self) -> Grid { @mosaic.field.grid }
+pub fn App.mosaic(self) -> read Mosaic { @planner.mosaic }
+
+pub fn App.plan(self) -> read Plan { @planner.mosaic.plan }
+
+pub fn App.grid(self) -> Grid { @mosaic().field.grid }
 
 // How many cells a long move covers.
 pub fn App.stride(self) -> Int { max(5, max(@grid().columns, @grid().rows) / 25) }
+
+pub fn App.zoom_in(edit self) { @zoom = min(@zoom * 2, max_zoom) }
+
+pub fn App.zoom_out(edit self) { @zoom = max(@zoom / 2, 1) }
 
 // Puts the cursor on the nearest cell of the grid.
 fn App.put_cursor(edit self, cell: Cell) {
@@ -27,10 +49,89 @@ fn App.put_cursor(edit self, cell: Cell) {
   }
 }
 
-pub fn App.move(edit self, columns: Int, rows: Int) {
-  @put_cursor(Cell { column: @cursor.column + columns, row: @cursor.row + rows })
+pub fn App.cursor_point(self) -> Point { @grid().center_of(@cursor.column, @cursor.row) }
+
+// The selected pointing's pose, or else the cursor's.
+pub fn App.aim(self) -> Pose {
+  if @selected is some(index) {
+    @plan().pointings[index].pose
+  } else {
+    Pose { center: @cursor_point() }
+  }
 }
 
-pub fn App.zoom_in(edit self) { @zoom = min(@zoom * 2, max_zoom) }
+// The cursor stays under the selected pointing, so the map and the readout follow it.
+pub fn App.select(edit self, index: Size?) {
+  @selected = index
+  @is_adjusting = false
+  @put_cursor(@grid().cell_at(@aim().center))
+}
 
-pub fn App.zoom_out(edit self) { @zoom = max(@zoom / 2, 1) }
+// Selects the next pointing in this filter if `step` is 1, or the one before if it's -1.
+pub fn App.select_next(edit self, step: Int) {
+  shown = @plan().in_filter()
+  if shown.is_empty() {
+    return @say("There are no new pointings in this filter. Space stamps one.")
+  }
+
+  place = shown.find_where(index => @selected == some(index)) else if step > 0 { -1 } else { 0 }
+  @select(shown[(place + step).floor_mod(shown.size)])
+}
+
+pub fn App.say(edit self, message: Str) { @notice = message }
+
+fn App.change(edit self, take chosen: Plan) {
+  @is_adjusting = false
+  @planner.change(chosen)
+}
+
+fn App.new_pointing(self, pose: Pose) -> Pointing {
+  Pointing { pose, filter: @plan().filter, seconds: @seconds }
+}
+
+pub fn App.stamp(edit self) {
+  @change(Plan { ..@plan(), pointings: @plan().pointings + [@new_pointing(@aim())] })
+  @select(@plan().pointings.size - 1)
+}
+
+const none_selected = "No pointing is selected. Space stamps one, and Tab selects one."
+
+pub fn App.delete(edit self) {
+  index = @selected else return @say(none_selected)
+  var pointings = copy @plan().pointings
+  _ = pointings.remove(index)
+  @select(none)
+  @change(Plan { ..@plan(), pointings })
+}
+
+pub fn App.move(edit self, columns: Int, rows: Int) {
+  index = @selected
+    else return @put_cursor(Cell { column: @cursor.column + columns, row: @cursor.row + rows })
+  @adjust(index, Pose { ..@aim(), center: @grid().shifted(@aim().center, columns, rows) })
+}
+
+pub fn App.turn(edit self, degrees: Int) {
+  index = @selected else return @say(none_selected)
+  @adjust(index, @aim().turned_by(degrees))
+}
+
+const out_of_reach = "A pointing has to stay within 10° of the patch's center."
+
+fn App.adjust(edit self, index: Size, pose: Pose) {
+  if not plan.is_in_reach(pose.center) { return @say(out_of_reach) }
+  moved = @plan().with_pose(index, pose)
+  if @is_adjusting { @planner.amend(moved) } else { @planner.change(moved) }
+  @select(index)
+  @is_adjusting = true
+}
+
+// The selection is dropped, since its place in the list may hold another pointing afterward.
+pub fn App.undo(edit self) {
+  @select(none)
+  if not @planner.undo() { @say("There's nothing to undo.") }
+}
+
+pub fn App.redo(edit self) {
+  @select(none)
+  if not @planner.redo() { @say("There's nothing to redo.") }
+}

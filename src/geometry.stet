@@ -20,6 +20,10 @@ pub fn turned(angle: Angle, amount: Int) -> Angle { (angle + amount).floor_mod(f
 // Where the camera points, and the direction of its y axis. At angle 0, its x axis points east.
 pub data Pose { center: Point, angle: Angle = 0 }
 
+pub fn Pose.turned_by(self, degrees: Int) -> Pose {
+  Pose { ..self, angle: turned(@angle, degrees * angle_units_per_degree) }
+}
+
 // Sines and cosines are whole multiples of 1 / `unit`, which is exact at right angles, and
 // otherwise moves a point on the largest camera by under a hundredth of a milliarcsecond.
 pub const unit = 1 << 30
@@ -94,4 +98,9 @@ pub fn Grid.cell_at(self, point: Point) -> Cell {
     column: (@columns * size / 2 - point.east).floor_div(size),
     row: (@rows * size / 2 - point.north).floor_div(size),
   }
+}
+
+// Moves a point by whole cells, to the right and down the map.
+pub fn Grid.shifted(self, point: Point, columns: Int, rows: Int) -> Point {
+  Point { east: point.east - columns * @cell_size(), north: point.north - rows * @cell_size() }
 }

@@ -13,7 +13,13 @@ table Direction | arrow: tui.Key | letter: Char | capital: Char | columns: Int |
 fn pressed(letter: Char) -> Bool { ui.is_pressed(:char(letter)) }
 
 pub fn handle(edit state: App) {
+  ui.intercept_keys(_ => {
+    state.say("")
+    false
+  })
+
   move_keys(edit state)
+  planning_keys(edit state)
   if pressed('+') or pressed('=') { state.zoom_in() }
   if pressed('-') { state.zoom_out() }
   if pressed('q') { ui.quit() }
@@ -26,4 +32,31 @@ fn move_keys(edit state: App) {
       state.move(way.columns * state.stride(), way.rows * state.stride())
     }
   }
+}
+
+fn turn_keys(edit state: App) {
+  if pressed('r') { state.turn(1) }
+  if pressed('R') { state.turn(-1) }
+  if pressed('<') { state.turn(15) }
+  if pressed('>') { state.turn(-15) }
+}
+
+fn planning_keys(edit state: App) {
+  turn_keys(edit state)
+  if pressed(' ') { state.stamp() }
+  if ui.is_pressed(:tab) { state.select_next(1) }
+  if ui.is_pressed(:tab, mods: :shift) { state.select_next(-1) }
+  if ui.is_pressed(:escape) or ui.is_pressed(:enter) { state.select(none) }
+  if pressed('x') or ui.is_pressed(:delete) { state.delete() }
+  if pressed('u') { state.undo() }
+  if pressed('U') { state.redo() }
+}
+
+// The keys that matter most just now, and what each does.
+pub fn hints(state: App) -> List<(Str, Str)> {
+  if state.selected is none {
+    return [("Space", "stamp"), ("Tab", "select"), ("q", "quit")]
+  }
+
+  [("arrows", "move"), ("r R < >", "turn"), ("x", "delete"), ("Esc", "let go")]
 }

@@ -44,8 +44,7 @@ pub fn Plan.exposures(self, archive: [Archived]) -> List<Exposure> {
   }
 
   past = archive.map(each => Exposure { ..each.exposure, is_rejected: @rejects(each) })
-  past
-    + @pointings.map(new => Exposure { pose: new.pose, filter: new.filter, seconds: new.seconds })
+  past + @pointings.map(new => new.exposure())
 }
 
 pub fn Plan.with_pose(self, index: Size, pose: Pose) -> Plan {
@@ -54,4 +53,18 @@ pub fn Plan.with_pose(self, index: Size, pose: Pose) -> Plan {
   var pointings = copy @pointings
   pointings[index] = Pointing { ..pointings[index], pose }
   Plan { ..self, pointings }
+}
+
+// The places in the list of the pointings in the selected filter.
+pub fn Plan.in_filter(self) -> List<Size> {
+  var places = List<Size>()
+  for index, new in @pointings {
+    if new.filter == @filter { places.push(index) }
+  }
+
+  places
+}
+
+pub fn Pointing.exposure(self) -> Exposure {
+  Exposure { pose: @pose, filter: @filter, seconds: @seconds }
 }

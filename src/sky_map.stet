@@ -1,6 +1,7 @@
 // Paints the depth of a mosaic, with north up and east to the left.
 import extra/tui { Frame, Style }
 import ./bands { Band, Rgb }
+import ./camera { Exposure }
 import ./footprint { Span }
 import ./geometry { Cell }
 import ./mosaic { Mosaic }
@@ -10,7 +11,13 @@ import ./viewport { Viewport }
 pub data Mark { cell: Cell, glyph: Text }
 
 // What to show besides the depth.
-pub data Overlay { focus: Cell, zoom: Int = 1, marks: List<Mark> = [] }
+pub data Overlay {
+  focus: Cell,
+  zoom: Int = 1,
+  marks: List<Mark> = [],
+  // An exposure whose working detectors are outlined.
+  traced: Exposure? = none,
+}
 
 // With `colors`, a character shows two pixels. With `glyphs`, its shape gives their depth.
 pub type Rendering = colors | glyphs
@@ -24,15 +31,22 @@ pub fn paint(edit frame: Frame, shown: Mosaic, overlay: Overlay, rendering: Rend
   if frame.columns == 0 or frame.rows == 0 { return }
 
   view = Viewport.new(shown.field.grid, frame.columns, 2 * frame.rows, overlay.zoom, overlay.focus)
+  lit = if overlay.traced is some(exposure) {
+    edges_of(covered_pixels(shown, view, exposure, frame.columns, 2 * frame.rows))
+  } else {
+    Set<(Int, Int)>()
+  }
+
   for row in 0..frame.rows {
     upper = view.down.cells_at(2 * row)
     lower = view.down.cells_at(2 * row + 1)
     for column in 0..frame.columns {
       across = view.across.cells_at(column)
+      (is_top_lit, is_bottom_lit) = (lit.has((column, 2 * row)), lit.has((column, 2 * row + 1)))
       match rendering {
         :colors => {
-          top = color_of(pixel_at(shown, across, upper))
-          bottom = color_of(pixel_at(shown, across, lower))
+          top = color_of(pixel_at(shown, across, upper), is_top_lit)
+          bottom = color_of(pixel_at(shown, across, lower), is_bottom_lit)
           frame.put(column, row, "▀", Style { color: top.color(), background: bottom.color() })
         }
         :glyphs => {
@@ -40,6 +54,7 @@ pub fn paint(edit frame: Frame, shown: Mosaic, overlay: Overlay, rendering: Rend
           frame.put(column, row, pixel.band.glyph, Style {
             color: pixel.band.basic,
             dim: pixel.is_dimmed,
+            reverse: is_top_lit or is_bottom_lit,
           })
         }
       }
@@ -84,7 +99,42 @@ fn pixel_at(shown: Mosaic, across: Span, down: Span) -> Pixel? {
   Pixel { band: bands.band_of(mean, goal), is_dimmed: false }
 }
 
-fn color_of(pixel: Pixel?) -> Rgb {
+fn color_of(pixel: Pixel?, is_lit: Bool) -> Rgb {
   shown = pixel else return night
-  if shown.is_dimmed { shown.band.rgb.mixed(night, 62) } else { shown.band.rgb }
+  base = if shown.is_dimmed { shown.band.rgb.mixed(night, 62) } else { shown.band.rgb }
+  if is_lit { base.mixed(white, 50) } else { base }
+}
+
+// Returns whether the exposure covers the middle cell of each pixel, by row and then by column.
+fn covered_pixels(
+  shown: Mosaic,
+  view: Viewport,
+  exposure: Exposure,
+  width: Int,
+  height: Int,
+) -> List<List<Bool>> {
+  List.filled_by(height, y => {
+    row = middle(view.down.cells_at(y)) else return List.filled(width, false)
+    covered = footprint.covered_in_row(shown.field.grid, shown.field.camera, exposure, row)
+    List.filled_by(width, x => middle(view.across.cells_at(x)) is some(column) and covered[column])
+  })
+}
+
+fn middle(span: Span) -> Int? {
+  if span.first < span.end { (span.first + span.end - 1) / 2 } else { none }
+}
+
+// The covered pixels that are next to one that isn't.
+fn edges_of(covered: [List<Bool>]) -> Set<(Int, Int)> {
+  var edges = Set<(Int, Int)>()
+  for y, row in covered {
+    for x, is_covered in row {
+      around = [(x - 1, y), (x + 1, y), (x, y - 1), (x, y + 1)]
+      if is_covered and around.any(((i, j)) => covered.get(j)?.get(i) == some(false)) {
+        edges.add((x, y))
+      }
+    }
+  }
+
+  edges
 }

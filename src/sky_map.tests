@@ -47,3 +47,15 @@ test "deep neighbors don't hide a short cell in the same pixel" {
   deep = small_plan(List.filled(9, pointing(pose(0, 0))))
   expect painted(deep, (1, 1), plain, :glyphs).text().trim() == "="
 }
+
+test "a traced footprint shows the edges of its working detectors" {
+  overlay = Overlay { ..plain, traced: pointing(pose(0, 0)).exposure() }
+  frame = painted(small_plan(), (22, 7), overlay, :glyphs)
+  lit = frame.runs().map(
+    row => row
+      .map(run => (if run.style.reverse { "o" } else { " " }).repeat(run.text.size))
+      .join("")
+  )
+  expect lit[1..5].map(row => Text(row.trim_end()))
+    == ["", "      oooo  oooo", "    oo   o  o  o", "    oooooo  oooo"]
+}

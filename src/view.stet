@@ -1,20 +1,44 @@
 // What the screen shows.
 import extra/term_ui as ui
-import extra/tui { Style }
+import extra/tui { Run, Style }
 import ./app { App }
 import ./keys
 import ./sky_map { Mark, Overlay, Rendering }
 
 pub fn show(edit state: App, rendering: Rendering) {
-  ui.label(state.mosaic.field.name, style: Style { bold: true })
-  ui.canvas((edit frame) => sky_map.paint(edit frame, state.mosaic, overlay_of(state), rendering))
+  ui.label(state.mosaic().field.name, style: Style { bold: true })
+  ui.canvas((edit frame) => sky_map.paint(edit frame, state.mosaic(), overlay_of(state), rendering))
+  ui.label(state.notice, style: Style { color: :yellow })
+  hint_line(state)
   keys.handle(edit state)
 }
 
-fn overlay_of(state: App) -> Overlay {
-  Overlay {
-    focus: state.cursor,
-    zoom: state.zoom,
-    marks: [Mark { cell: state.cursor, glyph: "X" }],
+fn hint_line(state: App) {
+  var runs = List<Run>()
+  for (key, action) in keys.hints(state) {
+    runs.push(Run { text: key, style: Style { bold: true } })
+    runs.push(Run { text: " {action}  ", style: Style { dim: true } })
   }
+
+  ui.styled_text(runs, wraps: false)
+}
+
+fn overlay_of(state: App) -> Overlay {
+  pointings = state.plan().pointings
+  var overlay = Overlay { focus: state.cursor, zoom: state.zoom }
+  for index in state.plan().in_filter() {
+    overlay.marks.push(Mark {
+      cell: state.grid().cell_at(pointings[index].pose.center),
+      glyph: "+",
+    })
+  }
+
+  if state.selected is some(index) {
+    overlay.traced = pointings[index].exposure()
+    overlay.marks.push(Mark { cell: state.grid().cell_at(state.aim().center), glyph: "@" })
+  } else {
+    overlay.marks.push(Mark { cell: state.cursor, glyph: "X" })
+  }
+
+  overlay
 }

@@ -1,0 +1,78 @@
+// These tests press keys and read the screen, with no terminal.
+import ./geometry
+import ./plan { Plan }
+import ./samples { point, pointing, pose, small_field, small_plan }
+
+const up = "\x1b[A"
+const left = "\x1b[D"
+const shift_right = "\x1b[1;2C"
+const shift_tab = "\x1b[Z"
+const escape = "\x1b"
+
+data Bench { state: App, session: ui.Session, screen: Text = "" }
+
+fn Bench.new(take chosen: Plan) -> Bench {
+  Bench { state: App.new(small_field(), chosen), session: ui.Session.new((80, 24)) }
+}
+
+fn Bench.press(edit self, typed: Str) {
+  @session.send_keys(typed, uses_alt: false)
+  frame =
+    @session.render((edit provider) => with ui.View = edit provider { show(edit @state, :glyphs) })
+  @screen = frame.text()
+}
+
+// Starts with the sample target outlined, and the cursor at the patch's center.
+fn after(typed: Str) -> Bench {
+  var bench = Bench.new(small_plan())
+  bench.press(typed)
+  bench
+}
+
+fn poses_after(typed: Str) -> List<geometry.Pose> {
+  after(typed).state.plan().pointings.map(new => new.pose)
+}
+
+test "the cursor moves by cells or strides, and stops at the edge" {
+  expect after("{up}{left}").state.cursor_point() == point(10, 10)
+  expect after("h{shift_right}").state.cursor_point() == point(-40, 0)
+  expect after("JJLL").state.cursor_point() == point(-50, -30)
+}
+
+test "a footprint is stamped at the cursor, and then moved and turned" {
+  expect after("h ").state.plan().pointings == [pointing(pose(10, 0))]
+  expect poses_after(" kklrr<") == [pose(-10, 20, 17)]
+  expect poses_after(" R>") == [pose(0, 0, 344)]
+  expect after(" h").state.mosaic().short_count == 0 and after(" ").screen.contains("@")
+}
+
+test "stamping over a selected pointing copies it, and Esc lets go" {
+  expect poses_after(" < h") == [pose(0, 0, 15), pose(10, 0, 15)]
+  expect poses_after(" {escape}h") == [pose(0, 0)]
+}
+
+test "Tab goes round the pointings, and x deletes one" {
+  expect poses_after("  h h\tx") == [pose(10, 0), pose(20, 0)]
+  expect poses_after("  h h{shift_tab}x") == [pose(0, 0), pose(20, 0)]
+  expect after("x").screen.contains("No pointing is selected")
+  expect not after("xh").screen.contains("No pointing is selected")
+}
+
+test "a run of moves is undone as one change, and can be redone" {
+  expect poses_after(" hhru") == [pose(0, 0)]
+  expect poses_after(" hhruu").is_empty()
+  expect poses_after(" hhruuUU") == [pose(20, 0, 1)]
+  expect after(" hu U").screen.contains("nothing to redo")
+}
+
+test "a pointing can leave the patch, but not the flat sky" {
+  var bench = Bench.new(small_plan([pointing(pose(35_990, 0))]))
+  bench.press("\thh")
+  expect bench.state.aim() == pose(36_000, 0) and bench.screen.contains("within 10°")
+}
+
+test "a screen of any size can be drawn" (columns: u8, rows: u8) {
+  var bench = after(" +")
+  bench.session.resize((Int(columns) / 2, Int(rows) / 4))
+  bench.press("")
+}
