@@ -7,7 +7,17 @@ import ./planner { Planner }
 
 const max_zoom = 64
 
+// A number of seconds that the scientist types in.
+pub table Question | prompt: Str            | most: Int {
+  goal             | "Goal for this filter" | 1_000_000_000
+  exposure         | "Exposure time"        | 86_400
+}
+
+// What the keys are doing just now.
+pub type Mode = planning | asking(Question, Text)
+
 pub data App {
+  mode: Mode = :planning,
   planner: Planner,
   cursor: Cell,
   zoom: Int = 1,
@@ -89,8 +99,10 @@ fn App.new_pointing(self, pose: Pose) -> Pointing {
   Pointing { pose, filter: @plan().filter, seconds: @seconds }
 }
 
+// Stamps a footprint at the cursor, or a copy of the selected pointing.
 pub fn App.stamp(edit self) {
-  @change(Plan { ..@plan(), pointings: @plan().pointings + [@new_pointing(@aim())] })
+  new = if @selected is some(index) { @plan().pointings[index] } else { @new_pointing(@aim()) }
+  @change(Plan { ..@plan(), pointings: @plan().pointings + [new] })
   @select(@plan().pointings.size - 1)
 }
 
@@ -134,4 +146,33 @@ pub fn App.undo(edit self) {
 pub fn App.redo(edit self) {
   @select(none)
   if not @planner.redo() { @say("There's nothing to redo.") }
+}
+
+pub fn App.next_filter(edit self) {
+  filters = copy @mosaic().field.filters
+  next = if filters.find(@plan().filter) is some(place) { (place + 1) % filters.size } else { 0 }
+  if filters[next] == @plan().filter { return @say("There's only one filter.") }
+  @select(none)
+  @change(Plan { ..@plan(), filter: filters[next] })
+}
+
+pub fn App.ask(edit self, question: Question) { @mode = :asking(question, "") }
+
+// An answer that's refused is kept, to be corrected.
+pub fn App.answer(edit self, question: Question, typed: Str) {
+  refusal = "Type whole seconds, from 1 to {question.most}."
+  seconds = typed.to_int() else return @say(refusal)
+  if not 1 <= seconds <= question.most { return @say(refusal) }
+
+  var chosen = copy @plan()
+  match question {
+    :goal => chosen.goals[@plan().filter] = seconds
+    :exposure => {
+      @seconds = seconds
+      if @selected is some(index) { chosen.pointings[index].seconds = seconds }
+    }
+  }
+
+  if chosen != @plan() { @change(chosen) }
+  @mode = :planning
 }

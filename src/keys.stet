@@ -18,8 +18,11 @@ pub fn handle(edit state: App) {
     false
   })
 
-  move_keys(edit state)
-  planning_keys(edit state)
+  match state.mode {
+    :planning => planning_keys(edit state)
+    :asking(question, typed) => return asking_keys(edit state, question, typed)
+  }
+
   if pressed('+') or pressed('=') { state.zoom_in() }
   if pressed('-') { state.zoom_out() }
   if pressed('q') { ui.quit() }
@@ -42,6 +45,7 @@ fn turn_keys(edit state: App) {
 }
 
 fn planning_keys(edit state: App) {
+  move_keys(edit state)
   turn_keys(edit state)
   if pressed(' ') { state.stamp() }
   if ui.is_pressed(:tab) { state.select_next(1) }
@@ -50,13 +54,39 @@ fn planning_keys(edit state: App) {
   if pressed('x') or ui.is_pressed(:delete) { state.delete() }
   if pressed('u') { state.undo() }
   if pressed('U') { state.redo() }
+  if pressed('f') { state.next_filter() }
+  if pressed('g') { state.ask(:goal) }
+  if pressed('s') { state.ask(:exposure) }
+}
+
+fn asking_keys(edit state: App, question: app.Question, typed: Str) {
+  // Other characters are shown too, so that 1.5 is refused and isn't read as 15.
+  ui.on_event(event => {
+    :key(:char(letter), :plain) = event else return false
+    state.mode = :asking(question, "{typed}{letter}")
+    true
+  })
+
+  if ui.is_pressed(:backspace) {
+    var shorter = Text(typed)
+    _ = shorter.pop()
+    state.mode = :asking(question, shorter)
+  }
+
+  if ui.is_pressed(:enter) { state.answer(question, typed) }
+  if ui.is_pressed(:escape) { state.mode = :planning }
 }
 
 // The keys that matter most just now, and what each does.
 pub fn hints(state: App) -> List<(Str, Str)> {
-  if state.selected is none {
-    return [("Space", "stamp"), ("Tab", "select"), ("q", "quit")]
+  match state.mode {
+    :planning if state.selected is none => [
+      ("Space", "stamp"),
+      ("Tab", "select"),
+      ("f", "filter"),
+      ("q", "quit"),
+    ]
+    :planning => [("arrows", "move"), ("r R < >", "turn"), ("x", "delete"), ("Esc", "let go")]
+    :asking(_, _) => [("Enter", "set"), ("Esc", "cancel")]
   }
-
-  [("arrows", "move"), ("r R < >", "turn"), ("x", "delete"), ("Esc", "let go")]
 }

@@ -3,14 +3,32 @@ import extra/term_ui as ui
 import extra/tui { Run, Style }
 import ./app { App }
 import ./keys
+import ./sidebar
 import ./sky_map { Mark, Overlay, Rendering }
 
 pub fn show(edit state: App, rendering: Rendering) {
-  ui.label(state.mosaic().field.name, style: Style { bold: true })
-  ui.canvas((edit frame) => sky_map.paint(edit frame, state.mosaic(), overlay_of(state), rendering))
-  ui.label(state.notice, style: Style { color: :yellow })
+  ui.row(height: :fill, gap: 1, () => {
+    ui.canvas(
+      (edit frame) => sky_map.paint(edit frame, state.mosaic(), overlay_of(state), rendering)
+    )
+    sidebar.show(state, rendering)
+  })
+
+  if state.notice.is_empty() {
+    ui.label(prompt_of(state), style: Style { bold: true })
+  } else {
+    ui.label(state.notice, style: Style { color: :yellow })
+  }
+
   hint_line(state)
   keys.handle(edit state)
+}
+
+fn prompt_of(state: App) -> Text {
+  match state.mode {
+    :planning => ""
+    :asking(question, typed) => "{question.prompt}, in seconds: {typed}_"
+  }
 }
 
 fn hint_line(state: App) {

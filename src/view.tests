@@ -76,3 +76,34 @@ test "a screen of any size can be drawn" (columns: u8, rows: u8) {
   bench.session.resize((Int(columns) / 2, Int(rows) / 4))
   bench.press("")
 }
+
+test "the sidebar counts the short cells, and reads out the cursor's cell" {
+  screen = after("h").screen
+  expect screen.contains("4 of 18 cells short") and screen.contains("Filter r, goal 100 s")
+  expect screen.contains("Depth here 100 s") and screen.contains("0.00556 -60.00000")
+  expect after("").screen.contains("Depth here 0 s") and after("h ").screen.contains("All 18 cells")
+}
+
+test "the legend counts the target cells in each band" {
+  rows = after("h ").screen.lines().map(line => line.words().list().last_items(4).join(" "))
+  expect rows.has("## 100+ s 10") and rows.has("&& 200+ s 8")
+}
+
+test "each filter has its own depth, goal and pointings" {
+  expect after("hf").screen.contains("Depth here 40 s")
+  expect after("fg40\r").screen.contains("4 of 18")
+    and after("fg40\rf").screen.contains("goal 100 s")
+  expect after(" f\t").screen.contains("no new pointings in this filter")
+  expect after(" f ").state.plan().pointings.map(new => new.filter) == ["r", "g"]
+}
+
+test "an exposure time applies to the selected pointing and the next" {
+  expect after(" {escape} s455\x7f\r{escape} ").state.plan().pointings.map(new => Int(new.seconds))
+    == [100, 45, 45]
+}
+
+test "a time that isn't whole seconds in range is refused" {
+  bench = after(" s{each("", "0", "1.5", "-3", "86401", "99999999999999999999", "q")}\r")
+  expect bench.screen.contains("from 1 to 86400") and bench.state.plan().pointings[0].seconds == 100
+  expect after("g7{escape}").state.mosaic().goal() == 100
+}

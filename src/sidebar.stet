@@ -1,0 +1,102 @@
+// The numbers beside the map.
+import extra/term_ui as ui
+import extra/tui { Run, Style }
+import ./app { App }
+import ./bands { Band }
+import ./geometry
+import ./mosaic { Mosaic }
+import ./sky_map { Rendering }
+
+const width = 28
+const heading = Style { bold: true }
+
+pub fn show(state: App, rendering: Rendering) {
+  shown = state.mosaic()
+  ui.column(width: :fixed(width), () => {
+    ui.label(shown.field.name, style: heading)
+    ui.label("Filter {shown.plan.filter}, goal {shown.goal().with_commas()} s")
+    shortfall(shown)
+    ui.separator()
+    legend(shown, rendering)
+    ui.separator()
+    readout(state)
+    ui.separator()
+    new_time(state)
+  })
+}
+
+fn shortfall(shown: Mosaic) {
+  (size, short) = (shown.target_size(), shown.short_count)
+  if size == 0 {
+    return ui.label("No target cells yet", style: Style { color: :yellow })
+  }
+
+  if short == 0 {
+    ui.label("All {size.with_commas()} cells are deep", style: Style { color: :green, bold: true })
+  } else {
+    ui.label("{short} of {size} cells short", style: Style { color: :yellow, bold: true })
+  }
+
+  ui.progress_bar(size - short, size, style: Style { color: :green })
+}
+
+// Each band's color, the total at which it starts, and how many target cells are in it.
+fn legend(shown: Mosaic, rendering: Rendering) {
+  counts = band_counts(shown)
+  for band in reverse Band.all {
+    least = band.least(shown.goal())
+
+    // With a goal of a few seconds, some bands have no total to themselves.
+    if bands.band_of(least, shown.goal()) != band { continue }
+    swatch = match rendering {
+      :colors => Run { text: "██", style: Style { color: band.rgb.color() } }
+      :glyphs => Run { text: band.glyph.repeat(2), style: Style { color: band.basic } }
+    }
+
+    range = if band is :empty { "0 s" } else { "{least}+ s" }
+    count = if counts[Int(band)] == 0 { "" } else { "{counts[Int(band)]}" }
+    ui.styled_text(
+      [swatch, Run { text: " {range.pad_end(14)}{count.pad_start(width - 17)}" }],
+      wraps: false,
+    )
+  }
+}
+
+fn band_counts(shown: Mosaic) -> List<Int> {
+  starts = Band.all.map(band => band.least(shown.goal()))
+  var counts = List.filled(starts.size, 0)
+  for row, wanted in shown.target {
+    for column, total in shown.depth.totals[row] {
+      if wanted[column] { counts[starts.count(least => total >= least) - 1] += 1 }
+    }
+  }
+
+  counts
+}
+
+fn readout(state: App) {
+  shown = state.mosaic()
+  aim = state.aim()
+  if state.selected is some(index) {
+    degrees = F64(aim.angle) / F64(geometry.angle_units_per_degree)
+    ui.label(
+      "@ No. {index + 1}, {shown.plan.pointings[index].seconds} s at {degrees}°",
+      style: heading,
+    )
+  } else {
+    ui.label("X Cursor", style: heading)
+  }
+
+  position = shown.field.center.position_of(aim.center)
+  ui.label("RA, Dec {position.ra.to_fixed(5)} {position.dec.to_fixed(5)}")
+  cell = state.grid().cell_at(aim.center)
+  if not state.grid().has(cell) { return ui.label("Off the patch") }
+  ui.label("Depth here {shown.depth.totals[cell.row][cell.column].with_commas()} s")
+}
+
+fn new_time(state: App) {
+  places = state.plan().in_filter()
+  seconds = places.sum(index => Int(state.plan().pointings[index].seconds))
+  ui.label("{places.size.with_noun("pointing", "pointings")}, {seconds.with_commas()} s in all")
+  ui.label("The next gets {state.seconds} s", style: Style { dim: true })
+}
