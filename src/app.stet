@@ -4,6 +4,7 @@ import ./geometry { Cell, Grid, Point, Pose }
 import ./mosaic { Mosaic }
 import ./plan { Plan, Pointing }
 import ./planner { Planner }
+import ./target
 
 const max_zoom = 64
 
@@ -14,7 +15,7 @@ pub table Question | prompt: Str            | most: Int {
 }
 
 // What the keys are doing just now.
-pub type Mode = planning | asking(Question, Text)
+pub type Mode = planning | asking(Question, Text) | outlining(List<Point>)
 
 pub data App {
   mode: Mode = :planning,
@@ -174,5 +175,38 @@ pub fn App.answer(edit self, question: Question, typed: Str) {
   }
 
   if chosen != @plan() { @change(chosen) }
+  @mode = :planning
+}
+
+// The old target stays until the new outline is closed.
+pub fn App.start_outline(edit self) {
+  @select(none)
+  @mode = :outlining([])
+}
+
+pub fn App.add_corner(edit self) {
+  corner = @cursor_point()
+  if edit @mode is :outlining(corners) and corners.last() != some(corner) { corners.push(corner) }
+}
+
+pub fn App.remove_corner(edit self) {
+  if edit @mode is :outlining(corners) { _ = corners.pop() }
+}
+
+// The outline that's being drawn, whose last corner is the cursor.
+pub fn App.draft_outline(self) -> List<Point> {
+  :outlining(placed) = @mode else return []
+  var corners = placed + [@cursor_point()]
+  corners.dedup()
+  target.outline_through(corners)
+}
+
+pub fn App.close_outline(edit self) {
+  outline = @draft_outline()
+  if outline.size < 2 {
+    return @say("Space puts a corner. Two make a box, and more a polygon.")
+  }
+
+  @change(Plan { ..@plan(), outline })
   @mode = :planning
 }

@@ -20,6 +20,7 @@ pub fn handle(edit state: App) {
 
   match state.mode {
     :planning => planning_keys(edit state)
+    :outlining(_) => outlining_keys(edit state)
     :asking(question, typed) => return asking_keys(edit state, question, typed)
   }
 
@@ -57,6 +58,15 @@ fn planning_keys(edit state: App) {
   if pressed('f') { state.next_filter() }
   if pressed('g') { state.ask(:goal) }
   if pressed('s') { state.ask(:exposure) }
+  if pressed('t') { state.start_outline() }
+}
+
+fn outlining_keys(edit state: App) {
+  move_keys(edit state)
+  if pressed(' ') { state.add_corner() }
+  if ui.is_pressed(:backspace) { state.remove_corner() }
+  if ui.is_pressed(:enter) { state.close_outline() }
+  if ui.is_pressed(:escape) { state.mode = :planning }
 }
 
 fn asking_keys(edit state: App, question: app.Question, typed: Str) {
@@ -81,12 +91,20 @@ fn asking_keys(edit state: App, question: app.Question, typed: Str) {
 pub fn hints(state: App) -> List<(Str, Str)> {
   match state.mode {
     :planning if state.selected is none => [
+      ("t", "target"),
       ("Space", "stamp"),
       ("Tab", "select"),
       ("f", "filter"),
       ("q", "quit"),
     ]
     :planning => [("arrows", "move"), ("r R < >", "turn"), ("x", "delete"), ("Esc", "let go")]
+    :outlining(_) => [
+      ("arrows", "move"),
+      ("Space", "corner"),
+      ("Backspace", "take back"),
+      ("Enter", "close"),
+      ("Esc", "cancel"),
+    ]
     :asking(_, _) => [("Enter", "set"), ("Esc", "cancel")]
   }
 }

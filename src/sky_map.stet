@@ -17,6 +17,8 @@ pub data Overlay {
   marks: List<Mark> = [],
   // An exposure whose working detectors are outlined.
   traced: Exposure? = none,
+  // The corners of a closed line.
+  path: List<Cell> = [],
 }
 
 // With `colors`, a character shows two pixels. With `glyphs`, its shape gives their depth.
@@ -31,10 +33,16 @@ pub fn paint(edit frame: Frame, shown: Mosaic, overlay: Overlay, rendering: Rend
   if frame.columns == 0 or frame.rows == 0 { return }
 
   view = Viewport.new(shown.field.grid, frame.columns, 2 * frame.rows, overlay.zoom, overlay.focus)
-  lit = if overlay.traced is some(exposure) {
+  var lit = if overlay.traced is some(exposure) {
     edges_of(covered_pixels(shown, view, exposure, frame.columns, 2 * frame.rows))
   } else {
     Set<(Int, Int)>()
+  }
+
+  corners =
+    overlay.path.map(cell => (view.across.pixel_of(cell.column), view.down.pixel_of(cell.row)))
+  for index, corner in corners {
+    add_line(edit lit, corner, corners[(index + 1) % corners.size])
   }
 
   for row in 0..frame.rows {
@@ -137,4 +145,17 @@ fn edges_of(covered: [List<Bool>]) -> Set<(Int, Int)> {
   }
 
   edges
+}
+
+fn add_line(edit pixels: Set<(Int, Int)>, from: (Int, Int), to: (Int, Int)) {
+  (across, down) = (to.0 - from.0, to.1 - from.1)
+  steps = max(across.abs(), down.abs())
+  for step in 0..steps {
+    pixels.add(
+      (
+        from.0 + (across * step + steps / 2).floor_div(steps),
+        from.1 + (down * step + steps / 2).floor_div(steps),
+      )
+    )
+  }
 }

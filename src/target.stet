@@ -1,6 +1,12 @@
 // Which cells an outline encloses.
 import ./geometry { Grid, Point }
 
+// Two corners stand for the box that has them opposite each other.
+pub fn outline_through(corners: [Point]) -> List<Point> {
+  [a, b] = corners else return copy corners
+  [a, Point { east: a.east, north: b.north }, b, Point { east: b.east, north: a.north }]
+}
+
 // Returns whether each cell is in the target, by row and then by column.
 pub fn cells(grid: Grid, outline: [Point]) -> List<List<Bool>> {
   claim result.size == grid.rows

@@ -26,7 +26,9 @@ pub fn show(edit state: App, rendering: Rendering) {
 
 fn prompt_of(state: App) -> Text {
   match state.mode {
+    :planning if state.plan().outline.is_empty() => "Press t to outline a target."
     :planning => ""
+    :outlining(corners) => "Outlining the target, with {corners.size.with_noun("corner", "corners")} so far. Two make a box."
     :asking(question, typed) => "{question.prompt}, in seconds: {typed}_"
   }
 }
@@ -49,6 +51,13 @@ fn overlay_of(state: App) -> Overlay {
       cell: state.grid().cell_at(pointings[index].pose.center),
       glyph: "+",
     })
+  }
+
+  if state.mode is :outlining(placed) {
+    overlay.path = state.draft_outline().map(corner => state.grid().cell_at(corner))
+    for corner in placed {
+      overlay.marks.push(Mark { cell: state.grid().cell_at(corner), glyph: "o" })
+    }
   }
 
   if state.selected is some(index) {

@@ -107,3 +107,18 @@ test "a time that isn't whole seconds in range is refused" {
   expect bench.screen.contains("from 1 to 86400") and bench.state.plan().pointings[0].seconds == 100
   expect after("g7{escape}").state.mosaic().goal() == 100
 }
+
+test "two corners make a box, and more a polygon" {
+  expect after("t llj\r").state.mosaic().target_size() == 6
+  expect after("t ll  jj\r").state.plan().outline == [point(0, 0), point(-20, 0), point(-20, -20)]
+  expect after("t ll jj \r").screen.contains("2 of 6 cells short")
+}
+
+test "a corner can be taken back, and one isn't enough" {
+  expect after("t kk \x7fjjllj\r").state.mosaic().target_size() == 6
+  expect after("t \r").screen.contains("Space puts a corner")
+}
+
+test "the old target stays until the new one is closed, and comes back at undo" {
+  expect after(each("t ll jj ", "t ll jj{escape}", "t ll jj\ru")).state.plan() == small_plan()
+}
