@@ -1,4 +1,5 @@
 // The state of the interface, and what the scientist can do to it. There are no ports here.
+import ./dither { Dither }
 import ./field { Field, PlannedSeconds }
 import ./geometry { Cell, Grid, Point, Pose }
 import ./mosaic { Mosaic }
@@ -15,7 +16,10 @@ pub table Question | prompt: Str            | most: Int {
 }
 
 // What the keys are doing just now.
-pub type Mode = planning | asking(Question, Text) | outlining(List<Point>)
+pub type Mode = planning | asking(Question, Text) | outlining(List<Point>) | dithering(Stamp)
+
+// A pattern that's still being placed. Its pointings are already in the plan, from `first` on.
+pub data Stamp { around: Pose, first: Size }
 
 pub data App {
   mode: Mode = :planning,
@@ -26,6 +30,7 @@ pub data App {
   selected: Size? = none,
   // The length of the next pointing to be stamped.
   seconds: PlannedSeconds,
+  dither: Dither = Dither {},
   // True during a run of moves and turns, which is undone as one change.
   is_adjusting: Bool = false,
   // Shown until the next key.
@@ -62,8 +67,9 @@ fn App.put_cursor(edit self, cell: Cell) {
 
 pub fn App.cursor_point(self) -> Point { @grid().center_of(@cursor.column, @cursor.row) }
 
-// The selected pointing's pose, or else the cursor's.
+// The pose of whatever the arrows move: a pattern, a pointing or the cursor.
 pub fn App.aim(self) -> Pose {
+  if @mode is :dithering(placing) { return placing.around }
   if @selected is some(index) {
     @plan().pointings[index].pose
   } else {
@@ -118,19 +124,20 @@ pub fn App.delete(edit self) {
 }
 
 pub fn App.move(edit self, columns: Int, rows: Int) {
-  index = @selected
-    else return @put_cursor(Cell { column: @cursor.column + columns, row: @cursor.row + rows })
-  @adjust(index, Pose { ..@aim(), center: @grid().shifted(@aim().center, columns, rows) })
+  if @selected is none and @mode is not :dithering(_) {
+    return @put_cursor(Cell { column: @cursor.column + columns, row: @cursor.row + rows })
+  }
+
+  @adjust(Pose { ..@aim(), center: @grid().shifted(@aim().center, columns, rows) })
 }
 
-pub fn App.turn(edit self, degrees: Int) {
-  index = @selected else return @say(none_selected)
-  @adjust(index, @aim().turned_by(degrees))
-}
+pub fn App.turn(edit self, degrees: Int) { @adjust(@aim().turned_by(degrees)) }
 
 const out_of_reach = "A pointing has to stay within 10° of the patch's center."
 
-fn App.adjust(edit self, index: Size, pose: Pose) {
+fn App.adjust(edit self, pose: Pose) {
+  if @mode is :dithering(_) { return @place_pattern(pose, @dither) }
+  index = @selected else return @say(none_selected)
   if not plan.is_in_reach(pose.center) { return @say(out_of_reach) }
   moved = @plan().with_pose(index, pose)
   if @is_adjusting { @planner.amend(moved) } else { @planner.change(moved) }
@@ -209,4 +216,33 @@ pub fn App.close_outline(edit self) {
 
   @change(Plan { ..@plan(), outline })
   @mode = :planning
+}
+
+// Stamps a pattern at the cursor. It then moves as one, until it's kept or canceled.
+pub fn App.start_pattern(edit self) { @place_pattern(@aim(), @dither) }
+
+pub fn App.next_pattern(edit self) {
+  @place_pattern(@aim(), Dither { ..@dither, pattern: @dither.pattern.next() })
+}
+
+pub fn App.spread_pattern(edit self, cells: Int) {
+  @place_pattern(@aim(), Dither { ..@dither, step_cells: max(1, @dither.step_cells + cells) })
+}
+
+fn App.place_pattern(edit self, around: Pose, shape: Dither) {
+  poses = shape.poses(@grid(), around)
+  if not poses.all(pose => plan.is_in_reach(pose.center)) { return @say(out_of_reach) }
+
+  first = if @mode is :dithering(placing) { placing.first } else { @plan().pointings.size }
+  pointings = @plan().pointings[..first] + poses.map(pose => @new_pointing(pose))
+  chosen = Plan { ..@plan(), pointings }
+  if @mode is :dithering(_) { @planner.amend(chosen) } else { @change(chosen) }
+  @mode = :dithering(Stamp { around, first })
+  @dither = shape
+  @select(none)
+}
+
+pub fn App.cancel_pattern(edit self) {
+  @mode = :planning
+  @undo()
 }

@@ -20,6 +20,8 @@ pub fn turned(angle: Angle, amount: Int) -> Angle { (angle + amount).floor_mod(f
 // Where the camera points, and the direction of its y axis. At angle 0, its x axis points east.
 pub data Pose { center: Point, angle: Angle = 0 }
 
+pub fn Pose.degrees(self) -> F64 { F64(@angle) / F64(angle_units_per_degree) }
+
 pub fn Pose.turned_by(self, degrees: Int) -> Pose {
   Pose { ..self, angle: turned(@angle, degrees * angle_units_per_degree) }
 }

@@ -21,6 +21,7 @@ pub fn handle(edit state: App) {
   match state.mode {
     :planning => planning_keys(edit state)
     :outlining(_) => outlining_keys(edit state)
+    :dithering(_) => dithering_keys(edit state)
     :asking(question, typed) => return asking_keys(edit state, question, typed)
   }
 
@@ -59,6 +60,17 @@ fn planning_keys(edit state: App) {
   if pressed('g') { state.ask(:goal) }
   if pressed('s') { state.ask(:exposure) }
   if pressed('t') { state.start_outline() }
+  if pressed('p') { state.start_pattern() }
+}
+
+fn dithering_keys(edit state: App) {
+  move_keys(edit state)
+  turn_keys(edit state)
+  if pressed('p') { state.next_pattern() }
+  if pressed('[') { state.spread_pattern(-1) }
+  if pressed(']') { state.spread_pattern(1) }
+  if ui.is_pressed(:enter) or pressed(' ') { state.mode = :planning }
+  if ui.is_pressed(:escape) { state.cancel_pattern() }
 }
 
 fn outlining_keys(edit state: App) {
@@ -93,6 +105,7 @@ pub fn hints(state: App) -> List<(Str, Str)> {
     :planning if state.selected is none => [
       ("t", "target"),
       ("Space", "stamp"),
+      ("p", "pattern"),
       ("Tab", "select"),
       ("f", "filter"),
       ("q", "quit"),
@@ -103,6 +116,14 @@ pub fn hints(state: App) -> List<(Str, Str)> {
       ("Space", "corner"),
       ("Backspace", "take back"),
       ("Enter", "close"),
+      ("Esc", "cancel"),
+    ]
+    :dithering(_) => [
+      ("arrows", "move"),
+      ("r R < >", "turn"),
+      ("p", "pattern"),
+      ("[ ]", "step"),
+      ("Enter", "keep"),
       ("Esc", "cancel"),
     ]
     :asking(_, _) => [("Enter", "set"), ("Esc", "cancel")]

@@ -3,7 +3,6 @@ import extra/term_ui as ui
 import extra/tui { Run, Style }
 import ./app { App }
 import ./bands { Band }
-import ./geometry
 import ./mosaic { Mosaic }
 import ./sky_map { Rendering }
 
@@ -78,9 +77,8 @@ fn readout(state: App) {
   shown = state.mosaic()
   aim = state.aim()
   if state.selected is some(index) {
-    degrees = F64(aim.angle) / F64(geometry.angle_units_per_degree)
     ui.label(
-      "@ No. {index + 1}, {shown.plan.pointings[index].seconds} s at {degrees}°",
+      "@ No. {index + 1}, {shown.plan.pointings[index].seconds} s at {aim.degrees()}°",
       style: heading,
     )
   } else {

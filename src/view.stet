@@ -29,6 +29,10 @@ fn prompt_of(state: App) -> Text {
     :planning if state.plan().outline.is_empty() => "Press t to outline a target."
     :planning => ""
     :outlining(corners) => "Outlining the target, with {corners.size.with_noun("corner", "corners")} so far. Two make a box."
+    :dithering(_) => {
+      step = state.dither.step_cells * state.grid().cell_arcseconds
+      "{state.dither.pattern.title}, in steps of {step} arcsec, at {state.aim().degrees()}°"
+    }
     :asking(question, typed) => "{question.prompt}, in seconds: {typed}_"
   }
 }

@@ -122,3 +122,21 @@ test "a corner can be taken back, and one isn't enough" {
 test "the old target stays until the new one is closed, and comes back at undo" {
   expect after(each("t ll jj ", "t ll jj{escape}", "t ll jj\ru")).state.plan() == small_plan()
 }
+
+test "a pattern is stamped at once, and moves, turns and spreads as one" {
+  expect after("p").screen.contains("5-point star, in steps of 30 arcsec")
+    and poses_after("p").size == 5
+  expect poses_after("ppp[") == [pose(-10, -10), pose(10, 10)]
+  expect poses_after(" ppp[k<<<<<<\r") == [pose(0, 0), pose(-10, 20, 90), pose(10, 0, 90)]
+  expect poses_after("ppp[[[[") == [pose(-5, -5), pose(5, 5)]
+}
+
+test "a pattern is canceled or undone whole, and leaves earlier pointings" {
+  expect poses_after(each(" hpp]l{escape}", " hpp]l\ru")) == [pose(10, 0)]
+}
+
+test "a pattern that would leave the flat sky isn't stamped" {
+  var bench = Bench.new(small_plan([pointing(pose(35_990, 0))]))
+  bench.press("\tp")
+  expect bench.state.plan().pointings.size == 1 and bench.state.mode is :planning
+}
