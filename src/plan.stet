@@ -47,8 +47,22 @@ pub fn Plan.exposures(self, archive: [Archived]) -> List<Exposure> {
   past + @pointings.map(new => new.exposure())
 }
 
+// Whether this is the other plan with, at most, another pose for the pointing at `index`.
+pub spec fn Plan.differs_by_pose(self, other: Plan, index: Int) -> Bool {
+  identical(self, Plan { ..other, pointings: @pointings })
+    and 0 <= index < @pointings.size
+    and @pointings.size == other.pointings.size
+    and every i, new in @pointings {
+      new.filter == other.pointings[i].filter
+        and new.seconds == other.pointings[i].seconds
+        and (i == index or new.pose == other.pointings[i].pose)
+    }
+}
+
 pub fn Plan.with_pose(self, index: Size, pose: Pose) -> Plan {
   require index < @pointings.size, is_in_reach(pose.center)
+
+  claim result.differs_by_pose(self, index) and result.pointings[index].pose == pose
 
   var pointings = copy @pointings
   pointings[index] = Pointing { ..pointings[index], pose }
