@@ -246,3 +246,30 @@ pub fn App.cancel_pattern(edit self) {
   @mode = :planning
   @undo()
 }
+
+// Offers a nudge for the selected pointing, or for whichever gains most if none is selected.
+pub fn App.suggest(edit self) {
+  if @plan().in_filter().is_empty() {
+    return @say("There's nothing to nudge. Space stamps a pointing.")
+  }
+
+  if @mosaic().short_count == 0 { return @say("No target cell is short.") }
+
+  @planner.suggest(if @selected is some(index) { [index] } else { @plan().in_filter() })
+  if @planner.offer is some(offered) { return @select(offered.index) }
+  @say(
+    if @selected is none {
+      "No small move of one pointing helps. Try another pointing, or longer ones."
+    } else {
+      "No small move of this pointing helps. Esc and then n tries them all."
+    }
+  )
+}
+
+// The selection is dropped, so that the next suggestion looks at every pointing again.
+pub fn App.accept_nudge(edit self) {
+  before = @mosaic().short_count
+  @planner.accept()
+  @select(none)
+  @say("Nudged. Short cells fell from {before} to {@mosaic().short_count}.")
+}

@@ -19,6 +19,7 @@ pub fn handle(edit state: App) {
   })
 
   match state.mode {
+    :planning if state.planner.offer is not none => offer_keys(edit state)
     :planning => planning_keys(edit state)
     :outlining(_) => outlining_keys(edit state)
     :dithering(_) => dithering_keys(edit state)
@@ -61,6 +62,12 @@ fn planning_keys(edit state: App) {
   if pressed('s') { state.ask(:exposure) }
   if pressed('t') { state.start_outline() }
   if pressed('p') { state.start_pattern() }
+  if pressed('n') { state.suggest() }
+}
+
+fn offer_keys(edit state: App) {
+  if ui.is_pressed(:enter) { state.accept_nudge() }
+  if ui.is_pressed(:escape) { state.planner.decline() }
 }
 
 fn dithering_keys(edit state: App) {
@@ -102,15 +109,23 @@ fn asking_keys(edit state: App, question: app.Question, typed: Str) {
 // The keys that matter most just now, and what each does.
 pub fn hints(state: App) -> List<(Str, Str)> {
   match state.mode {
+    :planning if state.planner.offer is not none => [("Enter", "accept"), ("Esc", "decline")]
     :planning if state.selected is none => [
       ("t", "target"),
       ("Space", "stamp"),
       ("p", "pattern"),
+      ("n", "nudge"),
       ("Tab", "select"),
       ("f", "filter"),
       ("q", "quit"),
     ]
-    :planning => [("arrows", "move"), ("r R < >", "turn"), ("x", "delete"), ("Esc", "let go")]
+    :planning => [
+      ("arrows", "move"),
+      ("r R < >", "turn"),
+      ("n", "nudge"),
+      ("x", "delete"),
+      ("Esc", "let go"),
+    ]
     :outlining(_) => [
       ("arrows", "move"),
       ("Space", "corner"),

@@ -1,12 +1,16 @@
 // The mosaic that's being worked on, and the plans that came before it.
 import ./mosaic { Mosaic }
+import ./nudge { Nudge }
 import ./plan { Plan }
 
 pub type Planner {
   pub readonly mosaic: Mosaic,
+  pub readonly offer: Nudge? = none,
   past: List<Frozen<Plan>> = [],
   undone: List<Frozen<Plan>> = [],
 }
+  // A nudge that's on offer helps the plan as it is now, and never just an earlier one.
+  claim if @offer is some(offered) { nudge.helps(offered, @mosaic) }
 
 pub fn Planner.new(take start: Mosaic) -> Planner { Planner { mosaic: start } }
 
@@ -19,14 +23,14 @@ pub fn Planner.change(edit self, take chosen: Plan) {
 // Adds to the last change, so that one undo takes back both.
 pub fn Planner.amend(edit self, take chosen: Plan) {
   @undone.clear()
-  @mosaic.set_plan(chosen)
+  @show(chosen)
 }
 
 // Returns false if there's nothing to undo.
 pub fn Planner.undo(edit self) -> Bool {
   earlier = @past.pop() else return false
   @undone.push(Frozen.of(@mosaic.plan))
-  @mosaic.set_plan(earlier.value)
+  @show(earlier.value)
   true
 }
 
@@ -34,6 +38,26 @@ pub fn Planner.undo(edit self) -> Bool {
 pub fn Planner.redo(edit self) -> Bool {
   later = @undone.pop() else return false
   @past.push(Frozen.of(@mosaic.plan))
-  @mosaic.set_plan(later.value)
+  @show(later.value)
   true
+}
+
+fn Planner.show(edit self, take chosen: Plan) {
+  @offer = none
+  @mosaic.set_plan(chosen)
+}
+
+pub fn Planner.suggest(edit self, indexes: [Size]) { @offer = nudge.suggest(@mosaic, indexes) }
+
+pub fn Planner.decline(edit self) { @offer = none }
+
+pub fn Planner.accept(edit self) {
+  require @offer is not none
+
+  claim @mosaic.short_count < old @mosaic.short_count
+
+  offered = @offer.take() else panic("an offer is required")
+  @past.push(Frozen.of(@mosaic.plan))
+  @undone.clear()
+  @mosaic = offered.after
 }

@@ -140,3 +140,41 @@ test "a pattern that would leave the flat sky isn't stamped" {
   bench.press("\tp")
   expect bench.state.plan().pointings.size == 1 and bench.state.mode is :planning
 }
+
+test "a nudge changes nothing until it's accepted, and can be undone" {
+  expect after(" n").screen.contains(`Short cells 4 → 0 by nudging No. 1: 10" east`)
+  expect poses_after(each(" n", " n{escape}\r", " nhx", " n\ru")) == [pose(0, 0)]
+  expect poses_after(" n\r") == [pose(10, 0)] and after(" n\r").screen.contains("from 4 to 0")
+}
+
+test "with nothing selected, every pointing is tried" {
+  var bench = Bench.new(small_plan([pointing(pose(900, 0)), pointing(pose(0, 0))]))
+  bench.press("\tn")
+  expect bench.screen.contains("No small move of this pointing")
+  bench.press("{escape}n")
+  expect bench.screen.contains("nudging No. 2")
+}
+
+test "it says why there's no nudge" {
+  expect after("n").screen.contains("nothing to nudge")
+  expect after("h n").screen.contains("No target cell is short")
+  expect after("s1\r {escape}n").screen.contains("No small move of one pointing")
+}
+
+test "whatever is pressed, the map matches a fresh start and any offer helps" (choices: [u8; 40]) {
+  set_time_limit(120s)
+  var bench = after(" ")
+  for choice in choices {
+    events = bench.session.active_events().filter(event => event is not :key(:char('q'), _))
+    bench.session.send_event(events[choice % events.size])
+    bench.press("")
+
+    shown = bench.state.mosaic()
+    fresh = App.new(small_field(), shown.plan)
+    expect shown == fresh.mosaic()
+    if bench.state.selected is some(index) { expect shown.plan.in_filter().has(index) }
+    if bench.state.planner.offer is some(offered) {
+      expect App.new(small_field(), offered.after.plan).mosaic().short_count < shown.short_count
+    }
+  }
+}
