@@ -1,6 +1,6 @@
 // The state of the interface, and what the scientist can do to it. There are no ports here.
 import ./dither { Dither }
-import ./field { Field, PlannedSeconds }
+import ./field { Archived, Field, PlannedSeconds }
 import ./geometry { Cell, Grid, Point, Pose }
 import ./mosaic { Mosaic }
 import ./plan { Plan, Pointing }
@@ -16,7 +16,13 @@ pub table Question | prompt: Str            | most: Int {
 }
 
 // What the keys are doing just now.
-pub type Mode = planning | asking(Question, Text) | outlining(List<Point>) | dithering(Stamp)
+pub type Mode =
+  | planning
+  | asking(Question, Text)
+  | outlining(List<Point>)
+  | dithering(Stamp)
+  // The place of the highlighted exposure among those in the selected filter.
+  | browsing(Size)
 
 // A pattern that's still being placed. Its pointings are already in the plan, from `first` on.
 pub data Stamp { around: Pose, first: Size }
@@ -272,4 +278,30 @@ pub fn App.accept_nudge(edit self) {
   @planner.accept()
   @select(none)
   @say("Nudged. Short cells fell from {before} to {@mosaic().short_count}.")
+}
+
+// The archive's exposures in the selected filter, by their indexes.
+pub fn App.archive_in_filter(self) -> List<Size> {
+  var indexes = List<Size>()
+  for index, past in @mosaic().field.archive {
+    if past.exposure.filter == @plan().filter { indexes.push(index) }
+  }
+
+  indexes
+}
+
+pub fn App.browse(edit self) {
+  if @archive_in_filter().is_empty() { return @say("The archive has nothing in this filter.") }
+  @select(none)
+  @mode = :browsing(0)
+}
+
+pub fn App.browsed(self) -> Archived? {
+  :browsing(place) = @mode else return none
+  @mosaic().field.archive[@archive_in_filter()[place]]
+}
+
+pub fn App.toggle_rejection(edit self) {
+  past = @browsed() else panic("the archive is being browsed")
+  @change(@plan().with_verdict(past, not @plan().rejects(past)))
 }

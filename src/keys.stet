@@ -23,6 +23,7 @@ pub fn handle(edit state: App) {
     :planning => planning_keys(edit state)
     :outlining(_) => outlining_keys(edit state)
     :dithering(_) => dithering_keys(edit state)
+    :browsing(_) => browsing_keys(edit state)
     :asking(question, typed) => return asking_keys(edit state, question, typed)
   }
 
@@ -63,6 +64,13 @@ fn planning_keys(edit state: App) {
   if pressed('t') { state.start_outline() }
   if pressed('p') { state.start_pattern() }
   if pressed('n') { state.suggest() }
+  if pressed('a') { state.browse() }
+}
+
+// The list itself takes the arrows.
+fn browsing_keys(edit state: App) {
+  if pressed('x') or pressed(' ') { state.toggle_rejection() }
+  if ui.is_pressed(:escape) or ui.is_pressed(:enter) or pressed('a') { state.mode = :planning }
 }
 
 fn offer_keys(edit state: App) {
@@ -141,6 +149,7 @@ pub fn hints(state: App) -> List<(Str, Str)> {
       ("Enter", "keep"),
       ("Esc", "cancel"),
     ]
+    :browsing(_) => [("↑ ↓", "choose"), ("x", "reject or restore"), ("Esc", "back")]
     :asking(_, _) => [("Enter", "set"), ("Esc", "cancel")]
   }
 }

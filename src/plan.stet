@@ -31,6 +31,20 @@ pub fn Plan.rejects(self, past: Archived) -> Bool {
   @verdicts.get(past.id) else past.exposure.is_rejected
 }
 
+// A verdict that agrees with the archive isn't kept, so the archive can still change its mind.
+pub fn Plan.with_verdict(self, past: Archived, is_rejected: Bool) -> Plan {
+  claim result.rejects(past) == is_rejected
+
+  var verdicts = copy @verdicts
+  if is_rejected == past.exposure.is_rejected {
+    _ = verdicts.swap_remove(past.id)
+  } else {
+    verdicts[past.id] = is_rejected
+  }
+
+  Plan { ..self, verdicts }
+}
+
 // The archive's exposures with her verdicts, and then one for each pointing.
 pub fn Plan.exposures(self, archive: [Archived]) -> List<Exposure> {
   claim result.size == archive.size + @pointings.size

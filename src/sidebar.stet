@@ -9,18 +9,35 @@ import ./sky_map { Rendering }
 const width = 28
 const heading = Style { bold: true }
 
-pub fn show(state: App, rendering: Rendering) {
-  shown = state.mosaic()
+pub fn show(edit state: App, rendering: Rendering) {
   ui.column(width: :fixed(width), () => {
-    ui.label(shown.field.name, style: heading)
-    ui.label("Filter {shown.plan.filter}, goal {shown.goal().with_commas()} s")
-    shortfall(shown)
+    ui.label(state.mosaic().field.name, style: heading)
+    ui.label("Filter {state.plan().filter}, goal {state.mosaic().goal().with_commas()} s")
+    shortfall(state.mosaic())
     ui.separator()
-    legend(shown, rendering)
+    if state.mode is :browsing(place) {
+      state.mode = :browsing(archive_list(state, place))
+      return
+    }
+
+    legend(state.mosaic(), rendering)
     ui.separator()
     readout(state)
     ui.separator()
     new_time(state)
+  })
+}
+
+// Returns the place that's highlighted after any key that the list took.
+fn archive_list(state: App, place: Size) -> Size {
+  indexes = state.archive_in_filter()
+  ui.list("archive", indexes.size, place, row => {
+    past = state.mosaic().field.archive[indexes[row]]
+    is_rejected = state.plan().rejects(past)
+    ui.row(gap: 1, () => {
+      ui.label(past.id, style: Style { strike: is_rejected }, width: :fill)
+      ui.label(if is_rejected { "rejected" } else { "{past.exposure.seconds} s" })
+    })
   })
 }
 

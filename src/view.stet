@@ -12,7 +12,7 @@ pub fn show(edit state: App, rendering: Rendering) {
     ui.canvas(
       (edit frame) => sky_map.paint(edit frame, state.mosaic(), overlay_of(state), rendering)
     )
-    sidebar.show(state, rendering)
+    sidebar.show(edit state, rendering)
   })
 
   if state.notice.is_empty() {
@@ -35,6 +35,7 @@ fn prompt_of(state: App) -> Text {
       step = state.dither.step_cells * state.grid().cell_arcseconds
       "{state.dither.pattern.title}, in steps of {step} arcsec, at {state.aim().degrees()}°"
     }
+    :browsing(_) => describe_archived(state)
     :asking(question, typed) => "{question.prompt}, in seconds: {typed}_"
   }
 }
@@ -53,6 +54,19 @@ fn describe(offered: Nudge, state: App) -> Text {
 
   if move.degrees != 0 { parts.push("turn {move.degrees}°") }
   "Short cells {state.mosaic().short_count} → {offered.after.short_count} by nudging No. {offered.index + 1}: {parts.join(", ")}"
+}
+
+fn describe_archived(state: App) -> Text {
+  past = state.browsed() else panic("the archive is being browsed")
+  failed = past.exposure.failed_detectors
+  var text = "{past.id}: {past.exposure.seconds} s at {past.exposure.pose.degrees()}°"
+  if state.plan().rejects(past) != past.exposure.is_rejected {
+    text += if past.exposure.is_rejected { ", restored by you" } else { ", rejected by you" }
+  } else if past.exposure.is_rejected {
+    text += ", rejected by the archive"
+  }
+
+  if failed.is_empty() { text } else { "{text}, without {failed.join(", ")}" }
 }
 
 fn hint_line(state: App) {
@@ -75,6 +89,7 @@ fn overlay_of(state: App) -> Overlay {
     })
   }
 
+  if state.browsed() is some(past) { overlay.traced = past.exposure }
   if state.mode is :outlining(placed) {
     overlay.path = state.draft_outline().map(corner => state.grid().cell_at(corner))
     for corner in placed {

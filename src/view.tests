@@ -4,6 +4,7 @@ import ./plan { Plan }
 import ./samples { point, pointing, pose, small_field, small_plan }
 
 const up = "\x1b[A"
+const down = "\x1b[B"
 const left = "\x1b[D"
 const shift_right = "\x1b[1;2C"
 const shift_tab = "\x1b[Z"
@@ -177,4 +178,13 @@ test "whatever is pressed, the map matches a fresh start and any offer helps" (c
       expect App.new(small_field(), offered.after.plan).mosaic().short_count < shown.short_count
     }
   }
+}
+
+test "the archive's exposures in this filter can be rejected and restored" {
+  expect after("a").screen.contains("cloudy") and not after("a").screen.contains("green")
+  expect after("ax").screen.contains("good: 100 s at 0°, rejected by you")
+  expect after("ax").screen.contains("18 of 18 cells short")
+  expect after("a{down}").screen.contains("rejected by the archive")
+  expect after("a{down}x").screen.contains("All 18 cells")
+  expect after(each("axx", "ax{escape}u")).state.plan() == small_plan()
 }
