@@ -2,6 +2,8 @@
 import io
 import ./field { Field }
 import ./field_files
+import ./plan { Plan }
+import ./plan_files
 
 pub data Problem { message: Text }
 
@@ -19,4 +21,32 @@ pub fn load_field(folder: Path) -> Field {
   field_files.with_archive(bare, archive_text) catch e {
     fail Problem { message: "exposures.csv: {e.reason}" }
   }
+}
+
+// Two copies of the program would overwrite each other's plans, so only one may have the folder.
+pub fn lock(folder: Path) -> io.Lock {
+  io.lock("{folder}/", 0s) catch e {
+    if e.reason is :busy {
+      fail Problem { message: "that folder is open in another window" }
+    }
+
+    fail Problem { message: e.unquoted() }
+  }
+}
+
+pub fn load_plan(folder: Path, given: Field) -> Plan {
+  text = io.read_text("{folder}/plan.json") catch e {
+    if e.reason is :missing { return Plan.new(given) }
+    fail Problem { message: e.unquoted() }
+  }
+
+  plan_files.read_plan(given, text) catch e { fail Problem { message: "plan.json: {e.reason}" } }
+}
+
+pub fn save_plan(folder: Path, given: Field, chosen: Plan) {
+  write("{folder}/plan.json", plan_files.plan_json(given, chosen))
+}
+
+fn write(path: Path, text: Str) {
+  io.save(path, text) catch e { fail Problem { message: e.unquoted() } }
 }

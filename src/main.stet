@@ -7,14 +7,16 @@ import screen_io { ScreenIo }
 import system
 import terminal
 import extra/term_ui as ui
+import extra/tui
 import ./app { App }
 import ./folder { Problem }
 import ./plan { Plan }
+import ./plan_files
 import ./sky_map
 import ./view
 
 // Plans the pointings that bring a patch of sky to even depth. FOLDER holds field.json and
-// exposures.csv.
+// exposures.csv, and the plan is kept beside them.
 data Options { folder: cli.File }
 
 Options is cli.Cli { folder as "FOLDER" }
@@ -22,14 +24,40 @@ Options is cli.Cli { folder as "FOLDER" }
 // How long the program has to finish after a signal such as SIGTERM.
 const time_to_stop = 5s
 
+const save_interval = 500ms
+
+// `saved` is the plan that the folder holds.
+data State { app: App, saved: Plan, save_problem: Text = "" }
+
+// A save that failed may still have replaced the file, so it's owed even if the change is undone.
+fn State.is_unsaved(self) -> Bool { @app.plan() != @saved or not @save_problem.is_empty() }
+
+fn save(path: Path, edit state: State) {
+  folder.save_plan(path, state.app.mosaic().field.value, state.app.plan())
+  state.saved = state.app.plan()
+  state.save_problem.clear()
+}
+
+// Work goes on after a failure, under a warning, and the save is tried again.
+fn autosave(path: Path, edit state: State) {
+  if not state.save_problem.is_empty() {
+    ui.label("Not saved: {state.save_problem}", style: tui.Style { color: :red, bold: true })
+  }
+
+  if state.is_unsaved() and ui.every("save", save_interval) {
+    save(path, edit state) catch e { state.save_problem = e.message }
+  }
+}
+
 // Takes over the terminal, runs the view until it ends, and then puts the terminal back.
-fn run_on_screen(edit state: App) -> ui.Ending {
+fn run_on_screen(path: Path, edit state: State) -> ui.Ending {
   has_many_colors = terminal.palette(:output) is :ansi256 | :true_color
   rendering: sky_map.Rendering = if has_many_colors { :colors } else { :glyphs }
   options = ui.Options { uses_mouse: false, uses_alt: false }
   (ending, received) = terminal.full_screen(time_to_stop, screen => with ScreenIo = screen.io() {
     ui.run(edit state, options, (edit draft, edit provider) => with ui.View = edit provider {
-      view.show(edit draft, rendering)
+      view.show(edit draft.app, rendering)
+      autosave(path, edit draft)
     })
   }) catch e {
     fail Problem { message: "can't use the terminal: {e}" }
@@ -40,10 +68,26 @@ fn run_on_screen(edit state: App) -> ui.Ending {
   ending
 }
 
+fn save_or_print(path: Path, edit state: State) {
+  if not state.is_unsaved() { return }
+  save(path, edit state) catch e {
+    Console.print(plan_files.plan_json(state.app.mosaic().field.value, state.app.plan()).trim_end())
+    fail Problem { message: "the plan couldn't be saved, so it's printed above: {e.message}" }
+  }
+}
+
 fn run(path: Path) -> ui.Ending {
   given = folder.load_field(path)
-  var state = App.new(given, Plan.new(given))
-  run_on_screen(edit state)
+  _lock = folder.lock(path)
+  saved = folder.load_plan(path, given)
+  var state = State { app: App.new(given, saved), saved }
+  ending = run_on_screen(path, edit state) catch e {
+    save_or_print(path, edit state)
+    fail e
+  }
+
+  save_or_print(path, edit state)
+  ending
 }
 
 fn main() -> u8 {

@@ -1,7 +1,9 @@
 // These tests run the real main on a simulated machine, where waiting takes no time.
+import tasks
 import extra/tui
 import server/scenarios {
-  CommandResult, HostProcess, becomes_true, run_command, start_command, write_file,
+  CommandResult, HostProcess, becomes_true, run_command, start_command, write_file, read_file,
+  main_host,
 }
 import ./samples { exposures_csv, field_json }
 
@@ -55,5 +57,68 @@ test "it says what's wrong before it takes over the screen" with scenarios {
     write_file("sky/exposures.csv", exposures_csv.replace("yes", "maybe"))
     expect run_command("sky")
       == refusal("exposures.csv: exposure cloudy: rejected must be yes or no")
+  })
+}
+
+test "the plan is there next time, however the program ended, and the inputs aren't touched"
+    with scenarios {
+  ending = each("quit", "interrupt", "term", "hangup", "power cut")
+  with_field(() => {
+    program = start()
+    press(program, "t lll\rax\r ", "1 pointing,")
+    match ending {
+      "quit" => program.type_text("q")
+      "interrupt" => program.type_text("\x03")
+      "term" => program.signal(:term)
+      "hangup" => program.signal(:hup)
+      else => {
+        _ = tasks.sleep(1s)
+        scenarios.power_loss()
+      }
+    }
+
+    expect program.wait_for_exit(10s) is not none
+    again = start()
+    expect screen(again).contains("1 pointing,") and screen(again).contains("of 4 cells short")
+    press(again, "a", "rejected by you")
+    quit(again)
+    expect read_file("sky/exposures.csv") == exposures_csv
+      and read_file("sky/field.json") == field_json
+  })
+}
+
+test "a second copy is turned away until the first has ended" with scenarios {
+  with_field(() => {
+    first = start()
+    press(first, " ", "1 pointing,")
+    expect run_command("sky") == refusal("that folder is open in another window")
+    quit(first)
+    quit(start())
+  })
+}
+
+test "a damaged plan is left alone" with scenarios {
+  with_field(() => {
+    write_file("sky/plan.json", "shopping list")
+    expect run_command("sky").stderr.starts_with("skymosaic: plan.json: ")
+    expect read_file("sky/plan.json") == "shopping list"
+  })
+}
+
+test "a save that fails is reported and tried again, and as a last resort the plan is printed"
+    with scenarios {
+  with_field(() => {
+    program = start()
+    main_host().edit_disk(disk => disk.free_bytes = 0)
+    press(program, " ", "Not saved")
+    main_host().edit_disk(disk => disk.free_bytes = 1 << 20)
+    expect becomes_true(2s, () => not screen(program).contains("Not saved"))
+    saved = read_file("sky/plan.json")
+    expect saved is not none
+
+    main_host().edit_disk(disk => disk.free_bytes = 0)
+    program.type_text("s77\rq")
+    expect program.wait_for_exit(5s) == 1 and read_file("sky/plan.json") == saved
+    expect program.terminal_output().contains(`"seconds":77`)
   })
 }

@@ -1,0 +1,23 @@
+import ./samples { pointing, pose, small_field, small_plan }
+
+test "a plan reads back as it was saved" (generated: Plan, center: sky.Center) {
+  filters = [generated.filter] + generated.pointings.map(new => new.filter)
+  given = Field { ..small_field(), center, filters }
+  expect read_plan(given, plan_json(given, generated)) == generated
+}
+
+test "a plan that doesn't fit the field is refused" {
+  text = plan_json(small_field(), small_plan([pointing(pose(1, 0))]))
+  moved = Field { ..small_field(), center: sky.Center { ra: 1.0, dec: -60.0 } }
+  expect read_plan(moved, text) fails Invalid {
+    reason: "it's for a patch centered at RA 0, Dec -60",
+  }
+
+  expect read_plan(Field { ..small_field(), filters: ["g"] }, text) fails Invalid {
+    reason: "it uses filter r, which field.json doesn't list",
+  }
+
+  expect read_plan(small_field(), text.replace(`"east":1000,`, `"east":36000001,`)) fails Invalid {
+    ..,
+  }
+}
