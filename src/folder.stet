@@ -47,6 +47,10 @@ pub fn save_plan(folder: Path, given: Field, chosen: Plan) {
   write("{folder}/plan.json", plan_files.plan_json(given, chosen))
 }
 
+pub fn export_pointings(folder: Path, given: Field, chosen: Plan) {
+  write("{folder}/pointings.csv", plan_files.pointings_csv(given, chosen))
+}
+
 fn write(path: Path, text: Str) {
   io.save(path, text) catch e { fail Problem { message: e.unquoted() } }
 }

@@ -32,6 +32,11 @@ pub fn handle(edit state: App) {
   if pressed('q') { ui.quit() }
 }
 
+// Exporting needs the disk, so it's left to the caller.
+pub fn is_export_pressed(state: App) -> Bool {
+  state.mode is :planning and state.planner.offer is none and pressed('e')
+}
+
 fn move_keys(edit state: App) {
   for way in Direction.all {
     if ui.is_pressed(way.arrow) or pressed(way.letter) { state.move(way.columns, way.rows) }
@@ -124,7 +129,7 @@ pub fn hints(state: App) -> List<(Str, Str)> {
       ("p", "pattern"),
       ("n", "nudge"),
       ("Tab", "select"),
-      ("f", "filter"),
+      ("e", "export"),
       ("q", "quit"),
     ]
     :planning => [

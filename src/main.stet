@@ -10,6 +10,7 @@ import extra/term_ui as ui
 import extra/tui
 import ./app { App }
 import ./folder { Problem }
+import ./keys
 import ./plan { Plan }
 import ./plan_files
 import ./sky_map
@@ -49,6 +50,16 @@ fn autosave(path: Path, edit state: State) {
   }
 }
 
+fn export_pointings(path: Path, edit state: App) {
+  count = state.plan().pointings.size
+  if count == 0 { return state.say("There are no pointings to export.") }
+  folder.export_pointings(path, state.mosaic().field.value, state.plan()) catch e {
+    return state.say("Not exported: {e.message}")
+  }
+
+  state.say("Exported {count.with_noun("pointing", "pointings")} to pointings.csv.")
+}
+
 // Takes over the terminal, runs the view until it ends, and then puts the terminal back.
 fn run_on_screen(path: Path, edit state: State) -> ui.Ending {
   has_many_colors = terminal.palette(:output) is :ansi256 | :true_color
@@ -57,6 +68,7 @@ fn run_on_screen(path: Path, edit state: State) -> ui.Ending {
   (ending, received) = terminal.full_screen(time_to_stop, screen => with ScreenIo = screen.io() {
     ui.run(edit state, options, (edit draft, edit provider) => with ui.View = edit provider {
       view.show(edit draft.app, rendering)
+      if keys.is_export_pressed(draft.app) { export_pointings(path, edit draft.app) }
       autosave(path, edit draft)
     })
   }) catch e {

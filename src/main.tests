@@ -122,3 +122,22 @@ test "a save that fails is reported and tried again, and as a last resort the pl
     expect program.terminal_output().contains(`"seconds":77`)
   })
 }
+
+test "e exports the pointings of every filter" with scenarios {
+  with_field(() => {
+    program = start()
+    press(program, "e", "no pointings to export")
+    expect read_file("sky/pointings.csv") is none
+    press(program, " lk<fs30\r e", "Exported 2 pointings")
+    expect read_file("sky/pointings.csv") == """
+      id,ra,dec,angle,filter,seconds
+      1,359.99444444,-59.99722222,15.000,r,100
+      2,359.99444444,-59.99722222,0.000,g,30
+
+      """
+
+    main_host().edit_disk(disk => disk.free_bytes = 0)
+    press(program, "e", "Not exported")
+    program.signal(:kill)
+  })
+}

@@ -1,4 +1,6 @@
-// The text of the files that hold a plan.
+// The text of plan.json, which is for this program, and of pointings.csv, which is for the
+// telescope.
+import csv
 import json { Json }
 import ./field { Field }
 import ./field_files { Invalid }
@@ -30,4 +32,27 @@ pub fn read_plan(given: Field, text: Str) -> Plan {
   }
 
   saved.plan
+}
+
+// Eight places of a degree are finer than the milliarcsecond that a position is kept in, so a
+// pointing that comes back through the archive lands exactly where it was planned.
+const places = 8
+
+// Lists the pointings of every filter, under the archive's own column names.
+pub fn pointings_csv(given: Field, chosen: Plan) -> Text {
+  var out = csv.Writer.for_programs(',', line_ending: :lf)
+  out.write_row(["id", "ra", "dec", "angle", "filter", "seconds"])
+  for index, new in chosen.pointings {
+    position = given.center.position_of(new.pose.center)
+    out.write_row([
+      "{index + 1}",
+      position.ra.to_fixed(places),
+      position.dec.to_fixed(places),
+      new.pose.degrees().to_fixed(3),
+      new.filter,
+      "{new.seconds}",
+    ])
+  }
+
+  out.take_text()
 }

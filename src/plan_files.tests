@@ -1,3 +1,5 @@
+import ./field_files
+import ./geometry { Point, Pose }
 import ./samples { pointing, pose, small_field, small_plan }
 
 test "a plan reads back as it was saved" (generated: Plan, center: sky.Center) {
@@ -20,4 +22,23 @@ test "a plan that doesn't fit the field is refused" {
   expect read_plan(small_field(), text.replace(`"east":1000,`, `"east":36000001,`)) fails Invalid {
     ..,
   }
+}
+
+type InReach = Int where -36_000_000 <= it <= 36_000_000
+
+test "exported pointings come back through the archive exactly as planned" (
+  center: sky.Center,
+  planned: List<(InReach, InReach, geometry.Angle, field.PlannedSeconds)>,
+) {
+  given = Field { ..small_field(), center }
+  chosen = small_plan(planned.map(((east, north, angle, seconds)) => plan.Pointing {
+    pose: Pose { center: Point { east, north }, angle },
+    filter: `r, "wide"`,
+    seconds,
+  }))
+
+  lines = pointings_csv(given, chosen).lines()
+  observed = ["{lines[0]},rejected,failed_detectors"] + lines[1..].map(line => "{line},no,")
+  archive = field_files.with_archive(given, observed.join("\n")).archive
+  expect archive.map(past => past.exposure) == chosen.exposures([])
 }
