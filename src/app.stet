@@ -23,6 +23,7 @@ pub type Mode =
   | dithering(Stamp)
   // The place of the highlighted exposure among those in the selected filter.
   | browsing(Size)
+  | reading_help
 
 // A pattern that's still being placed. Its pointings are already in the plan, from `first` on.
 pub data Stamp { around: Pose, first: Size }

@@ -24,6 +24,7 @@ pub fn handle(edit state: App) {
     :outlining(_) => outlining_keys(edit state)
     :dithering(_) => dithering_keys(edit state)
     :browsing(_) => browsing_keys(edit state)
+    :reading_help => return help_dialog(edit state)
     :asking(question, typed) => return asking_keys(edit state, question, typed)
   }
 
@@ -70,6 +71,7 @@ fn planning_keys(edit state: App) {
   if pressed('p') { state.start_pattern() }
   if pressed('n') { state.suggest() }
   if pressed('a') { state.browse() }
+  if pressed('?') { state.mode = :reading_help }
 }
 
 // The list itself takes the arrows.
@@ -128,8 +130,8 @@ pub fn hints(state: App) -> List<(Str, Str)> {
       ("Space", "stamp"),
       ("p", "pattern"),
       ("n", "nudge"),
-      ("Tab", "select"),
       ("e", "export"),
+      ("?", "all keys"),
       ("q", "quit"),
     ]
     :planning => [
@@ -137,6 +139,7 @@ pub fn hints(state: App) -> List<(Str, Str)> {
       ("r R < >", "turn"),
       ("n", "nudge"),
       ("x", "delete"),
+      ("Tab", "next"),
       ("Esc", "let go"),
     ]
     :outlining(_) => [
@@ -155,6 +158,37 @@ pub fn hints(state: App) -> List<(Str, Str)> {
       ("Esc", "cancel"),
     ]
     :browsing(_) => [("↑ ↓", "choose"), ("x", "reject or restore"), ("Esc", "back")]
+    :reading_help => [("Esc", "back")]
     :asking(_, _) => [("Enter", "set"), ("Esc", "cancel")]
   }
+}
+
+const help: List<(Text, Text)> = [
+  ("arrows, hjkl", "move by a cell, or with Shift by many"),
+  ("t", "outline the target"),
+  ("Space", "stamp a footprint, or copy the selected one"),
+  ("p", "stamp a pattern of shifted footprints"),
+  ("Tab, Esc", "select the next pointing, or let go"),
+  ("r R, < >", "turn it by 1°, or by 15°"),
+  ("x", "delete it"),
+  ("n", "suggest a nudge for it, or for any if none is selected"),
+  ("s", "set the exposure time"),
+  ("f, g", "go to the next filter, or set this one's goal"),
+  ("a", "browse the archive, and reject or restore exposures"),
+  ("+ -", "zoom"),
+  ("u U", "undo and redo"),
+  ("e", "export the pointings to pointings.csv"),
+  ("q", "quit, with the plan saved"),
+]
+
+// A dialog takes every key, so the keys that close it have to be inside it.
+fn help_dialog(edit state: App) {
+  ui.dialog("help", "Keys", width: :fixed(74), () => {
+    for (key, action) in help { ui.label(" {key.pad_end(14)}{action}") }
+    ui.label("")
+    ui.label(" North is up and east is left. Warm colors are short of the goal.")
+    if ui.is_pressed(:escape) or ui.is_pressed(:enter) or pressed('?') or pressed('q') {
+      state.mode = :planning
+    }
+  })
 }

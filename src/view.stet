@@ -29,7 +29,7 @@ fn prompt_of(state: App) -> Text {
   match state.mode {
     :planning if state.planner.offer is some(offered) => describe(offered, state)
     :planning if state.plan().outline.is_empty() => "Press t to outline a target."
-    :planning => ""
+    :planning | :reading_help => ""
     :outlining(corners) => "Outlining the target, with {corners.size.with_noun("corner", "corners")} so far. Two make a box."
     :dithering(_) => {
       step = state.dither.step_cells * state.grid().cell_arcseconds

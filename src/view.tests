@@ -188,3 +188,8 @@ test "the archive's exposures in this filter can be rejected and restored" {
   expect after("a{down}x").screen.contains("All 18 cells")
   expect after(each("axx", "ax{escape}u")).state.plan() == small_plan()
 }
+
+test "the help fits on the screen, and holds the keys until it's closed" {
+  expect after("?").screen.contains("North is up") and not after("?").screen.contains("…")
+  expect poses_after("? ").is_empty() and poses_after("?{escape} ").size == 1
+}
