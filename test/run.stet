@@ -1,4 +1,5 @@
-// Types into the built program, PROGRAM, on a terminal of its own, and checks what it draws.
+// Plans a night with the built program, PROGRAM, first on the demo field and then on a field of the
+// largest size.
 import exec
 import io
 import net
@@ -12,12 +13,13 @@ const demo_exposures: [u8] = embed "../demo/exposures.csv"
 // Plays the program's output on `screen`, which is a terminal emulator, until that shows `text`.
 fn wait_for(terminal: net.Conn, edit screen: tui.Pane, text: Str) {
   while not screen.frame(0).text().contains(text) {
-    output = tasks.limit_waits(10s, () => terminal.next()) catch _ { none }
+    output = tasks.limit_waits(60s, () => terminal.next()) catch _ { none }
     _ = screen.push(output else panic("it didn't show {text}, but {screen.frame(0).text()}"))
   }
 }
 
-fn main() {
+// Runs the program on the folder sky. Each step is some keys, and what the screen then shows.
+fn play(steps: [(Str, Str)]) {
   program = settings.program("PROGRAM") else panic("PROGRAM isn't set")
   options = exec.Start {
     input: :terminal,
@@ -27,16 +29,70 @@ fn main() {
     input_permit: exec.any_input(),
   }
 
-  io.make_folders("sky")
-  io.save("sky/field.json", demo_field)
-  io.save("sky/exposures.csv", demo_exposures)
   :started(child) = exec.start("{program} sky", options) else panic("it didn't start")
   terminal = Exec.stream(child, :input) else panic("it has no terminal")
   var screen = tui.Pane.new(80, 24, 0)
-  wait_for(terminal, edit screen, "Fornax core")
+  for (keys, shown) in steps {
+    terminal.add(keys.bytes)
+    wait_for(terminal, edit screen, shown)
+  }
+
   terminal.add("q".bytes)
 
   // Read to the end, since it can't end while the terminal's buffer is full.
-  while tasks.limit_waits(10s, () => terminal.next()) is not none {}
+  while tasks.limit_waits(60s, () => terminal.next()) is not none {}
   if not exec.wait_for_end(child) is :exited(0) { panic("it didn't end cleanly") }
+}
+
+// This is the walk through in README.md.
+fn plan_the_demo() {
+  io.save("sky/field.json", demo_field)
+  io.save("sky/exposures.csv", demo_exposures)
+  play([
+    ("", "Fornax core"),
+    ("tHHHHKKKK LLLLLLLLJJJJJJJJ\r", "of 1681 cells short"),
+    ("HHHHKKKKp\r", "5 pointings"),
+    ("n", "by nudging"),
+    ("\r", "Nudged"),
+    ("e", "Exported 5 pointings"),
+  ])
+  if io.read_text("sky/pointings.csv").lines().size != 6 { panic("the export is wrong") }
+  play([("", "5 pointings")])
+}
+
+// 2000 by 2000 cells, a camera of 196 detectors that nearly fills them, and 200 exposures.
+fn plan_the_largest_field() {
+  detectors = List.filled_by(196, i => {
+    (x, y) = (i % 14 * 850 - 5950, i / 14 * 850 - 5950)
+    dead = "\{\"x\": [{x + 90}, {x + 99}], \"y\": [{y}, {y + 800}]}"
+    "\{\"name\": \"D{i}\", \"x\": [{x}, {x + 800}], \"y\": [{y}, {y + 800}], \"dead\": [{dead}]}"
+  })
+
+  start = `{"name": "Largest", "center": {"ra": 10, "dec": -30}, "filters": ["r"],`
+  size = `"columns": 2000, "rows": 2000, "cell_arcseconds": 7,`
+  times = `"goal_seconds": 5200, "exposure_seconds": 300,`
+  io.save("sky/field.json", "{start} {size} {times} \"detectors\": [{detectors.join(",")}]}")
+
+  rows = List.filled_by(
+    200,
+    i => "e{i},10.{(i * 37 % 100).zero_pad(3)},-30.{(i * 53 % 100).zero_pad(3)},{i % 4 * 90},r,30,no,\n",
+  )
+  io.save(
+    "sky/exposures.csv",
+    "id,ra,dec,angle,filter,seconds,rejected,failed_detectors\n{rows.join("")}",
+  )
+  io.remove("sky/plan.json")
+  play([
+    ("", "Largest"),
+    ("tHHHHHHHHKKKKKKKK {"LJ".repeat(16)}\r", "of 1640961"),
+    ("{"HK".repeat(8)} ", "1 pointing,"),
+    ("n", "by nudging"),
+    ("\r", "Nudged"),
+  ])
+}
+
+fn main() {
+  io.make_folders("sky")
+  plan_the_demo()
+  plan_the_largest_field()
 }
