@@ -46,7 +46,7 @@ pub fn pointings_csv(given: Field, chosen: Plan) -> Text {
     position = given.center.position_of(new.pose.center)
     out.write_row([
       "{index + 1}",
-      position.ra.to_fixed(places),
+      position.ra.round_to(places).floor_mod(360.0).to_fixed(places),
       position.dec.to_fixed(places),
       new.pose.degrees().to_fixed(3),
       new.filter,

@@ -42,3 +42,8 @@ test "exported pointings come back through the archive exactly as planned" (
   archive = field_files.with_archive(given, observed.join("\n")).archive
   expect archive.map(past => past.exposure) == chosen.exposures([])
 }
+
+test "a right ascension that rounds up to 360 is exported as 0" {
+  given = Field { ..small_field(), center: sky.Center { ra: 359.999999999, dec: -60.0 } }
+  expect pointings_csv(given, small_plan([pointing(pose(0, 0))])).contains("1,0.00000000,")
+}
