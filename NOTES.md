@@ -8,6 +8,8 @@
 - **Who rejects an exposure?** The archive says so first, and the scientist may overrule it either
   way. Her verdict is kept in the plan, and never written to the archive.
 - **May a nudge make a good cell fall short?** Here it may, as long as it fills more than it opens.
+- **What about an archived exposure of 89.6 seconds?** It's refused, since totals are in whole
+  seconds and rounding would be a guess. 90.0 is accepted.
 
 ## Rules that must always hold
 1. A cell's total is exactly the whole seconds from the working detectors that cover its center, in
@@ -17,3 +19,31 @@
 4. The pointings that I export are the ones that I planned: once they're observed, they give the
    depth that I saw.
 5. My archive is never changed, and my plan is never lost without my being told.
+
+## Other rules
+- A cell is short if it's in the target and its total is below the selected filter's goal. Each
+  filter has its own goal, and they share one target.
+- Positions are rounded to a milliarcsecond, and angles to a thousandth of a degree. A detector or a
+  dead area includes its low edges and not its high ones.
+- A center on the target's outline is inside it. Where an outline crosses itself, a cell is inside
+  if a ray from it crosses an odd number of edges. The cursor is always an outline's last corner.
+- An exposure lasts 86,400 seconds at most, and a goal is 1 to 1,000,000,000 seconds.
+- Detectors may touch but not overlap, and lie within 5° of the camera's center along each axis.
+- An archive is refused whole if it repeats an id or names an unknown detector. A filter that only
+  the archive names is added to the list, and names are case-sensitive.
+- A new pointing may leave the patch, but stays within 10° of its center along each axis. It uses
+  every detector that field.json calls working.
+- A nudge shifts by up to 12 whole cells each way, and turns by 0°, 1°, 2° or 5°. Among equally good
+  ones, the least turn wins, and then the shortest shift.
+- A pattern is in the plan from the moment it appears, so quitting keeps it. Once it's kept, its
+  pointings move one at a time.
+- Where a pixel spans several cells, it has a warm color if any target cell in it is short.
+- Undo covers the plan and the choice of filter, back to the start of this run. A run of moves and
+  turns is one change.
+- The plan is saved within half a second of a change, and at the end. If that last save fails, the
+  plan is printed, and the exit code is 1.
+- A plan is refused, and left alone, if it's damaged, was made for another center, or uses a filter
+  that the field no longer has.
+- Only one copy of the program may have a folder open.
+- An export lists the pointings of every filter, and replaces the last one. With no pointings,
+  nothing is written.
