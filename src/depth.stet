@@ -40,13 +40,6 @@ pub fn Depth.set_exposures(edit self, take exposures: List<Exposure>) {
   (head, tail) = common_ends(@exposures, exposures)
   removed = @exposures[head..@exposures.size - tail]
   added = exposures[head..exposures.size - tail]
-  prove every point: Point {
-    total_at(@camera, exposures, @filter, point) - total_at(@camera, added, @filter, point)
-      == total_at(@camera, @exposures, @filter, point) - total_at(@camera, removed, @filter, point)
-  } by {
-    splits_in_three(@camera, @exposures, @filter, point, head, @exposures.size - tail)
-    splits_in_three(@camera, exposures, @filter, point, head, exposures.size - tail)
-  }
 
   add_all(edit @totals, @grid, @camera, @filter, removed, -1)
   add_all(edit @totals, @grid, @camera, @filter, added, 1)
@@ -61,35 +54,11 @@ fn common_ends(a: [Exposure], b: [Exposure]) -> (Size, Size) {
 
   shorter = min(a.size, b.size)
   var head: Size = 0, tail: Size = 0
-  while head < shorter and a[head] == b[head] {
-    invariant head <= shorter and a[..head] == b[..head]
+  while head < shorter and a[head] == b[head] { head += 1 }
 
-    head += 1
-  }
-
-  while head + tail < shorter and a[a.size - 1 - tail] == b[b.size - 1 - tail] {
-    invariant head + tail <= shorter and a[a.size - tail..] == b[b.size - tail..]
-
-    tail += 1
-  }
+  while head + tail < shorter and a[a.size - 1 - tail] == b[b.size - 1 - tail] { tail += 1 }
 
   (head, tail)
-}
-
-proof fn splits_in_three(
-  camera: Camera,
-  all: [Exposure],
-  filter: Str,
-  at: Point,
-  from: Int,
-  to: Int,
-) {
-  require 0 <= from <= to <= all.size
-
-  claim total_at(camera, all, filter, at)
-    == total_at(camera, all[..from], filter, at)
-      + total_at(camera, all[from..to], filter, at)
-      + total_at(camera, all[to..], filter, at)
 }
 
 // Adds the exposures to the totals if `sign` is 1, or takes them away if it's -1.

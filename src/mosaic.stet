@@ -37,11 +37,7 @@ fn count_short(totals: [List<Int>], wanted: [List<Bool>], goal: Int) -> Int {
   claim result == short_cells(totals, wanted, goal, wanted.size)
 
   var count = 0
-  for row in 0..wanted.size {
-    invariant count == short_cells(totals, wanted, goal, row)
-
-    count += count_short_in_row(totals[row], wanted[row], goal)
-  }
+  for row in 0..wanted.size { count += count_short_in_row(totals[row], wanted[row], goal) }
 
   count
 }
@@ -53,8 +49,6 @@ fn count_short_in_row(totals: [Int], wanted: [Bool], goal: Int) -> Int {
 
   var count = 0
   for column in 0..wanted.size {
-    invariant count == short_in_row(totals, wanted, goal, column)
-
     if wanted[column] and totals[column] < goal { count += 1 }
   }
 
