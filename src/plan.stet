@@ -28,6 +28,9 @@ pub fn Plan.new(given: Field) -> Plan { Plan { filter: given.filters[0] } }
 pub fn Plan.goal(self, given: Field) -> Goal { @goals.get(@filter) else given.goal }
 
 pub fn Plan.rejects(self, past: Archived) -> Bool {
+  // What the archive rejects only counts if she has restored it herself.
+  claim if past.exposure.is_rejected and not result { @verdicts.get(past.id) == some(false) }
+
   @verdicts.get(past.id) else past.exposure.is_rejected
 }
 
