@@ -46,4 +46,6 @@
   that the field no longer has.
 - Only one copy of the program may have a folder open.
 - An export lists the pointings of every filter, and replaces the last one. With no pointings,
-  nothing is written.
+  nothing is written. The plan is saved first.
+- A save or an export follows a link within the folder, but is refused if it would land on
+  exposures.csv or field.json. So is an export that would land on plan.json.

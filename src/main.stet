@@ -16,6 +16,10 @@ import ./plan_files
 import ./sky_map
 import ./view
 
+// `folder.write` is the only way to change a file, and it keeps clear of the archive.
+claim never uses files except [files.read, io.lock, io.save]
+claim never uses io.save except [folder.write]
+
 // Plans the pointings that bring a patch of sky to even depth. FOLDER holds field.json and
 // exposures.csv, and the plan is kept beside them.
 data Options { folder: cli.File }
@@ -50,14 +54,20 @@ fn autosave(path: Path, edit state: State) {
   }
 }
 
-fn export_pointings(path: Path, edit state: App) {
-  count = state.plan().pointings.size
-  if count == 0 { return state.say("There are no pointings to export.") }
-  folder.export_pointings(path, state.mosaic().field.value, state.plan()) catch e {
-    return state.say("Not exported: {e.message}")
+fn export_pointings(path: Path, edit state: State) {
+  count = state.app.plan().pointings.size
+  if count == 0 { return state.app.say("There are no pointings to export.") }
+
+  // A link between plan.json and pointings.csv can only be noticed once one of them exists.
+  if state.is_unsaved() {
+    save(path, edit state) catch e { state.save_problem = e.message }
   }
 
-  state.say("Exported {count.with_noun("pointing", "pointings")} to pointings.csv.")
+  folder.export_pointings(path, state.app.mosaic().field.value, state.app.plan()) catch e {
+    return state.app.say("Not exported: {e.message}")
+  }
+
+  state.app.say("Exported {count.with_noun("pointing", "pointings")} to pointings.csv.")
 }
 
 // Takes over the terminal, runs the view until it ends, and then puts the terminal back.
@@ -68,7 +78,7 @@ fn run_on_screen(path: Path, edit state: State) -> ui.Ending {
   (ending, received) = terminal.full_screen(time_to_stop, screen => with ScreenIo = screen.io() {
     ui.run(edit state, options, (edit draft, edit provider) => with ui.View = edit provider {
       view.show(edit draft.app, rendering)
-      if keys.is_export_pressed(draft.app) { export_pointings(path, edit draft.app) }
+      if keys.is_export_pressed(draft.app) { export_pointings(path, edit draft) }
       autosave(path, edit draft)
     })
   }) catch e {

@@ -1,4 +1,6 @@
 // These tests run the real main on a simulated machine, where waiting takes no time.
+import file_details
+import io
 import tasks
 import extra/tui
 import server/scenarios {
@@ -139,5 +141,61 @@ test "e exports the pointings of every filter" with scenarios {
     main_host().edit_disk(disk => disk.free_bytes = 0)
     press(program, "e", "Not exported")
     program.signal(:kill)
+  })
+}
+
+// Makes `name` a symbolic link to `target`, both in the field's folder.
+fn link(name: Str, target: Str) {
+  io.remove("sky/{name}")
+  file_details.make_symlink(system.any_path(target), "sky/{name}")
+}
+
+fn expect_inputs_untouched() {
+  expect io.read_text("sky/exposures.csv") == exposures_csv
+  expect io.read_text("sky/field.json") == field_json
+}
+
+test "an export never replaces the archive, the field or the plan, whichever is the link"
+    with scenarios {
+  kept = each("exposures.csv", "field.json", "plan.json")
+  is_export_the_link = each(true, false)
+  with_field(() => {
+    if is_export_the_link {
+      link("pointings.csv", kept)
+    } else {
+      if read_file("sky/{kept}") is some(text) { write_file("sky/pointings.csv", text) }
+      link(kept, "pointings.csv")
+    }
+
+    program = start()
+    press(program, " e", "Not exported: pointings.csv is the same file as {kept}")
+    quit(program)
+    expect_inputs_untouched()
+
+    again = start()
+    expect screen(again).contains("1 pointing,")
+    quit(again)
+  })
+}
+
+test "a plan is never saved over the archive or the field" with scenarios {
+  kept = each("exposures.csv", "field.json")
+  with_field(() => {
+    program = start()
+    link("plan.json", kept)
+    press(program, " ", "Not saved: plan.json is the same file as {kept}")
+    program.type_text("q")
+    expect program.wait_for_exit(5s) == 1 and program.terminal_output().contains(`"pointings":[{`)
+    expect_inputs_untouched()
+  })
+}
+
+test "an export still follows a link to a file of its own" with scenarios {
+  with_field(() => {
+    link("pointings.csv", "tonight.csv")
+    program = start()
+    press(program, " e", "Exported 1 pointing")
+    expect io.read_text("sky/tonight.csv").starts_with("id,ra,dec")
+    quit(program)
   })
 }

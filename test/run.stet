@@ -1,6 +1,7 @@
 // Plans a night with the built program, PROGRAM, first on the demo field and then on a field of the
 // largest size.
 import exec
+import file_details
 import io
 import net
 import settings
@@ -60,6 +61,17 @@ fn plan_the_demo() {
   play([("", "5 pointings")])
 }
 
+// An export once replaced the archive through a link like this one.
+fn export_over_the_archive() {
+  io.remove("sky/pointings.csv")
+  file_details.make_symlink("exposures.csv", "sky/pointings.csv")
+  play([
+    ("", "Fornax core"),
+    (" e", "Not exported: pointings.csv is the same file as exposures.csv"),
+  ])
+  if io.read("sky/exposures.csv") != demo_exposures { panic("the archive was changed") }
+}
+
 // 2000 by 2000 cells, a camera of 196 detectors that nearly fills them, and 200 exposures.
 fn plan_the_largest_field() {
   detectors = List.filled_by(196, i => {
@@ -94,5 +106,6 @@ fn plan_the_largest_field() {
 fn main() {
   io.make_folders("sky")
   plan_the_demo()
+  export_over_the_archive()
   plan_the_largest_field()
 }
