@@ -275,6 +275,8 @@ pub fn App.suggest(edit self) {
 
 // The selection is dropped, so that the next suggestion looks at every pointing again.
 pub fn App.accept_nudge(edit self) {
+  claim old @planner.offer is some(offered) and identical(@planner.mosaic, offered.after)
+
   before = @mosaic().short_count
   @planner.accept()
   @select(none)

@@ -23,11 +23,24 @@ fn Move.applied(self, grid: Grid, pose: Pose) -> Pose {
 // `after` is the mosaic once the pointing at `index` has made the move.
 pub data Nudge { index: Size, move: Move, after: Mosaic }
 
-// A nudge helps if it gives just one pointing another pose, and then fewer target cells are short.
+// Whether the move takes a pointing from one pose to the other.
+pub spec fn leads(move: Move, grid: Grid, from: Pose, to: Pose) -> Bool {
+  from.center.east - to.center.east == move.columns * grid.cell_arcseconds * 1000
+    and from.center.north - to.center.north == move.rows * grid.cell_arcseconds * 1000
+    and to.angle == (from.angle + move.degrees * 1000).floor_mod(360_000)
+}
+
+// A nudge helps if just one pointing makes its move, and then fewer target cells are short.
 pub spec fn helps(offer: Nudge, now: Mosaic) -> Bool {
   offer.after.short_count < now.short_count
     and identical(offer.after.field, now.field)
     and offer.after.plan.differs_by_pose(now.plan, offer.index)
+    and leads(
+      offer.move,
+      now.field.grid,
+      now.plan.pointings[offer.index].pose,
+      offer.after.plan.pointings[offer.index].pose,
+    )
 }
 
 // Returns the best nudge for any of the pointings at these indexes, or none if none would help.

@@ -47,14 +47,25 @@ fn Planner.show(edit self, take chosen: Plan) {
   @mosaic.set_plan(chosen)
 }
 
-pub fn Planner.suggest(edit self, indexes: [Size]) { @offer = nudge.suggest(@mosaic, indexes) }
+pub fn Planner.suggest(edit self, indexes: [Size]) {
+  claim identical(self, Planner { ..old self, offer: @offer })
 
-pub fn Planner.decline(edit self) { @offer = none }
+  @offer = nudge.suggest(@mosaic, indexes)
+}
+
+pub fn Planner.decline(edit self) {
+  claim identical(self, Planner { ..old self, offer: none })
+
+  @offer = none
+}
 
 pub fn Planner.accept(edit self) {
   require @offer is not none
 
   claim @mosaic.short_count < old @mosaic.short_count
+
+  // She gets the very plan that was offered, with the depth and the count that went with it.
+  claim old @offer is some(offered) and identical(@mosaic, offered.after)
 
   offered = @offer.take() else panic("an offer is required")
   @past.push(Frozen.of(@mosaic.plan))

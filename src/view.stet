@@ -3,7 +3,7 @@ import extra/term_ui as ui
 import extra/tui { Run, Style }
 import ./app { App }
 import ./keys
-import ./nudge { Nudge }
+import ./offer_text
 import ./sidebar
 import ./sky_map { Mark, Overlay, Rendering }
 
@@ -27,7 +27,8 @@ pub fn show(edit state: App, rendering: Rendering) {
 
 fn prompt_of(state: App) -> Text {
   match state.mode {
-    :planning if state.planner.offer is some(offered) => describe(offered, state)
+    :planning if state.planner.offer is some(offered) =>
+      offer_text.describe(offered, state.mosaic())
     :planning if state.plan().outline.is_empty() => "Press t to outline a target."
     :planning | :reading_help => ""
     :outlining(corners) => "Outlining the target, with {corners.size.with_noun("corner", "corners")} so far. Two make a box."
@@ -38,22 +39,6 @@ fn prompt_of(state: App) -> Text {
     :browsing(_) => describe_archived(state)
     :asking(question, typed) => "{question.prompt}, in seconds: {typed}_"
   }
-}
-
-// The counts come first, since a narrow screen cuts off the end.
-fn describe(offered: Nudge, state: App) -> Text {
-  (move, cell) = (offered.move, state.grid().cell_arcseconds)
-  var parts = List<Text>()
-  if move.columns != 0 {
-    parts.push("{move.columns.abs() * cell}\" {if move.columns < 0 { "east" } else { "west" }}")
-  }
-
-  if move.rows != 0 {
-    parts.push("{move.rows.abs() * cell}\" {if move.rows < 0 { "north" } else { "south" }}")
-  }
-
-  if move.degrees != 0 { parts.push("turn {move.degrees}°") }
-  "Short cells {state.mosaic().short_count} → {offered.after.short_count} by nudging No. {offered.index + 1}: {parts.join(", ")}"
 }
 
 fn describe_archived(state: App) -> Text {
