@@ -305,6 +305,10 @@ pub fn App.browsed(self) -> Archived? {
 }
 
 pub fn App.toggle_rejection(edit self) {
+  claim old @browsed() is some(past)
+    and @plan().rejects(past) != (old @plan()).rejects(past)
+    and @plan().differs_by_verdict(old @plan(), past.id)
+
   past = @browsed() else panic("the archive is being browsed")
   @change(@plan().with_verdict(past, not @plan().rejects(past)))
 }

@@ -14,6 +14,13 @@ pub type PlannedSeconds = camera.Seconds where it >= 1
 
 pub data Archived { id: Text, exposure: Exposure }
 
+// A verdict names its exposure by id, so it would also fall on any other with that id.
+pub spec fn has_unique_ids(archive: [Archived]) -> Bool {
+  every i in 0..archive.size {
+    every j in 0..i { archive[i].id != archive[j].id }
+  }
+}
+
 pub data Field {
   name: Text,
   center: sky.Center,

@@ -116,6 +116,8 @@ data Row is csv.Csv {
 
 // Returns the field with these exposures as its archive, and any new filters that they use.
 pub fn with_archive(take given: Field, text: Str) -> Field {
+  claim if succeeds { field.has_unique_ids(result.archive) }
+
   rows = csv.decode<Row>(text, ',', csv.RecordOptions { trim_cells: true }) catch e {
     fail Invalid {
       reason: match e {
@@ -127,6 +129,8 @@ pub fn with_archive(take given: Field, text: Str) -> Field {
 
   var ids = Set<Text>(), filters = copy given.filters, archive = List<Archived>()
   for row in rows {
+    invariant field.has_unique_ids(archive) and every past in archive { ids.has(past.id) }
+
     if ids.has(row.id) { fail Invalid { reason: "exposure {row.id} is listed twice" } }
     ids.add(row.id)
     filters.push_unique(row.filter)

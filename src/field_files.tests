@@ -23,6 +23,20 @@ test "columns may come in any order, among others" {
   expect read.failed_detectors == ["E", "W"] and read.is_rejected and read.pose.angle == 269_500
 }
 
+test "every spelling of yes and no is read as what it says" {
+  for (word, is_rejected) in [
+    ("Yes", true),
+    ("true", true),
+    ("1", true),
+    ("NO", false),
+    ("false", false),
+    ("0", false),
+  ] {
+    archive = with_archive(small_field(), "{header}\na,0,-60,0,r,1,{word},").archive
+    expect archive[0].exposure.is_rejected == is_rejected
+  }
+}
+
 test "an archive may be empty" {
   expect with_archive(small_field(), header).archive.is_empty()
 }

@@ -23,7 +23,11 @@ pub data Plan {
   verdicts: Map<Text, Bool> = Map(),
 }
 
-pub fn Plan.new(given: Field) -> Plan { Plan { filter: given.filters[0] } }
+pub fn Plan.new(given: Field) -> Plan {
+  claim result.verdicts.is_empty()
+
+  Plan { filter: given.filters[0] }
+}
 
 pub fn Plan.goal(self, given: Field) -> Goal { @goals.get(@filter) else given.goal }
 
@@ -31,12 +35,28 @@ pub fn Plan.rejects(self, past: Archived) -> Bool {
   // What the archive rejects only counts if she has restored it herself.
   claim if past.exposure.is_rejected and not result { @verdicts.get(past.id) == some(false) }
 
+  // Her verdict stands if she gave one, and otherwise the archive's does, either way.
+  claim if @verdicts.has(past.id) {
+    result == @verdicts[past.id]
+  } else {
+    result == past.exposure.is_rejected
+  }
+
   @verdicts.get(past.id) else past.exposure.is_rejected
+}
+
+// Whether this is the other plan with, at most, another verdict on the exposure with this id.
+pub spec fn Plan.differs_by_verdict(self, other: Plan, id: Text) -> Bool {
+  identical(self, Plan { ..other, verdicts: @verdicts }) and every rest: Text {
+    rest == id or @verdicts.get(rest) == other.verdicts.get(rest)
+  }
 }
 
 // A verdict that agrees with the archive isn't kept, so the archive can still change its mind.
 pub fn Plan.with_verdict(self, past: Archived, is_rejected: Bool) -> Plan {
   claim result.rejects(past) == is_rejected
+  claim result.verdicts.has(past.id) == (is_rejected != past.exposure.is_rejected)
+  claim result.differs_by_verdict(self, past.id)
 
   var verdicts = copy @verdicts
   if is_rejected == past.exposure.is_rejected {
@@ -62,6 +82,21 @@ pub fn Plan.exposures(self, archive: [Archived]) -> List<Exposure> {
 
   past = archive.map(each => Exposure { ..each.exposure, is_rejected: @rejects(each) })
   past + @pointings.map(new => new.exposure())
+}
+
+// A verdict on one exposure changes nothing about any other, archived or planned.
+pub proof fn verdict_spares_the_rest(
+  chosen: Plan,
+  archive: [Archived],
+  index: Size,
+  is_rejected: Bool,
+) {
+  require index < archive.size, field.has_unique_ids(archive)
+
+  spec before = chosen.exposures(archive)
+  spec after = chosen.with_verdict(archive[index], is_rejected).exposures(archive)
+  claim after.size == before.size and after[index] == Exposure { ..before[index], is_rejected }
+  claim every other in 0..before.size { other == index or after[other] == before[other] }
 }
 
 // Whether this is the other plan with, at most, another pose for the pointing at `index`.

@@ -245,6 +245,19 @@ test "the archive's exposures in this filter can be rejected and restored" {
   expect after(each("axx", "ax{escape}u")).state.plan() == small_plan()
 }
 
+test "a verdict falls on the highlighted exposure alone" {
+  (typed, id, is_rejected) = each(
+    ("ax", "good", true),
+    ("a{down}x", "cloudy", false),
+    ("ax{down}x{up}x", "cloudy", false),
+    ("fax{escape}f", "green", true),
+  )
+  start = small_plan([pointing(pose(0, 0))])
+  var bench = Bench.new(start)
+  bench.press(typed)
+  expect bench.state.plan() == Plan { ..start, verdicts: Map.of_pairs([(Text(id), is_rejected)]) }
+}
+
 test "the help fits on the screen, and holds the keys until it's closed" {
   expect after("?").screen.contains("North is up") and not after("?").screen.contains("…")
   expect poses_after("? ").is_empty() and poses_after("?{escape} ").size == 1
