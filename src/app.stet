@@ -175,6 +175,16 @@ pub fn App.ask(edit self, question: Question) { @mode = :asking(question, "") }
 
 // An answer that's refused is kept, to be corrected.
 pub fn App.answer(edit self, question: Question, typed: Str) {
+  // A goal is set for the selected filter alone, and one that's refused changes nothing.
+  claim if question is :goal {
+    if typed.to_int() is some(seconds) and 1 <= seconds <= 1_000_000_000 {
+      @plan().goal(@mosaic().field.value) == seconds
+        and (identical(@plan(), old @plan()) or @plan().sets_goal(old @plan(), seconds))
+    } else {
+      identical(@plan(), old @plan())
+    }
+  }
+
   refusal = "Type whole seconds, from 1 to {question.most}."
   seconds = typed.to_int() else return @say(refusal)
   if not 1 <= seconds <= question.most { return @say(refusal) }
@@ -216,6 +226,13 @@ pub fn App.draft_outline(self) -> List<Point> {
 }
 
 pub fn App.close_outline(edit self) {
+  // The target becomes the outline that was on the screen, and nothing else changes.
+  spec drawn = old @draft_outline()
+  claim identical(
+    @plan(),
+    if drawn.size < 2 { old @plan() } else { Plan { ..old @plan(), outline: drawn } },
+  )
+
   outline = @draft_outline()
   if outline.size < 2 {
     return @say("Space puts a corner. Two make a box, and more a polygon.")

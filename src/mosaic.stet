@@ -80,7 +80,11 @@ pub fn Mosaic.set_plan(edit self, take chosen: Plan) {
   @plan = chosen
 }
 
-pub fn Mosaic.goal(self) -> field.Goal { @plan.goal(@field.value) }
+pub fn Mosaic.goal(self) -> field.Goal {
+  claim result == goal_in(self)
+
+  @plan.goal(@field.value)
+}
 
 pub fn Mosaic.target_size(self) -> Int { @target.sum(row => row.count(is_wanted => is_wanted)) }
 
@@ -94,4 +98,57 @@ pub proof fn totals_are_exact(shown: Mosaic, column: Int, row: Int) {
     shown.plan.filter,
     shown.field.grid.center_of(column, row),
   )
+}
+
+spec fn goal_in(shown: Mosaic) -> Int {
+  if shown.plan.goals.get(shown.plan.filter) is some(own) { own } else { shown.field.goal }
+}
+
+// Whether a cell is short, from the plan and the field alone: the outline encloses its center, and
+// the selected filter has less time there than that filter's goal.
+spec fn is_short(shown: Mosaic, exposures: [camera.Exposure], column: Int, row: Int) -> Bool {
+  if not (0 <= column < shown.field.grid.columns and 0 <= row < shown.field.grid.rows) {
+    return false
+  }
+
+  center = shown.field.grid.center_of(column, row)
+  target.is_inside(shown.plan.outline, center)
+    and camera.total_at(shown.field.camera, exposures, shown.plan.filter, center) < goal_in(shown)
+}
+
+// The count is exact for the outline, the goal and the exposures as they are now.
+pub proof fn short_count_is_exact(shown: Mosaic) {
+  spec exposures = shown.plan.exposures(shown.field.archive)
+  claim shown.short_count == short_above(shown, exposures, shown.field.grid.rows)
+
+  rows_agree(shown, shown.field.grid.rows)
+}
+
+spec fn short_above(shown: Mosaic, exposures: [camera.Exposure], rows: Int) -> Int {
+  range_list(0, rows).sum(row => short_left_of(shown, exposures, shown.field.grid.columns, row))
+}
+
+spec fn short_left_of(shown: Mosaic, exposures: [camera.Exposure], columns: Int, row: Int) -> Int {
+  range_list(0, columns).count(column => is_short(shown, exposures, column, row))
+}
+
+proof fn rows_agree(shown: Mosaic, rows: Int) {
+  require 0 <= rows <= shown.field.grid.rows
+
+  claim short_cells(shown.depth.totals, shown.target, goal_in(shown), rows)
+    == short_above(shown, shown.depth.exposures, rows)
+
+  if rows > 0 {
+    rows_agree(shown, rows - 1)
+    columns_agree(shown, shown.field.grid.columns, rows - 1)
+  }
+}
+
+proof fn columns_agree(shown: Mosaic, columns: Int, row: Int) {
+  require 0 <= columns <= shown.field.grid.columns, 0 <= row < shown.field.grid.rows
+
+  claim short_in_row(shown.depth.totals[row], shown.target[row], goal_in(shown), columns)
+    == short_left_of(shown, shown.depth.exposures, columns, row)
+
+  if columns > 0 { columns_agree(shown, columns - 1, row) }
 }

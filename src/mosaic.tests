@@ -24,6 +24,11 @@ test "each filter has its own exposures and its own goal" {
   expect short_after(Plan { ..small_plan(), filter: "g", goals: Map.of_pairs([("g", 40)]) }) == 4
 }
 
+test "another filter's goal doesn't count" {
+  expect short_after(Plan { ..small_plan(), goals: Map.of_pairs([("g", 1000)]) }) == 4
+  expect short_after(Plan { ..small_plan(), filter: "g", goals: Map.of_pairs([("r", 40)]) }) == 18
+}
+
 test "her verdict overrules the archive's, either way" {
   expect short_after(Plan { ..small_plan(), verdicts: Map.of_pairs([("good", true)]) }) == 18
   expect short_after(Plan { ..small_plan(), verdicts: Map.of_pairs([("cloudy", false)]) }) == 0

@@ -29,7 +29,20 @@ pub fn Plan.new(given: Field) -> Plan {
   Plan { filter: given.filters[0] }
 }
 
-pub fn Plan.goal(self, given: Field) -> Goal { @goals.get(@filter) else given.goal }
+pub fn Plan.goal(self, given: Field) -> Goal {
+  // The goal is the one that she set for the selected filter, or the field's if she set none.
+  claim result == if @goals.has(@filter) { @goals[@filter] } else { given.goal }
+
+  @goals.get(@filter) else given.goal
+}
+
+// Whether this is the other plan with this goal for the selected filter, and for no other.
+pub spec fn Plan.sets_goal(self, other: Plan, seconds: Int) -> Bool {
+  identical(self, Plan { ..other, goals: @goals })
+    and @goals.has(@filter)
+    and @goals[@filter] == seconds
+    and every rest: Text { rest == @filter or @goals.get(rest) == other.goals.get(rest) }
+}
 
 pub fn Plan.rejects(self, past: Archived) -> Bool {
   // What the archive rejects only counts if she has restored it herself.

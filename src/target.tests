@@ -55,3 +55,28 @@ test "a triangle encloses the points that are on one side of all its edges" (
     }
   }
 }
+
+test "a ray through a corner, or along an edge, is counted once" {
+  expect picture([point(0, 20), point(-30, 0), point(0, -20), point(30, 0)]) == """
+    ...........
+    .....#.....
+    ....###....
+    ..#######..
+    ....###....
+    .....#.....
+    ...........
+    """
+}
+
+// Where the count of crossings is odd doesn't depend on which way the ray goes.
+test "any outline encloses the same cells when it's reversed, mirrored or begun elsewhere" (
+  corners: [(Near, Near); 6],
+) {
+  outline = corners.map(((east, north)) => point(east * 10, north * 10))
+  drawn = cells(small_grid, outline)
+  expect cells(small_grid, outline.reversed()) == drawn
+  expect cells(small_grid, outline[2..] + outline[..2]) == drawn
+
+  mirrored = corners.map(((east, north)) => point(-east * 10, -north * 10))
+  expect cells(small_grid, mirrored).reversed().map(row => row.reversed()) == drawn
+}
