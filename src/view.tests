@@ -262,3 +262,52 @@ test "the help fits on the screen, and holds the keys until it's closed" {
   expect after("?").screen.contains("North is up") and not after("?").screen.contains("…")
   expect poses_after("? ").is_empty() and poses_after("?{escape} ").size == 1
 }
+
+// The history here is a plain list of every plan that was on the screen between changes.
+test "undo and redo walk through exactly the plans that there were" (choices: [u8; 25]) {
+  set_time_limit(120s)
+  changes = [
+    " {escape}",
+    "\thhr{escape}",
+    "\tx",
+    "f",
+    "g40\r",
+    "g250\r",
+    "\ts30\r{escape}",
+    "t hhj\r",
+    "ax{escape}",
+    "pp]lr\r",
+    "n\r",
+  ]
+
+  var bench = after(""), plans: List<Plan> = [small_plan()], at = 0
+  for choice in choices {
+    match choice % 4 {
+      0 => {
+        bench.press("u")
+        at = max(at - 1, 0)
+      }
+      1 => {
+        bench.press("U")
+        at = min(at + 1, plans.size - 1)
+      }
+      else => {
+        bench.press(changes[choice / 4 % changes.size])
+        if bench.state.planner.past.size > at {
+          at += 1
+          plans = plans[..at] + [copy bench.state.plan()]
+        }
+      }
+    }
+
+    expect bench.state.plan() == plans[at] and bench.state.mode is :planning
+  }
+
+  for earlier in reverse plans[..at] {
+    bench.press("u")
+    expect bench.state.mosaic() == App.new(small_field(), copy earlier).mosaic()
+  }
+
+  bench.press("u")
+  expect bench.screen.contains("nothing to undo") and bench.state.plan() == small_plan()
+}
