@@ -28,21 +28,48 @@ pub type Mode =
 // A pattern that's still being placed. Its pointings are already in the plan, from `first` on.
 pub data Stamp { around: Pose, first: Size }
 
-pub data App {
-  mode: Mode = :planning,
-  planner: Planner,
-  cursor: Cell,
-  zoom: Int = 1,
+pub type App {
+  pub readonly mode: Mode = :planning,
+  pub readonly planner: Planner,
+  pub readonly cursor: Cell,
+  pub readonly zoom: Int = 1,
   // A pointing in the selected filter, which the arrows move in place of the cursor.
-  selected: Size? = none,
+  pub readonly selected: Size? = none,
   // The length of the next pointing to be stamped.
-  seconds: PlannedSeconds,
-  dither: Dither = Dither {},
+  pub readonly seconds: PlannedSeconds,
+  pub readonly dither: Dither = Dither {},
   // True during a run of moves and turns, which is undone as one change.
-  is_adjusting: Bool = false,
+  pub readonly is_adjusting: Bool = false,
   // Shown until the next key.
-  notice: Text = "",
+  pub readonly notice: Text = "",
 }
+  // From when a pattern appears until it's kept or canceled, whatever is done to it, the plan from
+  // before it is the next to be brought back.
+  claim every pub method {
+    if @mode is :dithering(_) {
+      if old @mode is :dithering(_) {
+        identical(@planner.past, old @planner.past)
+      } else {
+        @planner.follows(old @planner)
+      }
+    }
+  }
+  // Every change can be undone, alone or with the run of moves or the pattern that it belongs to.
+  claim every pub method except [undo, redo, cancel_pattern] {
+    @planner.follows(old @planner)
+      or (identical(@planner.past, old @planner.past)
+        and (identical(@plan(), old @plan()) or old @is_adjusting or old @mode is :dithering(_)))
+  }
+  // A run of moves starts with a change of its own, and doesn't outlast any other, or an undo.
+  claim every pub method {
+    if @is_adjusting {
+      if old @is_adjusting {
+        identical(@planner.past, old @planner.past)
+      } else {
+        @planner.follows(old @planner)
+      }
+    }
+  }
 
 pub fn App.new(take given: Field, take chosen: Plan) -> App {
   cursor = Cell { column: given.grid.columns / 2, row: given.grid.rows / 2 }
@@ -102,6 +129,11 @@ pub fn App.select_next(edit self, step: Int) {
   @select(shown[(place + step).floor_mod(shown.size)])
 }
 
+// Goes back to planning, and leaves the plan as it is.
+pub fn App.leave_mode(edit self) { @mode = :planning }
+
+pub fn App.show_help(edit self) { @mode = :reading_help }
+
 pub fn App.say(edit self, message: Str) { @notice = message }
 
 fn App.change(edit self, take chosen: Plan) {
@@ -115,6 +147,8 @@ fn App.new_pointing(self, pose: Pose) -> Pointing {
 
 // Stamps a footprint at the cursor, or a copy of the selected pointing.
 pub fn App.stamp(edit self) {
+  proved require @mode is :planning
+
   new = if @selected is some(index) { @plan().pointings[index] } else { @new_pointing(@aim()) }
   @change(Plan { ..@plan(), pointings: @plan().pointings + [new] })
   @select(@plan().pointings.size - 1)
@@ -123,6 +157,8 @@ pub fn App.stamp(edit self) {
 const none_selected = "No pointing is selected. Space stamps one, and Tab selects one."
 
 pub fn App.delete(edit self) {
+  proved require @mode is :planning
+
   index = @selected else return @say(none_selected)
   var pointings = copy @plan().pointings
   _ = pointings.remove(index)
@@ -154,16 +190,37 @@ fn App.adjust(edit self, pose: Pose) {
 
 // The selection is dropped, since its place in the list may hold another pointing afterward.
 pub fn App.undo(edit self) {
+  proved require @mode is :planning
+
+  claim if (old @planner.past).is_empty() {
+    identical(@planner, old @planner)
+  } else {
+    @planner.precedes(old @planner)
+  }
+
   @select(none)
   if not @planner.undo() { @say("There's nothing to undo.") }
 }
 
 pub fn App.redo(edit self) {
+  proved require @mode is :planning
+
+  claim if (old @planner.undone).is_empty() {
+    identical(@planner, old @planner)
+  } else {
+    (old @planner).precedes(@planner)
+  }
+
   @select(none)
   if not @planner.redo() { @say("There's nothing to redo.") }
 }
 
 pub fn App.next_filter(edit self) {
+  proved require @mode is :planning
+
+  // Each filter keeps its goal, and they share the target.
+  claim identical(@plan(), Plan { ..old @plan(), filter: @plan().filter })
+
   filters = copy @mosaic().field.filters
   next = if filters.find(@plan().filter) is some(place) { (place + 1) % filters.size } else { 0 }
   if filters[next] == @plan().filter { return @say("There's only one filter.") }
@@ -171,7 +228,7 @@ pub fn App.next_filter(edit self) {
   @change(Plan { ..@plan(), filter: filters[next] })
 }
 
-pub fn App.ask(edit self, question: Question) { @mode = :asking(question, "") }
+pub fn App.ask(edit self, question: Question, typed: Str = "") { @mode = :asking(question, typed) }
 
 // An answer that's refused is kept, to be corrected.
 pub fn App.answer(edit self, question: Question, typed: Str) {
@@ -267,6 +324,8 @@ fn App.place_pattern(edit self, around: Pose, shape: Dither) {
 }
 
 pub fn App.cancel_pattern(edit self) {
+  claim (old @planner.past).is_empty() or @planner.precedes(old @planner)
+
   @mode = :planning
   @undo()
 }
@@ -292,6 +351,8 @@ pub fn App.suggest(edit self) {
 
 // The selection is dropped, so that the next suggestion looks at every pointing again.
 pub fn App.accept_nudge(edit self) {
+  proved require @mode is :planning
+
   claim old @planner.offer is some(offered) and identical(@planner.mosaic, offered.after)
 
   before = @mosaic().short_count
@@ -299,6 +360,8 @@ pub fn App.accept_nudge(edit self) {
   @select(none)
   @say("Nudged. Short cells fell from {before} to {@mosaic().short_count}.")
 }
+
+pub fn App.decline_nudge(edit self) { @planner.decline() }
 
 // The archive's exposures in the selected filter, by their indexes.
 pub fn App.archive_in_filter(self) -> List<Size> {
@@ -316,6 +379,8 @@ pub fn App.browse(edit self) {
   @mode = :browsing(0)
 }
 
+pub fn App.highlight(edit self, place: Size) { @mode = :browsing(place) }
+
 pub fn App.browsed(self) -> Archived? {
   :browsing(place) = @mode else return none
   @mosaic().field.archive[@archive_in_filter()[place]]
@@ -328,4 +393,34 @@ pub fn App.toggle_rejection(edit self) {
 
   past = @browsed() else panic("the archive is being browsed")
   @change(@plan().with_verdict(past, not @plan().rejects(past)))
+}
+
+// A pattern is stamped, changed in every way that it can be, and canceled. The plan and its history
+// are then exactly as they were. Nothing calls this: it's here to be proved.
+pub fn canceled_pattern_leaves_nothing(
+  take state: App,
+  steps: [(Int, Int, Int, Int)],
+) -> ProofOnly<Bool> {
+  require state.mode is :planning
+
+  claim result
+
+  spec before = state.planner
+  state.start_pattern()
+  if state.mode is :dithering(_) {
+    for (columns, rows, degrees, cells) in steps {
+      invariant state.mode is :dithering(_) and state.planner.follows(before)
+
+      state.move(columns, rows)
+      state.turn(degrees)
+      state.spread_pattern(cells)
+      state.next_pattern()
+    }
+
+    state.cancel_pattern()
+  }
+
+  proof_only(
+    identical(state.plan(), before.mosaic.plan) and identical(state.planner.past, before.past)
+  )
 }

@@ -39,6 +39,8 @@ pub fn is_export_pressed(state: App) -> Bool {
 }
 
 fn move_keys(edit state: App) {
+  claim if old state.mode is :planning { state.mode is :planning }
+
   for way in Direction.all {
     if ui.is_pressed(way.arrow) or pressed(way.letter) { state.move(way.columns, way.rows) }
     if ui.is_pressed(way.arrow, mods: :shift) or pressed(way.capital) {
@@ -48,6 +50,8 @@ fn move_keys(edit state: App) {
 }
 
 fn turn_keys(edit state: App) {
+  claim if old state.mode is :planning { state.mode is :planning }
+
   if pressed('r') { state.turn(1) }
   if pressed('R') { state.turn(-1) }
   if pressed('<') { state.turn(15) }
@@ -55,6 +59,8 @@ fn turn_keys(edit state: App) {
 }
 
 fn planning_keys(edit state: App) {
+  proved require state.mode is :planning
+
   move_keys(edit state)
   turn_keys(edit state)
   if pressed(' ') { state.stamp() }
@@ -71,18 +77,20 @@ fn planning_keys(edit state: App) {
   if pressed('p') { state.start_pattern() }
   if pressed('n') { state.suggest() }
   if pressed('a') { state.browse() }
-  if pressed('?') { state.mode = :reading_help }
+  if pressed('?') { state.show_help() }
 }
 
 // The list itself takes the arrows.
 fn browsing_keys(edit state: App) {
   if pressed('x') or pressed(' ') { state.toggle_rejection() }
-  if ui.is_pressed(:escape) or ui.is_pressed(:enter) or pressed('a') { state.mode = :planning }
+  if ui.is_pressed(:escape) or ui.is_pressed(:enter) or pressed('a') { state.leave_mode() }
 }
 
 fn offer_keys(edit state: App) {
+  proved require state.mode is :planning
+
   if ui.is_pressed(:enter) { state.accept_nudge() }
-  if ui.is_pressed(:escape) { state.planner.decline() }
+  if ui.is_pressed(:escape) { state.decline_nudge() }
 }
 
 fn dithering_keys(edit state: App) {
@@ -91,7 +99,7 @@ fn dithering_keys(edit state: App) {
   if pressed('p') { state.next_pattern() }
   if pressed('[') { state.spread_pattern(-1) }
   if pressed(']') { state.spread_pattern(1) }
-  if ui.is_pressed(:enter) or pressed(' ') { state.mode = :planning }
+  if ui.is_pressed(:enter) or pressed(' ') { state.leave_mode() }
   if ui.is_pressed(:escape) { state.cancel_pattern() }
 }
 
@@ -100,25 +108,25 @@ fn outlining_keys(edit state: App) {
   if pressed(' ') { state.add_corner() }
   if ui.is_pressed(:backspace) { state.remove_corner() }
   if ui.is_pressed(:enter) { state.close_outline() }
-  if ui.is_pressed(:escape) { state.mode = :planning }
+  if ui.is_pressed(:escape) { state.leave_mode() }
 }
 
 fn asking_keys(edit state: App, question: app.Question, typed: Str) {
   // Other characters are shown too, so that 1.5 is refused and isn't read as 15.
   ui.on_event(event => {
     :key(:char(letter), :plain) = event else return false
-    state.mode = :asking(question, "{typed}{letter}")
+    state.ask(question, "{typed}{letter}")
     true
   })
 
   if ui.is_pressed(:backspace) {
     var shorter = Text(typed)
     _ = shorter.pop()
-    state.mode = :asking(question, shorter)
+    state.ask(question, shorter)
   }
 
   if ui.is_pressed(:enter) { state.answer(question, typed) }
-  if ui.is_pressed(:escape) { state.mode = :planning }
+  if ui.is_pressed(:escape) { state.leave_mode() }
 }
 
 // The keys that matter most just now, and what each does.
@@ -188,7 +196,7 @@ fn help_dialog(edit state: App) {
     ui.label("")
     ui.label(" North is up and east is left. Warm colors are short of the goal.")
     if ui.is_pressed(:escape) or ui.is_pressed(:enter) or pressed('?') or pressed('q') {
-      state.mode = :planning
+      state.leave_mode()
     }
   })
 }

@@ -16,7 +16,7 @@ pub fn show(edit state: App, rendering: Rendering) {
     shortfall(state.mosaic())
     ui.separator()
     if state.mode is :browsing(place) {
-      state.mode = :browsing(archive_list(state, place))
+      state.highlight(archive_list(state, place))
       return
     }
 

@@ -136,6 +136,22 @@ test "a pattern is canceled or undone whole, and leaves earlier pointings" {
   expect poses_after(each(" hpp]l{escape}", " hpp]l\ru")) == [pose(10, 0)]
 }
 
+test "whatever is done to a pattern, canceling it brings back the plan and its history" (
+  choices: [u8; 8],
+) {
+  keys = ["h", "J", "r", ">", "p", "[", "]", "u", "U", "x", "f", "n", "\t"]
+  var bench = after(" hg70\rax{escape}\tk")
+  before = copy bench.state.planner
+  bench.press("p")
+  for choice in choices { bench.press(keys[choice % keys.size]) }
+  bench.press(escape)
+  expect bench.state.mosaic() == before.mosaic and bench.state.planner.past == before.past
+}
+
+test "redo brings back a canceled pattern, as it last was" {
+  expect poses_after("ppp[h{escape}U") == [pose(0, -10), pose(20, 10)]
+}
+
 test "a pattern that would leave the flat sky isn't stamped" {
   var bench = Bench.new(small_plan([pointing(pose(35_990, 0))]))
   bench.press("\tp")
