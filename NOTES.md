@@ -30,13 +30,15 @@
 - An exposure lasts 86,400 seconds at most, and a goal is 1 to 1,000,000,000 seconds.
 - Detectors may touch but not overlap, and lie within 5° of the camera's center along each axis.
 - An archive is refused whole if it repeats an id or names an unknown detector. A filter that only
-  the archive names is added to the list, and names are case-sensitive.
+  the archive names is added to the list, and names are case-sensitive. Spaces around a filter's name
+  are dropped, in field.json as in the archive.
 - A new pointing may leave the patch, but stays within 10° of its center along each axis. It uses
   every detector that field.json calls working.
 - A nudge shifts by up to 12 whole cells each way, and turns by 0°, 1°, 2° or 5°. Among equally good
   ones, the least turn wins, and then the shortest shift.
 - A pattern is in the plan from the moment it appears, so quitting keeps it. Once it's kept, its
-  pointings move one at a time.
+  pointings move one at a time. Canceling it is an undo, so redo brings it back, and no longer
+  brings back what was undone before it was stamped.
 - Where a pixel spans several cells, it has a warm color if any target cell in it is short.
 - Undo covers the plan and the choice of filter, back to the start of this run. A run of moves and
   turns is one change.

@@ -52,7 +52,9 @@ pub fn read_field(text: Str) -> Field {
     center: file.center,
     grid: Grid { columns: file.columns, rows: file.rows, cell_arcseconds: file.cell_arcseconds },
     camera: camera_of(file.detectors),
-    filters: Set.of(file.filters.map(name => Text(name))).keys(),
+    // The archive's cells are trimmed, so "r " would come back from the telescope as another
+    // filter.
+    filters: Set.of(file.filters.map(name => Text(name.trim()))).keys(),
     goal: file.goal_seconds,
     exposure_seconds: file.exposure_seconds,
     archive: [],

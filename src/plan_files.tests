@@ -1,3 +1,4 @@
+import ./camera
 import ./field_files
 import ./geometry { Point, Pose }
 import ./samples { pointing, pose, small_field, small_plan }
@@ -24,6 +25,13 @@ test "a plan that doesn't fit the field is refused" {
   }
 }
 
+// The exposures that an archive would hold once the export had been observed.
+fn observed(given: Field, chosen: Plan) -> List<camera.Exposure> {
+  lines = pointings_csv(given, chosen).lines()
+  rows = ["{lines[0]},rejected,failed_detectors"] + lines[1..].map(line => "{line},no,")
+  field_files.with_archive(copy given, rows.join("\n")).archive.map(past => past.exposure)
+}
+
 type InReach = Int where -36_000_000 <= it <= 36_000_000
 
 test "exported pointings come back through the archive exactly as planned" (
@@ -37,10 +45,15 @@ test "exported pointings come back through the archive exactly as planned" (
     seconds,
   }))
 
-  lines = pointings_csv(given, chosen).lines()
-  observed = ["{lines[0]},rejected,failed_detectors"] + lines[1..].map(line => "{line},no,")
-  archive = field_files.with_archive(given, observed.join("\n")).archive
-  expect archive.map(past => past.exposure) == chosen.exposures([])
+  expect observed(given, chosen) == chosen.exposures([])
+}
+
+test "a pointing comes back in its own filter, however field.json spells that" {
+  name = each("r ", " r", `\tr`, "r band", "=r", "ř")
+  given = field_files.read_field(samples.field_json.replace(`["r"]`, "[\"{name}\"]"))
+  new = plan.Pointing { ..pointing(pose(0, 0)), filter: given.filters[0] }
+  chosen = Plan { ..Plan.new(given), pointings: [new] }
+  expect observed(given, chosen) == chosen.exposures([])
 }
 
 test "a right ascension that rounds up to 360 is exported as 0" {
