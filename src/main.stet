@@ -38,6 +38,17 @@ data State { app: App, saved: Plan, save_problem: Text = "" }
 fn State.is_unsaved(self) -> Bool { @app.plan() != @saved or not @save_problem.is_empty() }
 
 fn save(path: Path, edit state: State) {
+  // A plan only counts as saved once that very plan has been written.
+  claim if succeeds {
+    last folder.save_plan(_, _, written) returned _
+      and identical(written, state.app.plan())
+      and identical(state.saved, written)
+  } else {
+    identical(state.saved, old state.saved)
+  }
+
+  claim identical(state.app, old state.app)
+
   folder.save_plan(path, state.app.mosaic().field.value, state.app.plan())
   state.saved = state.app.plan()
   state.save_problem.clear()
@@ -55,6 +66,11 @@ fn autosave(path: Path, edit state: State) {
 }
 
 fn export_pointings(path: Path, edit state: State) {
+  // What's exported is the plan that she's looking at.
+  claim before folder.export_pointings(_, given, chosen) {
+    identical(given, old state.app.mosaic().field.value) and identical(chosen, old state.app.plan())
+  }
+
   count = state.app.plan().pointings.size
   if count == 0 { return state.app.say("There are no pointings to export.") }
 
@@ -91,6 +107,13 @@ fn run_on_screen(path: Path, edit state: State) -> ui.Ending {
 }
 
 fn save_or_print(path: Path, edit state: State) {
+  // This only succeeds if the plan is saved, and otherwise it's printed.
+  claim if succeeds {
+    save returned _ or old (state.app.plan() == state.saved)
+  } else {
+    Console.print called
+  }
+
   if not state.is_unsaved() { return }
   save(path, edit state) catch e {
     Console.print(plan_files.plan_json(state.app.mosaic().field.value, state.app.plan()).trim_end())
@@ -99,6 +122,10 @@ fn save_or_print(path: Path, edit state: State) {
 }
 
 fn run(path: Path) -> ui.Ending {
+  // Whether the screen ends well or fails, the plan is then seen to.
+  claim after run_on_screen returned _ { save_or_print called }
+  claim after run_on_screen failed _ { save_or_print called }
+
   given = folder.load_field(path)
   _lock = folder.lock(path)
   saved = folder.load_plan(path, given)

@@ -1,4 +1,5 @@
 // These tests press keys and read the screen, with no terminal.
+import ./field { Field }
 import ./geometry
 import ./plan { Plan }
 import ./samples { NearPose, point, pointing, pose, small_field, small_plan }
@@ -326,4 +327,18 @@ test "undo and redo walk through exactly the plans that there were" (choices: [u
 
   bench.press("u")
   expect bench.screen.contains("nothing to undo") and bench.state.plan() == small_plan()
+}
+
+test "a key that has nothing to act on says so, and changes nothing" {
+  (typed, notice) = each(
+    ("u", "nothing to undo"),
+    ("U", "nothing to redo"),
+    ("f", "only one filter"),
+    ("a", "nothing in this filter"),
+  )
+  var bench = Bench.new(small_plan())
+  bench.state = App.new(Field { ..small_field(), filters: ["r"], archive: [] }, small_plan())
+  before = copy bench.state.planner
+  bench.press(typed)
+  expect bench.screen.contains(notice) and bench.state.planner == before
 }
