@@ -101,7 +101,6 @@ pub proof fn box_is_exact(a: Point, b: Point, point: Point) {
     is_crossed(box[edge], end_of(box, edge), point)
       == (straddles(box[edge], end_of(box, edge), point) and point.east < box[edge].east)
   } by {
-    cases edge
     ray_meets(box[edge], end_of(box, edge), point)
   }
 
