@@ -43,15 +43,43 @@ tenth of a second, and a nudge a third of a second for each pointing that's trie
   where a cell's center is, where it lands on a turned camera and whether that's in a rectangle are
   only tested, against plain trigonometry.
 - A rejected exposure adds nothing, and no cell has more time than all the exposures together.
-- The number of short cells is the number of target cells whose totals are below the goal. Which
-  cells an outline encloses, and looking up the goal, are only tested.
+- An exposure counts as rejected by your verdict if you gave one, and otherwise by the archive's,
+  either way. A verdict changes that one exposure, and nothing else in the plan (src/plan.stet).
+  That rests on ids being unique, which is checked as the archive is read. Reading its yes or no,
+  and which row is highlighted, are only tested.
+- A cell is in the target exactly if its center is on the outline, or a ray going east from it
+  crosses an odd number of edges. A box takes in just what's between its two corners, and no outline
+  takes in anything beyond the box around its corners (src/target.stet). Closing an outline changes
+  the target alone. Placing its corners is only tested.
+- The number of short cells is the number of those cells whose totals are below the selected
+  filter's goal, which is the field's until you set one (src/mosaic.stet). A goal that you type is
+  set for that filter alone, and going to another filter changes no goal (src/app.stet).
 - A nudge that's on offer changes only one pointing's pose, and leaves fewer cells short than the
-  plan as it is now (src/planner.stet). The search isn't proved, so its answer is checked on every
-  call by the proved count. That it finds the best nudge is tested against trying every move.
+  plan as it is now. Accepting it gives that very plan (src/planner.stet). The search isn't proved,
+  so its answer is checked on every call by the proved count. That it finds the best nudge is tested
+  against trying every move.
+- The offer is worded from the true counts, and from directions that take the named pointing to
+  its new pose (src/offer_text.stet). Spelling those out, as in `10" east`, is only tested, by
+  reading the screen and following what it says.
+- Undo brings back exactly the plan from before the last change, and redo exactly the one that was
+  undone, however many steps there are (src/planner.stet). Everything that changes the plan can be
+  undone, alone or with its run of moves or its pattern. Which moves make up one run is only tested.
+- Canceling a pattern brings back exactly the plan from before it was stamped, and the same things
+  to undo, whatever was done to the pattern in between (src/app.stet).
+- Only one function changes files, and it saves only after the system has said that the path isn't
+  the archive or the field, or for an export, the plan (src/folder.stet). So that's checked on every
+  save. A link that another program makes between the check and the save isn't noticed.
+- When the screen closes, a plan that differs from the last one saved is saved, or else something is
+  printed and the run fails. An export is made from the current plan (src/main.stet). The text that's
+  written or printed is only tested.
+
+The proofs are about calls that return. They don't rule out a panic, which would lose the changes
+since the last save, half a second's worth unless saving was failing.
 
 ## What's only tested
-Reading the files, converting from and to right ascension and declination, patterns, undo, the screen
-and its keys, saving, and that exported pointings read back exactly as they were planned.
+Reading the files, converting from and to right ascension and declination, the shapes of patterns,
+what the screen draws and which key does what, saving as you work, the lock on the folder, and that a
+saved plan and exported pointings read back exactly as they were planned.
 
 ## The code
 | In src/ | Job |
@@ -60,4 +88,4 @@ and its keys, saving, and that exported pointings read back exactly as they were
 | footprint, depth, target, mosaic | Coverage, totals and the shortfall |
 | field, plan, planner, dither, nudge | What's given, what's decided, and ways to change it |
 | field_files, plan_files, folder, main | The files, and starting and stopping |
-| app, keys, view, sidebar, sky_map, viewport, bands | The interface |
+| app, keys, view, offer_text, sidebar, sky_map, viewport, bands | The interface |
