@@ -291,7 +291,8 @@ test "undo and redo walk through exactly the plans that there were" (choices: [u
     "g40\r",
     "g250\r",
     "\ts30\r{escape}",
-    "t hhj\r",
+    // In the patch's south-east corner the cursor can't move, so the outline is refused.
+    "t hhj\r{escape}",
     "ax{escape}",
     "pp]lr\r",
     "n\r",
