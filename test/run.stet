@@ -10,6 +10,7 @@ import extra/tui
 
 const demo_field: [u8] = embed "../demo/field.json"
 const demo_exposures: [u8] = embed "../demo/exposures.csv"
+const archive_header = "id,ra,dec,angle,filter,seconds,rejected,failed_detectors\n"
 
 // Plays the program's output on `screen`, which is a terminal emulator, until that shows `text`.
 fn wait_for(terminal: net.Conn, edit screen: tui.Pane, text: Str) {
@@ -19,8 +20,8 @@ fn wait_for(terminal: net.Conn, edit screen: tui.Pane, text: Str) {
   }
 }
 
-// Runs the program on the folder sky. Each step is some keys, and what the screen then shows.
-fn play(steps: [(Str, Str)]) {
+// Starts the program on the folder sky. Each step is some keys, and what the screen then shows.
+fn start(steps: [(Str, Str)]) -> exec.Child {
   program = settings.program("PROGRAM") else panic("PROGRAM isn't set")
   options = exec.Start {
     input: :terminal,
@@ -38,6 +39,13 @@ fn play(steps: [(Str, Str)]) {
     wait_for(terminal, edit screen, shown)
   }
 
+  child
+}
+
+// Takes the steps, and quits.
+fn play(steps: [(Str, Str)]) {
+  child = start(steps)
+  terminal = Exec.stream(child, :input) else panic("it has no terminal")
   terminal.add("q".bytes)
 
   // Read to the end, since it can't end while the terminal's buffer is full.
@@ -89,10 +97,7 @@ fn plan_the_largest_field() {
     200,
     i => "e{i},10.{(i * 37 % 100).zero_pad(3)},-30.{(i * 53 % 100).zero_pad(3)},{i % 4 * 90},r,30,no,\n",
   )
-  io.save(
-    "sky/exposures.csv",
-    "id,ra,dec,angle,filter,seconds,rejected,failed_detectors\n{rows.join("")}",
-  )
+  io.save("sky/exposures.csv", "{archive_header}{rows.join("")}")
   io.remove("sky/plan.json")
   play([
     ("", "Largest"),
@@ -103,9 +108,21 @@ fn plan_the_largest_field() {
   ])
 }
 
+// On the largest field, trying 38 pointings takes longer than the program is given to stop.
+fn stop_during_a_long_nudge() {
+  io.save("sky/exposures.csv", archive_header)
+  child = start([("", "Largest"), ("pp\rp\rp\rp\r", "37 pointings")])
+  terminal = Exec.stream(child, :input) else panic("it has no terminal")
+  terminal.add(" \rn".bytes)
+  _ = tasks.sleep(2s)
+  _ = exec.stop(child, :term, 60s)
+  if io.read_text("sky/plan.json").count(`"pose"`) != 38 { panic("a pointing was lost") }
+}
+
 fn main() {
   io.make_folders("sky")
   plan_the_demo()
   export_over_the_archive()
   plan_the_largest_field()
+  stop_during_a_long_nudge()
 }
