@@ -20,6 +20,9 @@ import ./view
 claim never uses files except [files.read, io.lock, io.save]
 claim never uses io.save except [folder.write]
 
+// Keys are only handled by `run_pass`, which sees to the plan first.
+claim never uses keys.handle except [run_pass]
+
 // Plans the pointings that bring a patch of sky to even depth. FOLDER holds field.json and
 // exposures.csv, and the plan is kept beside them.
 data Options { folder: cli.File }
@@ -86,6 +89,21 @@ fn export_pointings(path: Path, edit state: State) {
   state.app.say("Exported {count.with_noun("pointing", "pointings")} to pointings.csv.")
 }
 
+// Draws the screen and handles a key.
+fn run_pass(path: Path, edit state: State, rendering: sky_map.Rendering) {
+  // Drawing or a key may take longer than a signal allows, so neither starts until the plan has
+  // been saved, or a save has failed.
+  claim before view.show(shown, _) {
+    identical(shown, old state.app)
+      and (old (state.app.plan() == state.saved or not state.save_problem.is_empty())
+        or save called)
+  }
+
+  view.show(edit state.app, rendering)
+  if keys.is_export_pressed(state.app) { export_pointings(path, edit state) }
+  autosave(path, edit state)
+}
+
 // Takes over the terminal, runs the view until it ends, and then puts the terminal back.
 fn run_on_screen(path: Path, edit state: State) -> ui.Ending {
   has_many_colors = terminal.palette(:output) is :ansi256 | :true_color
@@ -93,9 +111,7 @@ fn run_on_screen(path: Path, edit state: State) -> ui.Ending {
   options = ui.Options { uses_mouse: false, uses_alt: false }
   (ending, received) = terminal.full_screen(time_to_stop, screen => with ScreenIo = screen.io() {
     ui.run(edit state, options, (edit draft, edit provider) => with ui.View = edit provider {
-      view.show(edit draft.app, rendering)
-      if keys.is_export_pressed(draft.app) { export_pointings(path, edit draft) }
-      autosave(path, edit draft)
+      run_pass(path, edit draft, rendering)
     })
   }) catch e {
     fail Problem { message: "can't use the terminal: {e}" }

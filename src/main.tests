@@ -89,6 +89,26 @@ test "the plan is there next time, however the program ended, and the inputs are
   })
 }
 
+test "a kill loses nothing that the screen has shown" (choices: [u8; 5]) with scenarios {
+  set_time_limit(120s)
+  changes = [" \r", "\thhr\r", "\tx", "f", "g40\r", "\ts30\r\r", "ax\r", "pp]l\r", "n\r", "u", "U"]
+  typed = "t lll\r{choices.map(choice => Text(changes[choice % changes.size])).join("")}"
+  with_field(() => {
+    killed = start()
+    press(killed, "{typed}?", "North is up")
+    killed.signal(:kill)
+    expect killed.wait_for_exit(5s) is not none
+    left = read_file("sky/plan.json")
+
+    io.remove("sky/plan.json")
+    program = start()
+    press(program, "{typed}?", "North is up")
+    program.type_text("?")
+    quit(program)
+    expect left == read_file("sky/plan.json")
+  })
+}
+
 test "a second copy is turned away until the first has ended" with scenarios {
   with_field(() => {
     first = start()
