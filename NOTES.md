@@ -42,8 +42,9 @@
 - Where a pixel spans several cells, it has a warm color if any target cell in it is short.
 - Undo covers the plan and the choice of filter, back to the start of this run. A run of moves and
   turns is one change.
-- The plan is saved within half a second of a change, and at the end. If that last save fails, the
-  plan is printed, and the exit code is 1.
+- A change is saved before it's drawn, and before the next key is handled. A save that fails is
+  tried again every half second, and at the end. If that last try fails, the plan is printed, and
+  the exit code is 1.
 - A plan is refused, and left alone, if it's damaged, was made for another center, or uses a filter
   that the field no longer has.
 - Only one copy of the program may have a folder open.

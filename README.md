@@ -69,17 +69,19 @@ tenth of a second, and a nudge a third of a second for each pointing that's trie
 - Only one function changes files, and it saves only after the system has said that the path isn't
   the archive or the field, or for an export, the plan (src/folder.stet). So that's checked on every
   save. A link that another program makes between the check and the save isn't noticed.
+- No key is handled until the last change has been saved, unless a save has failed (src/main.stet).
+  The warning that's shown then, and trying again, are only tested.
 - When the screen closes, a plan that differs from the last one saved is saved, or else something is
   printed and the run fails. An export is made from the current plan (src/main.stet). The text
   that's written or printed is only tested.
 
-The proofs are about calls that return. They don't rule out a panic, which would lose the changes
-since the last save, half a second's worth unless saving was failing.
+The proofs are about calls that return. They don't rule out a panic. One on the screen takes back
+the key that caused it, and says so.
 
 ## What's only tested
 Reading the files, converting from and to right ascension and declination, the shapes of patterns,
-what the screen draws and which key does what, saving as you work, the lock on the folder, and that
-a saved plan and exported pointings read back exactly as they were planned.
+what the screen draws and which key does what, the lock on the folder, and that a saved plan and
+exported pointings read back exactly as they were planned.
 
 ## The code
 | In src/ | Job |

@@ -32,7 +32,7 @@ Options is cli.Cli { folder as "FOLDER" }
 // How long the program has to finish after a signal such as SIGTERM.
 const time_to_stop = 5s
 
-const save_interval = 500ms
+const retry_interval = 500ms
 
 // `saved` is the plan that the folder holds.
 data State { app: App, saved: Plan, save_problem: Text = "" }
@@ -57,13 +57,10 @@ fn save(path: Path, edit state: State) {
   state.save_problem.clear()
 }
 
-// Work goes on after a failure, under a warning, and the save is tried again.
+// A change is saved at once, since a timer can't fire during a search or while keys are waiting.
+// Work goes on after a failure, and the save is tried again.
 fn autosave(path: Path, edit state: State) {
-  if not state.save_problem.is_empty() {
-    ui.label("Not saved: {state.save_problem}", style: tui.Style { color: :red, bold: true })
-  }
-
-  if state.is_unsaved() and ui.every("save", save_interval) {
+  if state.is_unsaved() and (state.save_problem.is_empty() or ui.every("save", retry_interval)) {
     save(path, edit state) catch e { state.save_problem = e.message }
   }
 }
@@ -99,9 +96,12 @@ fn run_pass(path: Path, edit state: State, rendering: sky_map.Rendering) {
         or save called)
   }
 
+  autosave(path, edit state)
   view.show(edit state.app, rendering)
   if keys.is_export_pressed(state.app) { export_pointings(path, edit state) }
-  autosave(path, edit state)
+  if not state.save_problem.is_empty() {
+    ui.label("Not saved: {state.save_problem}", style: tui.Style { color: :red, bold: true })
+  }
 }
 
 // Takes over the terminal, runs the view until it ends, and then puts the terminal back.
