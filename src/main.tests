@@ -164,6 +164,18 @@ test "e exports the pointings of every filter" with scenarios {
   })
 }
 
+test "an export that fails is reported, even if q follows at once" with scenarios {
+  with_field(() => {
+    program = start()
+    press(program, " e", "Exported 1 pointing")
+    press(program, " ", "2 pointings,")
+    main_host().edit_disk(disk => disk.free_bytes = 0)
+    program.type_text("eq")
+    expect program.wait_for_exit(5s) == 1
+    expect program.terminal_output().contains("skymosaic: the last export wasn't written: ")
+  })
+}
+
 // Makes `name` a symbolic link to `target`, both in the field's folder.
 fn link(name: Str, target: Str) {
   io.remove("sky/{name}")
