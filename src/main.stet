@@ -34,8 +34,14 @@ const time_to_stop = 5s
 
 const retry_interval = 500ms
 
-// `saved` is the plan that the folder holds.
-data State { app: App, saved: Plan, save_problem: Text = "" }
+data State {
+  app: App,
+  // The plan that the folder holds.
+  saved: Plan,
+  save_problem: Text = "",
+  // Why the last export that she asked for wasn't written.
+  export_problem: Text? = none,
+}
 
 // A save that failed may still have replaced the file, so it's owed even if the change is undone.
 fn State.is_unsaved(self) -> Bool { @app.plan() != @saved or not @save_problem.is_empty() }
@@ -70,6 +76,9 @@ fn export_pointings(path: Path, edit state: State) {
   claim before folder.export_pointings(_, given, chosen) {
     identical(given, old state.app.mosaic().field.value) and identical(chosen, old state.app.plan())
   }
+
+  // Whatever keeps it from being written is remembered.
+  claim (state.export_problem is none) == (folder.export_pointings returned _)
 
   count = state.app.plan().pointings.size
   if count == 0 { return state.app.say("There are no pointings to export.") }
@@ -141,6 +150,12 @@ fn run(path: Path) -> ui.Ending {
   // Whether the screen ends well or fails, the plan is then seen to.
   claim after run_on_screen returned _ { save_or_print called }
   claim after run_on_screen failed _ { save_or_print called }
+
+  // It only ends well if the plan is saved, and her last export, if she asked for one, was written.
+  claim if succeeds {
+    save_or_print returned _
+      and every run_on_screen(_, ended) returned _ { ended.export_problem is none }
+  }
 
   given = folder.load_field(path)
   _lock = folder.lock(path)

@@ -176,6 +176,44 @@ test "an export that fails is reported, even if q follows at once" with scenario
   })
 }
 
+type ExportStep = stamp | delete | export | export_to_full_disk
+
+test "it only ends well if pointings.csv holds what she last asked to export" (
+  steps: [ExportStep; 6],
+) with scenarios {
+  set_time_limit(120s)
+  with_field(() => {
+    program = start()
+    var count = 0, exported: Int? = none, has_failed = false
+    for step in steps {
+      if step is :export_to_full_disk { main_host().edit_disk(disk => disk.free_bytes = 0) }
+      match step {
+        :stamp => {
+          program.type_text(" ")
+          count += 1
+        }
+        :delete => {
+          program.type_text("\tx")
+          count = max(count - 1, 0)
+        }
+        :export | :export_to_full_disk => {
+          program.type_text("e+")
+          has_failed = count == 0 or step is :export_to_full_disk
+          if not has_failed { exported = count }
+        }
+      }
+
+      _ = tasks.sleep(1s)
+      main_host().edit_disk(disk => disk.free_bytes = 1 << 20)
+    }
+
+    program.type_text("q")
+    expect program.wait_for_exit(5s) == if has_failed { 1 } else { 0 }
+    expect program.terminal_output().contains("the last export wasn't written") == has_failed
+    expect read_file("sky/pointings.csv").map(text => text.lines().size - 1) == exported
+  })
+}
+
 // Makes `name` a symbolic link to `target`, both in the field's folder.
 fn link(name: Str, target: Str) {
   io.remove("sky/{name}")
