@@ -49,6 +49,8 @@
   that the field no longer has.
 - Only one copy of the program may have a folder open.
 - An export lists the pointings of every filter, and replaces the last one. With no pointings,
-  nothing is written. The plan is saved first.
+  nothing is written, and the last one stays. The plan is saved first.
+- If the last export that was asked for wasn't written, for whatever reason, the program says so
+  again as it ends, and the exit code is 1.
 - A save or an export follows a link within the folder, but is refused if it would land on
   exposures.csv or field.json. So is an export that would land on plan.json.

@@ -72,8 +72,9 @@ tenth of a second, and a nudge a third of a second for each pointing that's trie
 - No key is handled until the last change has been saved, unless a save has failed (src/main.stet).
   The warning that's shown then, and trying again, are only tested.
 - When the screen closes, a plan that differs from the last one saved is saved, or else something is
-  printed and the run fails. An export is made from the current plan (src/main.stet). The text
-  that's written or printed is only tested.
+  printed and the run fails. An export is made from the current plan, and one that isn't written is
+  noted. The run fails if that note is there at the end (src/main.stet). The text that's written or
+  printed is only tested, and so is that only a later export clears the note.
 
 The proofs are about calls that return. They don't rule out a panic. One on the screen takes back
 the key that caused it, and says so.

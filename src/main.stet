@@ -81,7 +81,10 @@ fn export_pointings(path: Path, edit state: State) {
   claim (state.export_problem is none) == (folder.export_pointings returned _)
 
   count = state.app.plan().pointings.size
-  if count == 0 { return state.app.say("There are no pointings to export.") }
+  if count == 0 {
+    state.export_problem = "there were no pointings"
+    return state.app.say("There are no pointings to export.")
+  }
 
   // A link between plan.json and pointings.csv can only be noticed once one of them exists.
   if state.is_unsaved() {
@@ -89,9 +92,11 @@ fn export_pointings(path: Path, edit state: State) {
   }
 
   folder.export_pointings(path, state.app.mosaic().field.value, state.app.plan()) catch e {
+    state.export_problem = e.message
     return state.app.say("Not exported: {e.message}")
   }
 
+  state.export_problem = none
   state.app.say("Exported {count.with_noun("pointing", "pointings")} to pointings.csv.")
 }
 
@@ -166,7 +171,14 @@ fn run(path: Path) -> ui.Ending {
     fail e
   }
 
-  save_or_print(path, edit state)
+  // The next key clears a message on the screen, perhaps before it's drawn.
+  missed = state.export_problem.map(reason => "the last export wasn't written: {reason}")
+  save_or_print(path, edit state) catch e {
+    if missed is some(message) { io.print_error("skymosaic: {message}") }
+    fail e
+  }
+
+  if missed is some(message) { fail Problem { message } }
   ending
 }
 

@@ -165,12 +165,14 @@ test "e exports the pointings of every filter" with scenarios {
 }
 
 test "an export that fails is reported, even if q follows at once" with scenarios {
+  // With the Space, the plan can't be saved either.
+  typed = each("eq", " eq")
   with_field(() => {
     program = start()
     press(program, " e", "Exported 1 pointing")
     press(program, " ", "2 pointings,")
     main_host().edit_disk(disk => disk.free_bytes = 0)
-    program.type_text("eq")
+    program.type_text(typed)
     expect program.wait_for_exit(5s) == 1
     expect program.terminal_output().contains("skymosaic: the last export wasn't written: ")
   })
@@ -238,8 +240,11 @@ test "an export never replaces the archive, the field or the plan, whichever is 
     }
 
     program = start()
-    press(program, " e", "Not exported: pointings.csv is the same file as {kept}")
-    quit(program)
+    reason = "pointings.csv is the same file as {kept}"
+    press(program, " e", "Not exported: {reason}")
+    program.type_text("q")
+    expect program.wait_for_exit(5s) == 1
+    expect program.terminal_output().contains("the last export wasn't written: {reason}")
     expect_inputs_untouched()
 
     again = start()

@@ -43,14 +43,14 @@ fn start(steps: [(Str, Str)]) -> exec.Child {
 }
 
 // Takes the steps, and quits.
-fn play(steps: [(Str, Str)]) {
+fn play(steps: [(Str, Str)], exit_code: Int = 0) {
   child = start(steps)
   terminal = Exec.stream(child, :input) else panic("it has no terminal")
   terminal.add("q".bytes)
 
   // Read to the end, since it can't end while the terminal's buffer is full.
   while tasks.limit_waits(60s, () => terminal.next()) is not none {}
-  if not exec.wait_for_end(child) is :exited(0) { panic("it didn't end cleanly") }
+  if exec.wait_for_end(child) != :exited(exit_code) { panic("it didn't exit with {exit_code}") }
 }
 
 // This is the walk through in README.md.
@@ -73,10 +73,10 @@ fn plan_the_demo() {
 fn export_over_the_archive() {
   io.remove("sky/pointings.csv")
   file_details.make_symlink("exposures.csv", "sky/pointings.csv")
-  play([
-    ("", "Fornax core"),
-    (" e", "Not exported: pointings.csv is the same file as exposures.csv"),
-  ])
+  play(
+    [("", "Fornax core"), (" e", "Not exported: pointings.csv is the same file as exposures.csv")],
+    exit_code: 1,
+  )
   if io.read("sky/exposures.csv") != demo_exposures { panic("the archive was changed") }
 }
 
