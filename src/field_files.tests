@@ -75,3 +75,8 @@ test "a misspelled column isn't taken for an empty one" {
 }
 
 test "an empty file isn't taken for an empty archive" { expect archive_refusal("") != "accepted" }
+
+test "detectors that the archive couldn't tell apart are refused" {
+  expect field_refusal(`"W"`, `"E "`) == "two detectors are named E"
+  expect field_refusal(`"N"`, `"E;W"`) == "detector E;W can't have a ; in its name"
+}
