@@ -80,3 +80,31 @@ test "detectors that the archive couldn't tell apart are refused" {
   expect field_refusal(`"W"`, `"E "`) == "two detectors are named E"
   expect field_refusal(`"N"`, `"E;W"`) == "detector E;W can't have a ; in its name"
 }
+
+// A name of the characters that a reader might drop or split at.
+fn awkward_name(picks: [u8]) -> Text {
+  parts = ["A", "B", "", " ", ";", "\t", "\n", ",", "\"", "\u{a0}"]
+  picks.map(pick => Text(parts[pick % parts.size])).join("")
+}
+
+test "the archive names a detector or a filter just as field.json spells it" (picks: [[u8; 3]; 3]) {
+  names = picks.map(each_name => awkward_name(each_name))
+  text = field_json
+    .replace(`"E"`, json.encode(names[0]))
+    .replace(`"W"`, json.encode(names[1]))
+    .replace(`["r"]`, "[{json.encode(names[2])}]")
+  given = read_field(text) catch _ {
+    expect names.any(name => name.is_blank())
+      or names[..2].any(name => name.has(';'))
+      or names[0].trim() == names[1].trim()
+    return
+  }
+
+  for index in 0..2 {
+    var out = csv.Writer.for_programs(',', line_ending: :lf)
+    out.write_row(["a", "0", "-60", "0", names[2], "1", "no", names[index]])
+    read = with_archive(copy given, "{header}\n{out.take_text()}").archive[0].exposure
+    expect read.failed_detectors == [given.camera.detectors[index].name]
+    expect read.filter == given.filters[0]
+  }
+}
