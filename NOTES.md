@@ -30,8 +30,9 @@
 - An exposure lasts 86,400 seconds at most, and a goal is 1 to 1,000,000,000 seconds.
 - Detectors may touch but not overlap, and lie within 5° of the camera's center along each axis.
 - An archive is refused whole if it repeats an id or names an unknown detector. A filter that only
-  the archive names is added to the list, and names are case-sensitive. Spaces around a filter's
-  name are dropped, in field.json as in the archive.
+  the archive names is added to the list, and names are case-sensitive. Spaces around a filter's or
+  a detector's name are dropped, in field.json as in the archive.
+- A detector's name can't have a `;`, since the archive puts that between names.
 - A new pointing may leave the patch, but stays within 10° of its center along each axis. It uses
   every detector that field.json calls working.
 - A nudge shifts by up to 12 whole cells each way, and turns by 0°, 1°, 2° or 5°. Among equally good

@@ -66,7 +66,12 @@ fn camera_of(entries: [DetectorEntry]) -> Camera {
 
   var detectors = List<Detector>()
   for entry in entries {
-    name = entry.name
+    // The archive splits its list of failed detectors at each ; and trims the parts.
+    name = Text(entry.name.trim())
+    if name.has(';') {
+      fail Invalid { reason: "detector {name} can't have a ; in its name" }
+    }
+
     area = rect_of(entry.x, entry.y)
     dead_areas = entry.dead.map(dead => rect_of(dead.x, dead.y))
     if not dead_areas.all(dead => area.encloses(dead)) {
@@ -135,8 +140,9 @@ pub fn with_archive(take given: Field, text: Str) -> Field {
 
     if ids.has(row.id) { fail Invalid { reason: "exposure {row.id} is listed twice" } }
     ids.add(row.id)
-    filters.push_unique(row.filter)
-    archive.push(Archived { id: row.id, exposure: exposure_of(row, given) })
+    exposure = exposure_of(row, given)
+    filters.push_unique(exposure.filter)
+    archive.push(Archived { id: row.id, exposure })
   }
 
   Field { ..given, filters, archive }
@@ -168,5 +174,7 @@ fn exposure_of(row: Row, given: Field) -> Exposure {
     angle: geometry.turned(0, whole(row.angle * F64(geometry.angle_units_per_degree))),
   }
 
-  Exposure { pose, filter: row.filter, seconds: whole(row.seconds), is_rejected, failed_detectors }
+  // The reader trims spaces, but leaves a line break at the end of a quoted cell.
+  filter = row.filter.trim()
+  Exposure { pose, filter, seconds: whole(row.seconds), is_rejected, failed_detectors }
 }

@@ -108,3 +108,8 @@ test "the archive names a detector or a filter just as field.json spells it" (pi
     expect read.filter == given.filters[0]
   }
 }
+
+test "a line break after a filter's name doesn't make another filter" {
+  read = with_archive(small_field(), "{header}\na,0,-60,0,\"r\n\",1,no,")
+  expect read.archive[0].exposure.filter == "r" and read.filters == ["r", "g"]
+}
