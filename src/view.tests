@@ -86,6 +86,14 @@ test "the sidebar counts the short cells, and reads out the cursor's cell" {
   expect after("").screen.contains("Depth here 0 s") and after("h ").screen.contains("All 18 cells")
 }
 
+test "a right ascension that rounds up to 360 is read out as 0" {
+  var bench = Bench.new(small_plan([
+    pointing(geometry.Pose { center: geometry.Point { east: -1, north: 0 } }),
+  ]))
+  bench.press("\t")
+  expect bench.screen.contains("RA, Dec 0.00000 -60.00000")
+}
+
 test "the legend counts the target cells in each band" {
   rows = after("h ").screen.lines().map(line => line.words().list().last_items(4).join(" "))
   expect rows.has("## 100+ s 10") and rows.has("&& 200+ s 8")
