@@ -3,6 +3,7 @@ import ./field { Field }
 import ./geometry
 import ./plan { Plan }
 import ./samples { NearPose, point, pointing, pose, small_field, small_plan }
+import ./sky
 
 const up = "\x1b[A"
 const down = "\x1b[B"
@@ -92,6 +93,25 @@ test "a right ascension that rounds up to 360 is read out as 0" {
   ]))
   bench.press("\t")
   expect bench.screen.contains("RA, Dec 0.00000 -60.00000")
+}
+
+test "near 0 hours and the equator, the readout is the nearest position in range" (
+  east: i8,
+  north: i8,
+) {
+  aim = geometry.Pose { center: geometry.Point { east, north } }
+  var bench = Bench.new(small_plan())
+  given = Field { ..small_field(), center: sky.Center { ra: 0.0, dec: 0.0 } }
+  bench.state = App.new(given, small_plan([pointing(aim)]))
+  bench.press("\t")
+
+  // The last place is 36 milliarcseconds, so an offset of 18 more than a multiple is a tie.
+  if [Int(east), Int(north)].any(offset => offset.floor_mod(36) == 18) { return }
+  ra = (Int(east) + 18).floor_div(36).floor_mod(36_000_000)
+  dec = (Int(north) + 18).floor_div(36)
+  expect bench.screen.contains(
+    "RA, Dec {(F64(ra) / 1e5).to_fixed(5)} {(F64(dec) / 1e5).to_fixed(5)}"
+  )
 }
 
 test "the legend counts the target cells in each band" {
