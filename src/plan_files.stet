@@ -43,15 +43,9 @@ pub fn pointings_csv(given: Field, chosen: Plan) -> Text {
   var out = csv.Writer.for_programs(',', line_ending: :lf)
   out.write_row(["id", "ra", "dec", "angle", "filter", "seconds"])
   for index, new in chosen.pointings {
-    position = given.center.position_of(new.pose.center)
-    out.write_row([
-      "{index + 1}",
-      position.ra.round_to(places).floor_mod(360.0).to_fixed(places),
-      position.dec.to_fixed(places),
-      new.pose.degrees().to_fixed(3),
-      new.filter,
-      "{new.seconds}",
-    ])
+    (ra, dec) = given.center.position_of(new.pose.center).texts(places)
+    angle = new.pose.degrees().to_fixed(3)
+    out.write_row(["{index + 1}", ra, dec, angle, new.filter, "{new.seconds}"])
   }
 
   out.take_text()

@@ -102,8 +102,8 @@ fn readout(state: App) {
     ui.label("X Cursor", style: heading)
   }
 
-  position = shown.field.center.position_of(aim.center)
-  ui.label("RA, Dec {position.ra.to_fixed(5)} {position.dec.to_fixed(5)}")
+  (ra, dec) = shown.field.center.position_of(aim.center).texts(5)
+  ui.label("RA, Dec {ra} {dec}")
   cell = state.grid().cell_at(aim.center)
   if not state.grid().has(cell) { return ui.label("Off the patch") }
   ui.label("Depth here {shown.depth.totals[cell.row][cell.column].with_commas()} s")

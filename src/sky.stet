@@ -7,6 +7,13 @@ pub type Declination = F64 where -90.0 <= it <= 90.0, "must be -90 to 90 degrees
 
 pub data Position { ra: RightAscension, dec: Declination }
 
+// The right ascension and the declination, to so many places. Rounding never gives 360 or -0.
+pub fn Position.texts(self, places: Int) -> (Text, Text) {
+  require 0 <= places <= 15
+
+  (@ra.round_to(places).floor_mod(360.0).to_fixed(places), @dec.round_to(places).to_fixed(places))
+}
+
 pub data Center { ra: RightAscension, dec: Declination }
   where dec.abs() <= 80.0, "is too near a pole to be treated as flat"
 
