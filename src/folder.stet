@@ -61,12 +61,19 @@ pub fn load_plan(folder: Path, given: Field) -> Plan {
 }
 
 pub fn save_plan(folder: Path, given: Field, chosen: Plan) {
+  claim if succeeds { is_written(folder, :plan) }
+
   write(folder, :plan, plan_files.plan_json(given, chosen))
 }
 
 pub fn export_pointings(folder: Path, given: Field, chosen: Plan) {
+  claim if succeeds { is_written(folder, :export) }
+
   write(folder, :export, plan_files.pointings_csv(given, chosen))
 }
+
+// Whether the system has said that it saved this file.
+spec fn is_written(folder: Path, file: File) -> Bool { io.save(file.path(folder)) returned _ }
 
 // A save follows symbolic links, so a file's name doesn't say which file it would replace.
 fn write(folder: Path, file: File, text: Str) {
@@ -76,6 +83,8 @@ fn write(folder: Path, file: File, text: Str) {
       and is_apart(path, folder, :field)
       and (file is :plan or is_apart(path, folder, :plan))
   }
+
+  claim if succeeds { is_written(folder, file) }
 
   keep_apart(folder, file, :archive)
   keep_apart(folder, file, :field)
