@@ -1,3 +1,4 @@
+import ./camera
 import ./field
 import ./plan { Plan }
 import ./samples { NearPose, point, pointing, pose, small_field, small_plan }
@@ -28,6 +29,21 @@ test "the widest field leaves room for the search's margin" {
   grid = Grid { columns: field.max_side, rows: 7, cell_arcseconds: 10 }
   given = Frozen.of(field.Field { ..small_field(), grid })
   expect suggest(Mosaic.new(given, small_plan([pointing(pose(0, 0))])), [0]) is not none
+}
+
+// The one target cell is two cells east of the only detector.
+test "a nudge never takes a pointing beyond the flat sky" {
+  (east, is_offered) = each((35_980, true), (35_990, false))
+  detector = camera.Detector { name: "W", area: samples.rect(-35_985, -35_975, -5, 5) }
+  given = field.Field {
+    ..small_field(),
+    camera: camera.Camera { detectors: [detector] },
+    archive: [],
+  }
+
+  chosen = Plan { ..small_plan([pointing(pose(east, 0))]), outline: [point(east - 35_960, 0)] }
+  offer = suggest(Mosaic.new(Frozen.of(given), chosen), [0])
+  expect (offer is not none) == is_offered
 }
 
 table TestGoal | seconds: field.Goal {

@@ -127,6 +127,15 @@ test "each filter has its own depth, goal and pointings" {
   expect after(" f ").state.plan().pointings.map(new => new.filter) == ["r", "g"]
 }
 
+test "f goes round every filter in order" {
+  var bench = Bench.new(small_plan())
+  bench.state = App.new(Field { ..small_field(), filters: ["r", "g", "i", "z"] }, small_plan())
+  for filter in ["g", "i", "z", "r"] {
+    bench.press("f")
+    expect bench.screen.contains("Filter {filter},")
+  }
+}
+
 test "an exposure time applies to the selected pointing and the next" {
   expect after(" {escape} s455\x7f\r{escape} ").state.plan().pointings.map(new => Int(new.seconds))
     == [100, 45, 45]
