@@ -4,12 +4,25 @@
 - **How flat is flat?** A position's offset east is its difference in right ascension times the
   cosine of the patch center's declination, and north is up everywhere. That drifts from the real
   sky as a patch gets wider or nearer a pole, so a patch may be 10° across at most, and its center
-  has to be within 80° of the equator. Should a tangent plane be used instead?
+  has to be within 80° of the equator. Even so, it's 13″ from a tangent plane at the demo's corner,
+  where the gaps are 90″, and nearly 3° at those limits. Should a tangent plane be used instead?
 - **Who rejects an exposure?** The archive says so first, and the scientist may overrule it either
   way. Her verdict is kept in the plan, and never written to the archive.
 - **May a nudge make a good cell fall short?** Here it may, as long as it fills more than it opens.
 - **What about an archived exposure of 89.6 seconds?** It's refused, since totals are in whole
   seconds and rounding would be a guess. 90.0 is accepted.
+- **What happens once the pointings are observed?** If they're added to the archive, they count
+  twice until she deletes them from the plan. Every export also numbers its pointings from 1. Should
+  the program retire a pointing that the archive has, or have a key that clears them all?
+- **Should a canceled pattern, or a look at another filter, end the redo history?** Both do, as any
+  change does. The alternative is for a cancel to restore it, and to leave the filter out of undo.
+- **Should a save follow links?** It does, within the folder, so a program that swaps a link at just
+  the wrong moment can have an export replace the archive. Such a program can usually replace the
+  archive itself. Replacing the link would close that gap, but pointings.csv couldn't then be one.
+- **May the archive be a link to a shared copy elsewhere?** It's refused, since the program may only
+  reach the field's folder. Allowing it would widen the limits in package.stet.
+- **Should a long search be interruptible?** On the largest field, a nudge over 30 pointings holds
+  the screen for about 10 seconds, with no sign of progress. The plan is saved by then.
 
 ## Rules that must always hold
 1. A cell's total is exactly the whole seconds from the working detectors that cover its center, in

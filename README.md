@@ -69,10 +69,11 @@ tenth of a second, and a nudge a third of a second for each pointing that's trie
 - Only one function changes files, and it saves only after the system has said that the path isn't
   the archive or the field, or for an export, the plan (src/folder.stet). So that's checked on every
   save. A link that another program makes between the check and the save isn't noticed.
-- A save or an export only succeeds if the system has said that it wrote plan.json or pointings.csv,
-  whichever was meant (src/folder.stet).
+- A save or an export only succeeds if the system has said that it wrote the file that was meant
+  (src/folder.stet). The files' names are only tested.
 - No key is handled until the last change has been saved, unless a save has failed (src/main.stet).
-  The warning that's shown then, and trying again, are only tested.
+  The warning that's shown then, trying again, and that nothing but a save marks a plan as saved are
+  only tested.
 - When the screen closes, a plan that differs from the last one saved is saved, or else something is
   printed and the run fails. An export is made from the current plan, and one that isn't written is
   noted. The run fails if that note is there at the end (src/main.stet). The text that's written or
