@@ -9,7 +9,8 @@ pub data Camera { detectors: List<Detector> }
 pub type Seconds = Int where 0 <= it <= 86_400
 
 pub data Exposure {
-  pose: Pose,
+  // This is none if it was aimed too far from the patch to have a place on the map.
+  pose: Pose?,
   filter: Text,
   seconds: Seconds,
   is_rejected: Bool = false,
@@ -18,7 +19,8 @@ pub data Exposure {
 }
 
 pub spec fn sees(detector: Detector, exposure: Exposure, point: Point) -> Bool {
-  landed = geometry.rotation(exposure.pose.angle).project(exposure.pose.center, point)
+  pose = exposure.pose else return false
+  landed = geometry.rotation(pose.angle).project(pose.center, point)
   detector.is_working
     and not exposure.failed_detectors.has(detector.name)
     and detector.area.has(landed)

@@ -154,6 +154,21 @@ pub proof fn rejected_adds_nothing(
     == total_at(camera, before + after, filter, at)
 }
 
+// Nor does one that was aimed too far away to be on the map.
+pub proof fn off_the_map_adds_nothing(
+  camera: Camera,
+  before: [Exposure],
+  far: Exposure,
+  after: [Exposure],
+  filter: Str,
+  at: Point,
+) {
+  require far.pose is none
+
+  claim total_at(camera, before + [far] + after, filter, at)
+    == total_at(camera, before + after, filter, at)
+}
+
 // No point is credited with more time than the shutter was open, or with less than none.
 pub proof fn no_time_is_invented(camera: Camera, exposures: [Exposure], filter: Str, at: Point) {
   claim 0 <= total_at(camera, exposures, filter, at) <= exposures.sum(exposure => exposure.seconds)

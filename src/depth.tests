@@ -16,6 +16,11 @@ test "rejected exposures and other filters add nothing" {
   expect depth_of([]).totals.all(row => row.all(total => total == 0))
 }
 
+test "an exposure that's off the map adds nothing" {
+  good = exposure(pose(0, 0))
+  expect depth_of([Exposure { ..good, pose: none }, good]).totals == depth_of([good]).totals
+}
+
 test "one of two identical exposures can be taken away" {
   same = exposure(pose(0, 0))
   var depth = depth_of([same, same])

@@ -12,7 +12,8 @@ pub type Goal = Int where 1 <= it <= 1_000_000_000
 
 pub type PlannedSeconds = camera.Seconds where it >= 1
 
-pub data Archived { id: Text, exposure: Exposure }
+// `angle` is the one that the archive gives.
+pub data Archived { id: Text, angle: geometry.Angle, exposure: Exposure }
 
 // A verdict names its exposure by id, so it would also fall on any other with that id.
 pub spec fn has_unique_ids(archive: [Archived]) -> Bool {

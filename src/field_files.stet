@@ -140,9 +140,10 @@ pub fn with_archive(take given: Field, text: Str) -> Field {
 
     if ids.has(row.id) { fail Invalid { reason: "exposure {row.id} is listed twice" } }
     ids.add(row.id)
-    exposure = exposure_of(row, given)
+    angle = geometry.turned(0, whole(row.angle * F64(geometry.angle_units_per_degree)))
+    exposure = exposure_of(row, angle, given)
     filters.push_unique(exposure.filter)
-    archive.push(Archived { id: row.id, exposure })
+    archive.push(Archived { id: row.id, angle, exposure })
   }
 
   Field { ..given, filters, archive }
@@ -154,7 +155,7 @@ table yes_or_no(word: Str) -> Bool? {
   else                   => none
 }
 
-fn exposure_of(row: Row, given: Field) -> Exposure {
+fn exposure_of(row: Row, angle: geometry.Angle, given: Field) -> Exposure {
   is_rejected = yes_or_no(row.rejected.lower_ascii())
     else fail Invalid { reason: "exposure {row.id}: rejected must be yes or no" }
 
@@ -169,10 +170,7 @@ fn exposure_of(row: Row, given: Field) -> Exposure {
     failed_detectors.push(name)
   }
 
-  pose = Pose {
-    center: given.center.point_at(sky.Position { ra: row.ra, dec: row.dec }),
-    angle: geometry.turned(0, whole(row.angle * F64(geometry.angle_units_per_degree))),
-  }
+  pose = Pose { center: given.center.point_at(sky.Position { ra: row.ra, dec: row.dec }), angle }
 
   // The reader trims spaces, but leaves a line break at the end of a quoted cell.
   filter = row.filter.trim()

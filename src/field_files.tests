@@ -19,8 +19,9 @@ test "the sample files hold the sample field" {
 
 test "columns may come in any order, among others" {
   text = "seeing,failed_detectors,rejected,seconds,filter,angle,dec,ra,id\r\n0.8,E; W,TRUE,9,i,-90.5,-60,0,x\r\n"
-  read = with_archive(small_field(), text).archive[0].exposure
-  expect read.failed_detectors == ["E", "W"] and read.is_rejected and read.pose.angle == 269_500
+  read = with_archive(small_field(), text).archive[0]
+  expect read.exposure.failed_detectors == ["E", "W"] and read.exposure.is_rejected
+  expect read.angle == 269_500 and read.exposure.pose?.angle == some(269_500)
 }
 
 test "every spelling of yes and no is read as what it says" {

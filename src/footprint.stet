@@ -87,8 +87,9 @@ pub fn covered_in_row(grid: Grid, instrument: Camera, exposure: Exposure, row: I
     result[column] == camera.covers(instrument, exposure, grid.center_of(column, row))
   }
 
-  line = line_of(grid, exposure.pose, row)
   var covered = List.filled(grid.columns, false)
+  pose = exposure.pose else return covered
+  line = line_of(grid, pose, row)
   for done, detector in instrument.detectors {
     invariant covered.size == grid.columns
     invariant every column in 0..grid.columns {

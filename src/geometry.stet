@@ -17,10 +17,12 @@ pub type Angle = Int where 0 <= it < full_turn
 
 pub fn turned(angle: Angle, amount: Int) -> Angle { (angle + amount).floor_mod(full_turn) }
 
+pub fn in_degrees(angle: Angle) -> F64 { F64(angle) / F64(angle_units_per_degree) }
+
 // Where the camera points, and the direction of its y axis. At angle 0, its x axis points east.
 pub data Pose { center: Point, angle: Angle = 0 }
 
-pub fn Pose.degrees(self) -> F64 { F64(@angle) / F64(angle_units_per_degree) }
+pub fn Pose.degrees(self) -> F64 { in_degrees(@angle) }
 
 pub fn Pose.turned_by(self, degrees: Int) -> Pose {
   Pose { ..self, angle: turned(@angle, degrees * angle_units_per_degree) }
@@ -35,7 +37,7 @@ pub type Fraction = Int where -unit <= it <= unit
 pub data Rotation { cos: Fraction, sin: Fraction }
 
 pub fn rotation(angle: Angle) -> Rotation {
-  radians = (F64(angle) / F64(angle_units_per_degree)).to_radians()
+  radians = in_degrees(angle).to_radians()
   Rotation { cos: fraction(radians.cos()), sin: fraction(radians.sin()) }
 }
 

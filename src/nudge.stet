@@ -66,13 +66,14 @@ fn Candidate.rank(self) -> (Int, Int, Int) {
 
 fn best_move(now: Mosaic, index: Size, reach: Int) -> Candidate? {
   grid = now.field.grid
+  pose = now.plan.pointings[index].pose
   exposure = now.plan.pointings[index].exposure()
   if exposure.filter != now.plan.filter { return none }
 
   deciding = deciding_counts(now, exposure, reach)
   var scores = List<List<List<Int>>>(), turned = copy exposure
   for degrees in turns {
-    turned.pose = exposure.pose.turned_by(degrees)
+    turned.pose = pose.turned_by(degrees)
     scores.push(shift_scores(now, turned, deciding, reach))
   }
 
@@ -82,7 +83,7 @@ fn best_move(now: Mosaic, index: Size, reach: Int) -> Candidate? {
     for down, line in scores[turn] {
       for across, score in line {
         move = Move { columns: across - reach, rows: down - reach, degrees }
-        if score > unmoved and plan.is_in_reach(move.applied(grid, exposure.pose).center) {
+        if score > unmoved and plan.is_in_reach(move.applied(grid, pose).center) {
           helpful.push(Candidate { index, move, gain: score - unmoved })
         }
       }

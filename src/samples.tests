@@ -50,9 +50,17 @@ pub fn small_field() -> Field {
     goal: 100,
     exposure_seconds: 100,
     archive: [
-      Archived { id: "good", exposure: exposure(pose(0, 0)) },
-      Archived { id: "cloudy", exposure: Exposure { ..exposure(pose(10, 0)), is_rejected: true } },
-      Archived { id: "green", exposure: Exposure { ..exposure(pose(0, 0), 40), filter: "g" } },
+      Archived { id: "good", angle: 0, exposure: exposure(pose(0, 0)) },
+      Archived {
+        id: "cloudy",
+        angle: 0,
+        exposure: Exposure { ..exposure(pose(10, 0)), is_rejected: true },
+      },
+      Archived {
+        id: "green",
+        angle: 0,
+        exposure: Exposure { ..exposure(pose(0, 0), 40), filter: "g" },
+      },
     ],
   }
 }

@@ -2,6 +2,7 @@
 import extra/term_ui as ui
 import extra/tui { Run, Style }
 import ./app { App }
+import ./geometry
 import ./keys
 import ./offer_text
 import ./sidebar
@@ -44,7 +45,7 @@ fn prompt_of(state: App) -> Text {
 fn describe_archived(state: App) -> Text {
   past = state.browsed() else panic("the archive is being browsed")
   failed = past.exposure.failed_detectors
-  var text = "{past.id}: {past.exposure.seconds} s at {past.exposure.pose.degrees()}°"
+  var text = "{past.id}: {past.exposure.seconds} s at {geometry.in_degrees(past.angle)}°"
   if state.plan().rejects(past) != past.exposure.is_rejected {
     text += if past.exposure.is_rejected { ", restored by you" } else { ", rejected by you" }
   } else if past.exposure.is_rejected {
