@@ -170,7 +170,8 @@ fn exposure_of(row: Row, angle: geometry.Angle, given: Field) -> Exposure {
     failed_detectors.push(name)
   }
 
-  pose = Pose { center: given.center.point_at(sky.Position { ra: row.ra, dec: row.dec }), angle }
+  position = sky.Position { ra: row.ra, dec: row.dec }
+  pose = given.center.point_at(position).map(center => Pose { center, angle })
 
   // The reader trims spaces, but leaves a line break at the end of a quoted cell.
   filter = row.filter.trim()

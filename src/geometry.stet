@@ -1,5 +1,5 @@
-// Positions and angles on a flat sky. Lengths are whole milliarcseconds, so that whether a point is
-// on a detector is decided in exact arithmetic.
+// Positions and angles on the map. Lengths are whole milliarcseconds, so that whether a point is on
+// a detector is decided in exact arithmetic.
 
 pub const arcsecond = 1000
 pub const degree = 3_600_000

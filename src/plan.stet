@@ -3,7 +3,7 @@ import ./camera { Exposure }
 import ./field { Archived, Field, Goal, PlannedSeconds }
 import ./geometry { Point, Pose }
 
-// A new pointing stays where the sky can still be treated as flat.
+// How far a new pointing may be from the patch's center, along each of the map's axes.
 pub const max_reach = 10 * geometry.degree
 
 pub fn is_in_reach(point: Point) -> Bool {

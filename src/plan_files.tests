@@ -1,7 +1,7 @@
 import ./camera
 import ./field_files
 import ./geometry { Point, Pose }
-import ./samples { pointing, pose, small_field, small_plan }
+import ./samples { InReach, pointing, pose, small_field, small_plan }
 
 test "a plan reads back as it was saved" (generated: Plan, center: sky.Center) {
   filters = [generated.filter] + generated.pointings.map(new => new.filter)
@@ -31,8 +31,6 @@ fn observed(given: Field, chosen: Plan) -> List<camera.Exposure> {
   rows = ["{lines[0]},rejected,failed_detectors"] + lines[1..].map(line => "{line},no,")
   field_files.with_archive(copy given, rows.join("\n")).archive.map(past => past.exposure)
 }
-
-type InReach = Int where -36_000_000 <= it <= 36_000_000
 
 test "exported pointings come back through the archive exactly as planned" (
   center: sky.Center,

@@ -1,6 +1,7 @@
 // A small sky for the tests. Lengths here are in arcseconds.
 import ./camera { Camera, Detector, Exposure }
 import ./field { Archived, Field }
+import ./field_files
 import ./geometry { Grid, Point, Pose, Rect }
 import ./plan { Plan, Pointing }
 import ./sky
@@ -31,6 +32,8 @@ pub fn small_camera() -> Camera {
 pub fn exposure(aim: Pose, seconds: Int = 100) -> Exposure {
   Exposure { pose: aim, filter: "r", seconds }
 }
+
+pub type InReach = Int where -36_000_000 <= it <= 36_000_000
 
 // A pose on or near the small grid, for generated tests.
 pub data NearPose { east: i16, north: i16, angle: geometry.Angle }
@@ -95,3 +98,20 @@ pub const exposures_csv = """
   green,360,-60,-360,g,40.0,no,
 
   """
+
+// Far enough south that north leans by degrees across the patch. The detector spans 61 cells.
+pub const southern_json = `
+  {
+    "name": "Test patch", "center": {"ra": 54, "dec": -70},
+    "columns": 121, "rows": 121, "cell_arcseconds": 60,
+    "filters": ["r"], "goal_seconds": 100, "exposure_seconds": 100,
+    "detectors": [{"name": "A", "x": [-1830, 1830], "y": [-1830, 1830]}]
+  }
+  `
+
+// Each of `aims` is the RA, Dec and angle of an archived exposure of 100 s.
+pub fn southern_field(aims: [Str] = []) -> Field {
+  var archive = "id,ra,dec,angle,filter,seconds,rejected,failed_detectors\n"
+  for index, aim in aims { archive += "e{index + 1},{aim},r,100,no,\n" }
+  field_files.with_archive(field_files.read_field(southern_json), archive)
+}

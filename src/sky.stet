@@ -1,5 +1,7 @@
-// Converts between right ascension and declination, and offsets on the flat patch.
+// Converts between the sky and the map, which is the plane that touches the sky at the patch's
+// center (the gnomonic projection).
 import json { Json }
+import math { pi }
 import ./geometry { Point }
 
 pub type RightAscension = F64 where 0.0 <= it <= 360.0, "must be 0 to 360 degrees"
@@ -19,36 +21,40 @@ pub data Center { ra: RightAscension, dec: Declination }
 
 pub Center is Json
 
-fn Center.east_per_degree(self) -> F64 { @dec.to_radians().cos() * F64(geometry.degree) }
+// The sky's radius in the map's units, which are milliarcseconds at its center.
+const radius = F64(geometry.degree) * 180.0 / pi
 
-pub fn Center.point_at(self, position: Position) -> Point {
-  // The short way round, for a patch that straddles 0 hours.
-  degrees_east = (position.ra - @ra + 180.0).floor_mod(360.0) - 180.0
-  Point {
-    east: nearest_offset(degrees_east * @east_per_degree()),
-    north: nearest_offset((position.dec - @dec) * F64(geometry.degree)),
-  }
+fn sin_cos(degrees: F64) -> (F64, F64) { (degrees.to_radians().sin(), degrees.to_radians().cos()) }
+
+// Returns none for a position that's off the map. The far half of the sky has no place on the
+// plane, and offsets run out 72 degrees or more from the center, far beyond any camera's reach.
+pub fn Center.point_at(self, position: Position) -> Point? {
+  (sin_center, cos_center) = sin_cos(@dec)
+  (sin_dec, cos_dec) = sin_cos(position.dec)
+  (sin_apart, cos_apart) = sin_cos(position.ra - @ra)
+
+  // The position's direction, along the line of sight to the center and along the map's axes.
+  ahead = sin_center * sin_dec + cos_center * cos_dec * cos_apart
+  east = cos_dec * sin_apart
+  north = cos_center * sin_dec - sin_center * cos_dec * cos_apart
+  if ahead <= 0.0 { return none }
+
+  Point { east: try nearest_offset(east / ahead), north: try nearest_offset(north / ahead) }
 }
 
-fn nearest_offset(value: F64) -> geometry.Offset {
-  value.round().to_int() else panic("two positions are at most 180 degrees apart")
+fn nearest_offset(radii: F64) -> geometry.Offset? {
+  geometry.Offset.of(try (radii * radius).round().to_int())
 }
 
-// The point has to be within 10 degrees of the center, which keeps it on this side of the pole.
 pub fn Center.position_of(self, point: Point) -> Position {
+  (sin_center, cos_center) = sin_cos(@dec)
+  (east, north) = (F64(point.east) / radius, F64(point.north) / radius)
+
+  // The point's direction, along the earth's axis and out from it at the center's right ascension.
+  along = sin_center + north * cos_center
+  outward = cos_center - north * sin_center
   Position {
-    ra: (@ra + F64(point.east) / @east_per_degree()).floor_mod(360.0),
-    dec: @dec + F64(point.north) / F64(geometry.degree),
+    ra: (@ra + east.atan2(outward).to_degrees()).floor_mod(360.0),
+    dec: along.atan2(east.hypot(outward)).to_degrees(),
   }
-}
-
-test "a degree of right ascension is half a degree wide at -60, even across 0 hours" {
-  center = Center { ra: 359.5, dec: -60.0 }
-  expect center.point_at(Position { ra: 0.5, dec: -61.0 })
-    == Point { east: 1_800_000, north: -3_600_000 }
-  expect center.position_of(Point { east: 1_800_000, north: 0 }).ra.is_near(0.5, 1e-9)
-}
-
-test "any position has an offset" (center: Center, position: Position) {
-  _ = center.point_at(position)
 }

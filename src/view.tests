@@ -2,7 +2,7 @@
 import ./field { Field }
 import ./geometry
 import ./plan { Plan }
-import ./samples { NearPose, point, pointing, pose, small_field, small_plan }
+import ./samples { NearPose, point, pointing, pose, small_field, small_plan, southern_field }
 import ./sky
 
 const up = "\x1b[A"
@@ -379,4 +379,36 @@ test "a key that has nothing to act on says so, and changes nothing" {
   before = copy bench.state.planner
   bench.press(typed)
   expect bench.screen.contains(notice) and bench.state.planner == before
+}
+
+// Starts on this field with no plan.
+fn after_in(take given: Field, typed: Str) -> Bench {
+  var bench = Bench.new(small_plan())
+  bench.state = App.new(copy given, Plan.new(given))
+  bench.press(typed)
+  bench
+}
+
+// Twelve strides of 5 cells.
+const sixty_east = "HHHHHHHHHHHH"
+
+test "the readout is the position on the real sky" {
+  expect after_in(southern_field(), sixty_east).screen.contains("RA, Dec 56.92127 -69.97604")
+  expect after_in(southern_field(), "{sixty_east}{"K".repeat(12)}").screen
+    .contains("RA, Dec 56.78781 -68.97739")
+
+  near_0_hours = Field { ..southern_field(), center: sky.Center { ra: 359.5, dec: -70.0 } }
+  expect after_in(near_0_hours, sixty_east).screen.contains("RA, Dec 2.42127 -69.97604")
+}
+
+test "a far exposure is listed with its own angle, and adds nothing" {
+  angle = each("0", "12.5")
+  given = southern_field(["234,70,{angle}", "144,0,{angle}", "0,-90,{angle}"])
+  var bench = after_in(given, "a")
+  for id in ["e1", "e2", "e3"] {
+    expect bench.screen.contains("{id}: 100 s at {angle}°")
+    bench.press(down)
+  }
+
+  expect bench.state.mosaic().depth.totals.all(row => row.all(total => total == 0))
 }
