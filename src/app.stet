@@ -111,6 +111,9 @@ pub fn App.aim(self) -> Pose {
   }
 }
 
+// The telescope's angle for that pose.
+pub fn App.aim_degrees(self) -> F64 { geometry.in_degrees(@mosaic().field.center.angle_of(@aim())) }
+
 // The cursor stays under the selected pointing, so the map and the readout follow it.
 pub fn App.select(edit self, index: Size?) {
   @selected = index

@@ -12,7 +12,7 @@ pub type Goal = Int where 1 <= it <= 1_000_000_000
 
 pub type PlannedSeconds = camera.Seconds where it >= 1
 
-// `angle` is the one that the archive gives.
+// `angle` is the telescope's, as the archive gives it, and not the one on the map.
 pub data Archived { id: Text, angle: geometry.Angle, exposure: Exposure }
 
 // A verdict names its exposure by id, so it would also fall on any other with that id.

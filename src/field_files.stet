@@ -4,7 +4,7 @@ import csv
 import json { Json }
 import ./camera { Camera, Detector, Exposure }
 import ./field { Archived, Field }
-import ./geometry { Grid, Pose, Rect }
+import ./geometry { Grid, Rect }
 import ./sky
 
 pub data Invalid { reason: Text }
@@ -170,8 +170,7 @@ fn exposure_of(row: Row, angle: geometry.Angle, given: Field) -> Exposure {
     failed_detectors.push(name)
   }
 
-  position = sky.Position { ra: row.ra, dec: row.dec }
-  pose = given.center.point_at(position).map(center => Pose { center, angle })
+  pose = given.center.pose_at(sky.Position { ra: row.ra, dec: row.dec }, angle)
 
   // The reader trims spaces, but leaves a line break at the end of a quoted cell.
   filter = row.filter.trim()

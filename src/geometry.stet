@@ -19,10 +19,10 @@ pub fn turned(angle: Angle, amount: Int) -> Angle { (angle + amount).floor_mod(f
 
 pub fn in_degrees(angle: Angle) -> F64 { F64(angle) / F64(angle_units_per_degree) }
 
-// Where the camera points, and the direction of its y axis. At angle 0, its x axis points east.
+// Where the camera points, and the direction of its y axis on the map. At angle 0 it's upright,
+// with its x axis along the map's east. The telescope's own angle differs: see
+// `sky.Center.angle_of`.
 pub data Pose { center: Point, angle: Angle = 0 }
-
-pub fn Pose.degrees(self) -> F64 { in_degrees(@angle) }
 
 pub fn Pose.turned_by(self, degrees: Int) -> Pose {
   Pose { ..self, angle: turned(@angle, degrees * angle_units_per_degree) }

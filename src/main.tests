@@ -153,8 +153,8 @@ test "e exports the pointings of every filter" with scenarios {
     press(program, " lk<fs30\r e", "Exported 2 pointings")
     expect read_file("sky/pointings.csv") == """
       id,ra,dec,angle,filter,seconds
-      1,359.99444491,-59.99722211,15.000,r,100
-      2,359.99444491,-59.99722211,0.000,g,30
+      1,359.99444491,-59.99722211,15.005,r,100
+      2,359.99444491,-59.99722211,0.005,g,30
 
       """
 

@@ -4,6 +4,7 @@ import csv
 import json { Json }
 import ./field { Field }
 import ./field_files { Invalid }
+import ./geometry
 import ./plan { Plan }
 import ./sky
 
@@ -44,7 +45,7 @@ pub fn pointings_csv(given: Field, chosen: Plan) -> Text {
   out.write_row(["id", "ra", "dec", "angle", "filter", "seconds"])
   for index, new in chosen.pointings {
     (ra, dec) = given.center.position_of(new.pose.center).texts(places)
-    angle = new.pose.degrees().to_fixed(3)
+    angle = geometry.in_degrees(given.center.angle_of(new.pose)).to_fixed(3)
     out.write_row(["{index + 1}", ra, dec, angle, new.filter, "{new.seconds}"])
   }
 

@@ -44,6 +44,8 @@ pub fn NearPose.pose(self) -> Pose {
 
 // The archive has one good exposure in r, a rejected one in r and a good one in g.
 pub fn small_field() -> Field {
+  // North leans by this much 10 arcseconds east of the center.
+  leaning = Pose { center: point(10, 0), angle: 5 }
   Field {
     name: "Test patch",
     center: sky.Center { ra: 0.0, dec: -60.0 },
@@ -57,7 +59,7 @@ pub fn small_field() -> Field {
       Archived {
         id: "cloudy",
         angle: 0,
-        exposure: Exposure { ..exposure(pose(10, 0)), is_rejected: true },
+        exposure: Exposure { ..exposure(leaning), is_rejected: true },
       },
       Archived {
         id: "green",

@@ -95,7 +95,7 @@ fn readout(state: App) {
   aim = state.aim()
   if state.selected is some(index) {
     ui.label(
-      "@ No. {index + 1}, {shown.plan.pointings[index].seconds} s at {aim.degrees()}°",
+      "@ No. {index + 1}, {shown.plan.pointings[index].seconds} s at {state.aim_degrees()}°",
       style: heading,
     )
   } else {

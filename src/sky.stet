@@ -2,7 +2,7 @@
 // center (the gnomonic projection).
 import json { Json }
 import math { pi }
-import ./geometry { Point }
+import ./geometry { Angle, Point, Pose }
 
 pub type RightAscension = F64 where 0.0 <= it <= 360.0, "must be 0 to 360 degrees"
 pub type Declination = F64 where -90.0 <= it <= 90.0, "must be -90 to 90 degrees"
@@ -57,4 +57,31 @@ pub fn Center.position_of(self, point: Point) -> Position {
     ra: (@ra + east.atan2(outward).to_degrees()).floor_mod(360.0),
     dec: along.atan2(east.hypot(outward)).to_degrees(),
   }
+}
+
+// How far north leans on the map, from up through left, in the units of an Angle. A meridian is a
+// straight line there, so the lean is the same all along it.
+fn Center.lean_along(self, ra: RightAscension) -> Int {
+  (sin_center, _) = sin_cos(@dec)
+  (sin_apart, cos_apart) = sin_cos(ra - @ra)
+  degrees = (-sin_center * sin_apart).atan2(cos_apart).to_degrees()
+  (degrees * F64(geometry.angle_units_per_degree)).round().to_int() else panic("it's an angle")
+}
+
+// The telescope's angle for a pose: from north at the pose's own center, through east.
+pub fn Center.angle_of(self, pose: Pose) -> Angle {
+  geometry.turned(pose.angle, -@lean_along(@position_of(pose.center).ra))
+}
+
+// No pointing can be planned this near a pole: the limits keep it over 0.09 degrees away.
+const polar_declination = 89.95
+
+// Where an exposure lies on the map, given the telescope's position and angle.
+pub fn Center.pose_at(self, position: Position, angle: Angle) -> Pose? {
+  center = try @point_at(position)
+
+  // The lean is taken at the rounded point, as `angle_of` takes it, so that the two always round it
+  // the same way. But by a pole, that rounding could swing the right ascension right round.
+  ra = if position.dec.abs() < polar_declination { @position_of(center).ra } else { position.ra }
+  Pose { center, angle: geometry.turned(angle, @lean_along(ra)) }
 }

@@ -48,3 +48,77 @@ test "a point's position is at its distance and bearing, and leads back to it" (
   expect miss(center, center.position_of(point), point) < 0.001
   expect center.point_at(center.position_of(point)) == some(point)
 }
+
+// The direction on the map of a short step north from the position, in degrees.
+fn north_on_map(center: Center, position: Position) -> F64 {
+  ends = [max(position.dec - 0.5, -90.0), min(position.dec + 0.5, 90.0)].map(dec => {
+    center.point_at(Position { ..position, dec }) else panic("it's on the map")
+  })
+
+  F64(ends[1].east - ends[0].east).atan2(F64(ends[1].north - ends[0].north)).to_degrees()
+}
+
+fn degrees_apart(a: F64, b: F64) -> F64 { ((a - b + 180.0).floor_mod(360.0) - 180.0).abs() }
+
+test "a footprint is turned by its angle plus the lean of its own north" (
+  center: Center,
+  east: InReach,
+  north: InReach,
+  angle: Angle,
+) {
+  position = center.position_of(Point { east, north })
+  pose = center.pose_at(position, angle) else panic("it's on the map")
+  expected = geometry.in_degrees(angle) + north_on_map(center, position)
+  expect degrees_apart(geometry.in_degrees(pose.angle), expected) < 0.00055
+  expect center.angle_of(pose) == angle
+}
+
+test "on a pole or beside it, north follows the exposure's own right ascension" {
+  side = each(-1.0, 1.0)
+  center = Center { ra: 54.0, dec: 80.0 * side }
+  position = Position { ra: each(0.0, 54.0, 100.0, 234.0), dec: each(90.0, 89.9999999) * side }
+  pose = center.pose_at(position, 0) else panic("it's on the map")
+  expect degrees_apart(geometry.in_degrees(pose.angle), north_on_map(center, position)) < 0.00055
+}
+
+test "the point in reach that's nearest a pole isn't treated as polar" {
+  nearest = Center { ra: 0.0, dec: 80.0 }.position_of(Point { east: 0, north: 36_000_000 })
+  expect nearest.dec < polar_declination
+}
+
+// The farthest that the rim of a camera 2.2 degrees across is drawn from where its light falls, in
+// arcseconds, when it's aimed so many degrees from the center in any direction.
+fn worst_error(degrees: F64) -> F64 {
+  center = Center { ra: 54.0, dec: -65.0 }
+  var worst = 0.0
+  for bearing in 0..360 by 15 {
+    position = center.position_of(toward(degrees, bearing * 1000))
+    pose = center.pose_at(position, 0) else panic("it's on the map")
+
+    // The camera is itself a plane that touches the sky, at its own center.
+    own = Center { ra: position.ra, dec: position.dec }
+    for around in 0..360 by 15 {
+      lit = center.point_at(own.position_of(toward(1.1, around * 1000))) else panic("it's near")
+      drawn = toward(1.1, around * 1000 + pose.angle)
+      error = F64(pose.center.east + drawn.east - lit.east)
+        .hypot(F64(pose.center.north + drawn.north - lit.north))
+      worst = max(worst, error / 1000.0)
+    }
+  }
+
+  worst
+}
+
+fn toward(degrees: F64, bearing: Int) -> Point {
+  (out, radians) =
+    (degrees.to_radians().tan().to_degrees() * 3.6e6, (F64(bearing) / 1e3).to_radians())
+  Point {
+    east: (out * radians.sin()).round().to_int() else panic("it's finite"),
+    north: (out * radians.cos()).round().to_int() else panic("it's finite"),
+  }
+}
+
+test "a footprint that keeps its shape is off by no more than README.md says" {
+  expect worst_error(0.0) < 0.01 and worst_error(1.0) < 3.0
+  expect 35.0 < worst_error(5.0) < 40.0 and 240.0 < worst_error(13.8) < 270.0
+}

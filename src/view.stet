@@ -35,7 +35,7 @@ fn prompt_of(state: App) -> Text {
     :outlining(corners) => "Outlining the target, with {corners.size.with_noun("corner", "corners")} so far. Two make a box."
     :dithering(_) => {
       step = state.dither.step_cells * state.grid().cell_arcseconds
-      "{state.dither.pattern.title}, in steps of {step} arcsec, at {state.aim().degrees()}°"
+      "{state.dither.pattern.title}, in steps of {step} arcsec, at {state.aim_degrees()}°"
     }
     :browsing(_) => describe_archived(state)
     :asking(question, typed) => "{question.prompt}, in seconds: {typed}_"

@@ -412,3 +412,26 @@ test "a far exposure is listed with its own angle, and adds nothing" {
 
   expect bench.state.mosaic().depth.totals.all(row => row.all(total => total == 0))
 }
+
+test "a footprint stays upright on the map, and is shown at the telescope's angle" {
+  var bench = after_in(southern_field(), "{sixty_east} ")
+  expect bench.screen.contains("No. 1, 100 s at 357.255°") and bench.state.aim() == pose(3600, 0)
+  bench.press("l")
+  expect bench.screen.contains("No. 1, 100 s at 357.3°") and bench.state.aim() == pose(3540, 0)
+  bench.press("hrrr")
+  expect bench.screen.contains("No. 1, 100 s at 0.255°") and bench.state.aim() == pose(3600, 0, 3)
+}
+
+test "a pattern goes along the map's axes, and is shown at the telescope's angle" {
+  bench = after_in(southern_field(), "{sixty_east}ppp[")
+  expect bench.screen.contains("in steps of 120 arcsec, at 357.255°")
+  expect bench.state.plan().pointings.map(new => new.pose) == [pose(3540, -60), pose(3660, 60)]
+}
+
+test "an archived exposure leans with its north, and is listed without that lean" {
+  given = southern_field(["57,-70,0"])
+  expect after_in(copy given, "{"h".repeat(32)}{"k".repeat(28)}").screen.contains("Depth here 0 s")
+  expect after_in(copy given, "{"h".repeat(31)}{"j".repeat(28)}").screen
+    .contains("Depth here 100 s")
+  expect after_in(given, "a").screen.contains("e1: 100 s at 0°")
+}
