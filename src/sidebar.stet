@@ -94,7 +94,8 @@ fn readout(state: App) {
   shown = state.mosaic()
   aim = state.aim()
   if state.selected is some(index) {
-    ui.label(
+    // This wraps, since the end of a long one is the angle.
+    ui.text(
       "@ No. {index + 1}, {shown.plan.pointings[index].seconds} s at {state.aim_degrees()}°",
       style: heading,
     )

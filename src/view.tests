@@ -435,3 +435,13 @@ test "an archived exposure leans with its north, and is listed without that lean
     .contains("Depth here 100 s")
   expect after_in(given, "a").screen.contains("e1: 100 s at 0°")
 }
+
+test "a long heading doesn't cut off the angle, or push anything off the screen" {
+  long = plan.Pointing { ..pointing(pose(3600, 0)), seconds: 86_400 }
+  var bench = Bench.new(small_plan())
+  bench.state = App.new(southern_field(), small_plan(List.filled(100, long)))
+  bench.press(shift_tab)
+  for text in ["No. 100, 86400 s", "357.255°", "Depth here", "The next gets", "Esc let go"] {
+    expect bench.screen.contains(text)
+  }
+}
