@@ -7,7 +7,7 @@ import server/scenarios {
   CommandResult, HostProcess, becomes_true, run_command, start_command, write_file, read_file,
   main_host,
 }
-import ./samples { exposures_csv, field_json }
+import ./samples { exposures_csv, field_json, flat_plan_json, southern_json }
 
 fn with_field(scene: fn()) {
   files = [("sky/field.json", field_json), ("sky/exposures.csv", exposures_csv)]
@@ -272,5 +272,41 @@ test "an export still follows a link to a file of its own" with scenarios {
     press(program, " e", "Exported 1 pointing")
     expect io.read_text("sky/tonight.csv").starts_with("id,ra,dec")
     quit(program)
+  })
+}
+
+fn write_southern_files(field_text: Str, plan_text: Str) {
+  write_file("sky/field.json", field_text)
+  write_file("sky/exposures.csv", exposures_csv.lines()[0])
+  write_file("sky/plan.json", plan_text)
+}
+
+test "a plan from the flat patch opens, and its pointing stays put however often it's saved"
+    with scenarios {
+  with_field(() => {
+    write_southern_files(southern_json, flat_plan_json)
+    quit(start())
+    expect read_file("sky/plan.json") == flat_plan_json
+
+    for goal in [200, 300, 400] {
+      program = start()
+      expect screen(program).contains("121 of 121 cells short")
+      press(program, "\t", "No. 1, 100 s at 0°")
+      expect screen(program).contains("RA, Dec 56.92380 -70.00000")
+      press(program, "g{goal}\r", "goal {goal} s")
+      quit(program)
+    }
+  })
+}
+
+test "a plan from the flat patch is refused and left alone if a pointing would be out of reach"
+    with scenarios {
+  with_field(() => {
+    text = flat_plan_json.replace("-70", "0").replace("3600000", "36000000")
+    write_southern_files(southern_json.replace("-70", "0"), text)
+    expect run_command("sky") == refusal(
+      "plan.json: pointing 1 would be over 10 degrees from the patch's center on the map"
+    )
+    expect read_file("sky/plan.json") == text
   })
 }

@@ -4,14 +4,29 @@ import csv
 import json { Json }
 import ./field { Field }
 import ./field_files { Invalid }
+import ./flat_plan
 import ./geometry
 import ./plan { Plan }
 import ./sky
 
 // A plan's positions are offsets from `center`, so they mean nothing without it.
-data SavedPlan { center: sky.Center, plan: Plan }
+data SavedPlan { center: sky.Center, plan: Plan, is_flat: Bool = false }
 
-SavedPlan is Json { is_saved = true }
+// An upgrade can't refuse a plan, so it only marks one for `read_plan` to convert.
+SavedPlan is Json {
+  is_saved = true
+  version = 2
+  skip is_flat
+
+  fn upgrade(take old: SavedPlanV1) -> SavedPlan {
+    SavedPlan { center: old.center, plan: old.plan, is_flat: true }
+  }
+}
+
+// Its offsets and angles are on a flat patch, and not on the tangent plane.
+data SavedPlanV1 { center: sky.Center, plan: Plan }
+
+SavedPlanV1 is Json
 
 pub fn plan_json(given: Field, chosen: Plan) -> Text {
   "{json.encode(SavedPlan { center: given.center, plan: chosen })}\n"
@@ -32,7 +47,7 @@ pub fn read_plan(given: Field, text: Str) -> Plan {
     }
   }
 
-  saved.plan
+  if saved.is_flat { flat_plan.on_tangent_plane(saved.center, saved.plan) } else { saved.plan }
 }
 
 // Eight places of a degree are finer than the milliarcsecond that a position is kept in, so a

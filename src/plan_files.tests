@@ -94,3 +94,87 @@ test "pointings come back exactly from the edge of the map that's nearest a pole
 
   expect observed(given, chosen) == chosen.exposures([])
 }
+
+// What the program saved when the map was a flat patch.
+fn flat_json(center: sky.Center, flat: Plan) -> Text {
+  json.encode(SavedPlanV1 { center, plan: flat })
+}
+
+// The RA, Dec and angle that it exported then.
+fn flat_export(center: sky.Center, flat: Pose) -> Text {
+  (ra, dec) = sky.Position {
+    ra: (center.ra + F64(flat.center.east) / (center.dec.to_radians().cos() * 3.6e6)).floor_mod(
+      360.0
+    ),
+    dec: center.dec + F64(flat.center.north) / 3.6e6,
+  }.texts(8)
+
+  "{ra},{dec},{(F64(flat.angle) / 1000.0).to_fixed(3)}"
+}
+
+fn numbers_in(row: Str) -> List<F64> { row.split(',').filter_map(cell => cell.to_float()) }
+
+test "a pointing from the flat patch keeps its place on the sky, unless that's out of reach" (
+  center: sky.Center,
+  east: InReach,
+  north: InReach,
+  angle: geometry.Angle,
+) {
+  given = Field { ..small_field(), center }
+  flat = Pose { center: Point { east, north }, angle }
+  queued = flat_export(center, flat)
+  header = samples.exposures_csv.lines()[0]
+  taken = field_files.with_archive(copy given, "{header}\n1,{queued},r,100,no,").archive[0].exposure
+  opened = read_plan(given, flat_json(center, small_plan([pointing(flat)]))) catch e {
+    expect e.reason.starts_with("pointing 1 ")
+    expect taken.pose is some(far)
+      and max(far.center.east.abs(), far.center.north.abs()) > 36_000_000
+    return
+  }
+
+  // What's already in the telescope's queue comes back just where the plan now has it.
+  expect opened.exposures([]) == [taken]
+
+  // Rounding to the map's milliarcseconds moves a point by 0.71 at most, and eight places by 0.03.
+  was = numbers_in(queued)
+  now = numbers_in(pointings_csv(given, opened).lines()[1])[1..]
+  east_degrees = ((now[0] - was[0] + 180.0).floor_mod(360.0) - 180.0) * was[1].to_radians().cos()
+  expect east_degrees.hypot(now[1] - was[1]) * 3.6e6 < 0.74 and now[2] == was[2]
+
+  expect read_plan(given, plan_json(given, opened)) == opened
+}
+
+test "a plan from the flat patch keeps everything but its pointings' offsets" {
+  in_green = plan.Pointing { pose: pose(-900, 500, 30), filter: "g", seconds: 7 }
+  flat = Plan {
+    ..small_plan([in_green, pointing(pose(3600, 0))]),
+    filter: "g",
+    goals: Map.of_pairs([("r", 5), ("g", 6)]),
+    verdicts: Map.of_pairs([("good", true), ("cloudy", false)]),
+  }
+
+  opened = read_plan(small_field(), flat_json(small_field().center, flat))
+  expect Plan { ..opened, pointings: flat.pointings } == flat
+  expect opened.pointings.map(new => (new.filter, Int(new.seconds))) == [("g", 7), ("r", 100)]
+}
+
+test "a refusal counts the pointings of every filter, and the 10 degrees are on the map" {
+  given = Field { ..small_field(), center: sky.Center { ra: 54.0, dec: 0.0 } }
+  in_green = plan.Pointing { ..pointing(pose(0, 0)), filter: "g" }
+
+  // The tangent of 35640.998 arcseconds is 10 degrees.
+  near = small_plan([in_green, pointing(pose(35_640, 0)), pointing(pose(0, -35_640))])
+  expect read_plan(given, flat_json(given.center, near)).pointings.size == 3
+
+  far = near.with_pose(2, pose(0, -35_641))
+  expect read_plan(given, flat_json(given.center, far)) fails Invalid {
+    reason: "pointing 3 would be over 10 degrees from the patch's center on the map",
+  }
+}
+
+test "a pointing from the flat patch that's on a pole is refused" {
+  side = each(-1, 1)
+  given = Field { ..small_field(), center: sky.Center { ra: 54.0, dec: 80.0 * F64(side) } }
+  flat = small_plan([pointing(pose(each(0, 36_000), 36_000 * side))])
+  expect read_plan(given, flat_json(given.center, flat)) fails Invalid { .. }
+}

@@ -117,3 +117,6 @@ pub fn southern_field(aims: [Str] = []) -> Field {
   for index, aim in aims { archive += "e{index + 1},{aim},r,100,no,\n" }
   field_files.with_archive(field_files.read_field(southern_json), archive)
 }
+
+// The program saved this for `southern_field` when the map was a flat patch.
+pub const flat_plan_json = `{"center":{"ra":54,"dec":-70},"plan":{"filter":"r","goals":{},"outline":[{"east":0,"north":0},{"east":0,"north":600000},{"east":600000,"north":600000},{"east":600000,"north":0}],"pointings":[{"pose":{"center":{"east":3600000,"north":0},"angle":0},"filter":"r","seconds":100}],"verdicts":{}}}`
