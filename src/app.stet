@@ -184,7 +184,7 @@ const out_of_reach = "A pointing has to stay within 10° of the patch's center."
 fn App.adjust(edit self, pose: Pose) {
   if @mode is :dithering(_) { return @place_pattern(pose, @dither) }
   index = @selected else return @say(none_selected)
-  if not plan.is_in_reach(pose.center) { return @say(out_of_reach) }
+  if not geometry.is_in_reach(pose.center) { return @say(out_of_reach) }
   moved = @plan().with_pose(index, pose)
   if @is_adjusting { @planner.amend(moved) } else { @planner.change(moved) }
   @select(index)
@@ -315,7 +315,7 @@ pub fn App.spread_pattern(edit self, cells: Int) {
 
 fn App.place_pattern(edit self, around: Pose, shape: Dither) {
   poses = shape.poses(@grid(), around)
-  if not poses.all(pose => plan.is_in_reach(pose.center)) { return @say(out_of_reach) }
+  if not poses.all(pose => geometry.is_in_reach(pose.center)) { return @say(out_of_reach) }
 
   first = if @mode is :dithering(placing) { placing.first } else { @plan().pointings.size }
   pointings = @plan().pointings[..first] + poses.map(pose => @new_pointing(pose))

@@ -14,12 +14,27 @@ fn exported_position(center: Center, point: Point) -> Position {
   Position { ra: ra.round_to(8).floor_mod(360.0), dec: dec.round_to(8) }
 }
 
+// Whether `new` is where the archive would put what was exported, and exports the same angle.
+spec fn is_carried_over(center: Center, was: Pointing, new: Pointing) -> Bool {
+  center.point_at(exported_position(center, was.pose.center)) == some(new.pose.center)
+    and new.filter == was.filter
+    and new.seconds == was.seconds
+    and if center.angle_of(new.pose) returns exported { exported == was.pose.angle }
+}
+
 // Each pointing keeps its place on the sky. The outline isn't converted, so it keeps its cells.
 pub fn on_tangent_plane(center: Center, flat: Plan) -> Plan {
+  // The target, the goals, the verdicts and the filter stay, and no pointing is lost or reordered.
+  claim if succeeds {
+    identical(result, Plan { ..flat, pointings: result.pointings })
+      and result.pointings.size == flat.pointings.size
+      and every i, new in result.pointings { is_carried_over(center, flat.pointings[i], new) }
+  }
+
   var pointings = List<Pointing>()
   for index, was in flat.pointings {
     placed = center.pose_at(exported_position(center, was.pose.center), was.pose.angle)
-    if placed is some(pose) and plan.is_in_reach(pose.center) {
+    if placed is some(pose) and geometry.is_in_reach(pose.center) {
       pointings.push(Pointing { ..was, pose })
     } else {
       fail Invalid {

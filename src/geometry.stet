@@ -9,6 +9,13 @@ pub type Offset = Int where -180 * degree <= it <= 180 * degree
 
 pub data Point { east: Offset, north: Offset }
 
+// How far a new pointing may be from the patch's center, along each of the map's axes.
+pub const max_reach = 10 * degree
+
+pub fn is_in_reach(point: Point) -> Bool {
+  point.east.abs() <= max_reach and point.north.abs() <= max_reach
+}
+
 // Angles are in thousandths of a degree, from north through east.
 pub const angle_units_per_degree = 1000
 const full_turn = 360 * angle_units_per_degree

@@ -83,7 +83,7 @@ fn best_move(now: Mosaic, index: Size, reach: Int) -> Candidate? {
     for down, line in scores[turn] {
       for across, score in line {
         move = Move { columns: across - reach, rows: down - reach, degrees }
-        if score > unmoved and plan.is_in_reach(move.applied(grid, pose).center) {
+        if score > unmoved and geometry.is_in_reach(move.applied(grid, pose).center) {
           helpful.push(Candidate { index, move, gain: score - unmoved })
         }
       }

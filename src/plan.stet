@@ -1,14 +1,7 @@
 // What the scientist decides: the target, the goals, the new pointings and her own rejections.
 import ./camera { Exposure }
 import ./field { Archived, Field, Goal, PlannedSeconds }
-import ./geometry { Point, Pose }
-
-// How far a new pointing may be from the patch's center, along each of the map's axes.
-pub const max_reach = 10 * geometry.degree
-
-pub fn is_in_reach(point: Point) -> Bool {
-  point.east.abs() <= max_reach and point.north.abs() <= max_reach
-}
+import ./geometry { Point, Pose, is_in_reach }
 
 pub data Pointing { pose: Pose, filter: Text, seconds: PlannedSeconds }
   where is_in_reach(pose.center)

@@ -73,15 +73,29 @@ pub fn Center.angle_of(self, pose: Pose) -> Angle {
   geometry.turned(pose.angle, -@lean_along(@position_of(pose.center).ra))
 }
 
-// No pointing can be planned this near a pole: the limits keep it over 0.09 degrees away.
-const polar_declination = 89.95
-
 // Where an exposure lies on the map, given the telescope's position and angle.
 pub fn Center.pose_at(self, position: Position, angle: Angle) -> Pose? {
+  // Wherever a pointing may be, it's shown and exported with the angle that it was given.
+  claim if result is some(pose) and geometry.is_in_reach(pose.center) {
+    if @angle_of(pose) returns shown { shown == angle }
+  }
+
   center = try @point_at(position)
 
-  // The lean is taken at the rounded point, as `angle_of` takes it, so that the two always round it
-  // the same way. But by a pole, that rounding could swing the right ascension right round.
-  ra = if position.dec.abs() < polar_declination { @position_of(center).ra } else { position.ra }
+  // Where a pointing may be, the lean is taken at the rounded point, as `angle_of` takes it, so the
+  // two always agree. The poles are beyond that, and there only the position says which way is
+  // north.
+  ra = if geometry.is_in_reach(center) { @position_of(center).ra } else { position.ra }
   Pose { center, angle: geometry.turned(angle, @lean_along(ra)) }
+}
+
+// A pointing whose position comes back to its own center is also turned just as it was planned.
+pub proof fn pointing_comes_back(center: Center, planned: Pose, observed: Position) {
+  require geometry.is_in_reach(planned.center)
+
+  claim if center.point_at(observed) == some(planned.center) {
+    if center.angle_of(planned) returns exported {
+      if center.pose_at(observed, exported) returns pose { pose == some(planned) }
+    }
+  }
 }

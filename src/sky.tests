@@ -81,9 +81,9 @@ test "on a pole or beside it, north follows the exposure's own right ascension" 
   expect degrees_apart(geometry.in_degrees(pose.angle), north_on_map(center, position)) < 0.00055
 }
 
-test "the point in reach that's nearest a pole isn't treated as polar" {
-  nearest = Center { ra: 0.0, dec: 80.0 }.position_of(Point { east: 0, north: 36_000_000 })
-  expect nearest.dec < polar_declination
+test "no point in reach is so near a pole that rounding it would swing its north" {
+  nearest = Center { ra: 0.0, dec: 80.0 }.position_of(Point { east: 0, north: geometry.max_reach })
+  expect nearest.dec < 89.95
 }
 
 // The farthest that the rim of a camera 2.2 degrees across is drawn from where its light falls, in
