@@ -6,9 +6,10 @@ nudges, and exports the pointings for another night.
     stet build
     tmp/main demo
 
-It needs a terminal of about 80 by 24, and looks better on a larger one. North is up and east is
-left. Warm colors are short of the goal, green and blue have reached it, and what's outside the
-target is dimmed. With fewer than 256 colors, characters show the depth. `?` lists every key.
+It needs a terminal of about 80 by 24, and looks better on a larger one. At the patch's center,
+north is up and east is left. Warm colors are short of the goal, green and blue have reached it, and
+what's outside the target is dimmed. With fewer than 256 colors, characters show the depth. `?`
+lists every key.
 
 To try the demo, whose data is made up:
 1. Type `t`, `HHHHKKKK`, Space, `LLLLLLLLJJJJJJJJ` and Enter, to outline a box. The arrows move too,
@@ -36,13 +37,36 @@ arcseconds each. Choose cells narrower than the gaps, since only their centers c
 At 2000 by 2000 cells, 500 exposures of 196 detectors take about 6 seconds to load, a move takes a
 tenth of a second, and a nudge a third of a second for each pointing that's tried.
 
+## The map and the sky
+The map is the plane that touches the sky at the patch's center (the gnomonic projection). Away from
+that center, north leans on it. Every angle that you read or export is the telescope's, from north
+at that exposure's own center. A new footprint stands upright on the map, and moves along the map's
+axes. So 1° east of a center at Dec -70 it's shown at 357.255°, and that changes as it moves.
+
+A footprint keeps its shape and size anywhere on the map, which leaves a small error. At the rim of
+a 2.2° camera, that's under 3″ when it's aimed 1° from the center, about 40″ at 5°, and about 4.5′
+in the farthest corner that a pointing may reach. Keep the center near your target if the gaps are
+narrow.
+
+A plan from when the map was a flat patch still opens. Its pointings keep their RA, Dec and angle,
+and its target keeps its cells, so the number that are short may change. It's refused, and left
+alone, if a pointing would then be over 10° from the center along one of the map's axes.
+
 ## What's proved
 - After any change to the plan, each cell's total is exactly the seconds of the exposures, archived
   or planned, that are in the selected filter and have a working detector over the cell's center,
   outside its dead areas (src/depth.stet, src/mosaic.stet). The proof takes the geometry as given:
   where a cell's center is, where it lands on a turned camera and whether that's in a rectangle are
   only tested, against plain trigonometry.
-- A rejected exposure adds nothing, and no cell has more time than all the exposures together.
+- A rejected exposure adds nothing, nor does one that's too far away to be on the map, and no cell
+  has more time than all the exposures together. Which ones are that far is only tested.
+- If a pointing's position converts back to its own center, then the telescope's angle for it
+  converts back to just the turn that it had on the map (src/sky.stet). That the position does come
+  back, that the lean is the real sky's, and that the export and the archive use these conversions
+  are only tested.
+- Converting a plan from the flat patch keeps its target, goals, verdicts and filter, and each
+  pointing's number, filter, seconds and telescope angle (src/flat_plan.stet). That its RA and Dec
+  stay, which plans are converted, and which are refused are only tested.
 - An exposure counts as rejected by your verdict if you gave one, and otherwise by the archive's,
   either way. A verdict changes that one exposure, and nothing else in the plan (src/plan.stet).
   That rests on ids being unique, which is checked as the archive is read. Reading its yes or no,
@@ -83,9 +107,9 @@ The proofs are about calls that return. They don't rule out a panic. One on the 
 the key that caused it, and says so.
 
 ## What's only tested
-Reading the files, converting from and to right ascension and declination, the shapes of patterns,
-what the screen draws and which key does what, the lock on the folder, and that a saved plan and
-exported pointings read back exactly as they were planned.
+Reading the files, converting from and to right ascension and declination, the size of a footprint's
+error, the shapes of patterns, what the screen draws and which key does what, the lock on the
+folder, and that a saved plan and exported pointings read back exactly as they were planned.
 
 ## The code
 | In src/ | Job |
@@ -93,5 +117,5 @@ exported pointings read back exactly as they were planned.
 | geometry, sky, camera | Positions, and the rule for what an exposure adds |
 | footprint, depth, target, mosaic | Coverage, totals and the shortfall |
 | field, plan, planner, dither, nudge | What's given, what's decided, and ways to change it |
-| field_files, plan_files, folder, main | The files, and starting and stopping |
+| field_files, plan_files, flat_plan, folder, main | The files, and starting and stopping |
 | app, keys, view, offer_text, sidebar, sky_map, viewport, bands | The interface |
