@@ -11,6 +11,10 @@
 6. An exported pointing that comes back through the archive covers exactly the cells that it covered
    in my plan, wherever it is on the map.
 7. Opening, saving and opening a plan again, however often, never moves a pointing on the sky.
+8. Accepting a fill never leaves the time used above the night's length, if I set one.
+9. Every proposed pointing takes away some missing seconds, and accepting gives exactly the totals
+   and counts that the offer showed.
+10. A fill never changes or removes anything that was already in my plan.
 
 ## Other rules
 - The map is the plane that touches the sky at the patch's center (the gnomonic projection), with
@@ -58,6 +62,33 @@
   ones, the least turn wins, and then the shortest shift.
 - A nudge may make a good cell fall short, as long as it fills more than it opens.
 - A search for a nudge can't be interrupted, and shows no progress. The plan is saved before it.
+- A night is 0 to 86,400 seconds, where 0 means no limit, and each pointing's overhead is 0 to 3,600.
+  Both are part of the plan, and start at 0, also in a plan from before there were any.
+- The time used is the seconds plus the overhead of every planned pointing, in all filters. It may go
+  over the night by hand, and then the sidebar and the export's message say by how much. Overhead
+  adds no depth, and isn't exported.
+- A short cell's missing seconds are the goal less its total.
+- A fill lets go of any selection, and proposes pointings for the selected filter, on top of those
+  that are there. Each has the exposure time of the next new stamp, stands upright on the map, and is
+  centered on a cell of the patch, in the target or not.
+- Each goes where it takes away the most missing seconds over the target, counting those before it.
+  Ties go to the cell nearest the patch's center, then the northernmost, then the easternmost.
+- A fill stops, and says why, at the first of these that applies: no cell is short, another pointing
+  wouldn't fit in the night, it has 100, or no position helps. If it found none, or the target has no
+  cells, it says why and changes nothing.
+- While a fill searches, it shows how many it has found, over the plan as it is. On 1000 by 1000 cells
+  with 62 detectors, each takes two seconds at most. On any field, Esc stops it within two seconds
+  and offers those found so far, and quitting is as prompt. The cursor and zoom work meanwhile, and
+  any other key, even Enter, is dropped.
+- A fill's offer gives the number of pointings, the time that they add with overheads, and the short
+  cells and missing seconds before and after. The map and the sidebar show the result, marked as a
+  proposal. `[` drops the last pointing, down to one, and `]` puts it back. While any is dropped, the
+  offer says how many, in place of why the search stopped. Besides Enter and Esc, only the cursor,
+  zoom and quitting work.
+- Accepted pointings join the end of the plan in the order chosen, as one change. Until then nothing
+  of the offer is saved or exported, so declining or quitting leaves the plan, undo and redo alone.
+- `X` deletes all the pointings in the selected filter, as one change, and says how many. With none,
+  it says so and changes nothing.
 - A pattern is in the plan from the moment it appears, so quitting keeps it. Once it's kept, its
   pointings move one at a time. Canceling it is an undo, so redo brings it back, and no longer
   brings back what was undone before it was stamped.
