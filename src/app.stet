@@ -10,9 +10,11 @@ import ./target
 const max_zoom = 64
 
 // A number of seconds that the scientist types in.
-pub table Question | prompt: Str            | most: Int {
-  goal             | "Goal for this filter" | 1_000_000_000
-  exposure         | "Exposure time"        | 86_400
+pub table Question | prompt: Str                            | least: Int | most: Int {
+  goal             | "Goal for this filter"                 | 1          | 1_000_000_000
+  exposure         | "Exposure time"                        | 1          | 86_400
+  night            | "Length of the night (0 for no limit)" | 0          | 86_400
+  overhead         | "Overhead of each pointing"            | 0          | 3_600
 }
 
 // What the keys are doing just now.
@@ -245,9 +247,9 @@ pub fn App.answer(edit self, question: Question, typed: Str) {
     }
   }
 
-  refusal = "Type whole seconds, from 1 to {question.most}."
+  refusal = "Type whole seconds, from {question.least} to {question.most}."
   seconds = typed.to_int() else return @say(refusal)
-  if not 1 <= seconds <= question.most { return @say(refusal) }
+  if not question.least <= seconds <= question.most { return @say(refusal) }
 
   var chosen = copy @plan()
   match question {
@@ -256,6 +258,8 @@ pub fn App.answer(edit self, question: Question, typed: Str) {
       @seconds = seconds
       if @selected is some(index) { chosen.pointings[index].seconds = seconds }
     }
+    :night => chosen.night = seconds
+    :overhead => chosen.overhead = seconds
   }
 
   if chosen != @plan() { @change(chosen) }

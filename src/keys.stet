@@ -73,6 +73,8 @@ fn planning_keys(edit state: App) {
   if pressed('f') { state.next_filter() }
   if pressed('g') { state.ask(:goal) }
   if pressed('s') { state.ask(:exposure) }
+  if pressed('N') { state.ask(:night) }
+  if pressed('o') { state.ask(:overhead) }
   if pressed('t') { state.start_outline() }
   if pressed('p') { state.start_pattern() }
   if pressed('n') { state.suggest() }
@@ -181,6 +183,7 @@ const help: List<(Text, Text)> = [
   ("x", "delete it"),
   ("n", "suggest a nudge for it, or for any if none is selected"),
   ("s", "set the exposure time"),
+  ("N, o", "set the night's length, or each pointing's overhead"),
   ("f, g", "go to the next filter, or set this one's goal"),
   ("a", "browse the archive, and reject or restore exposures"),
   ("+ -", "zoom"),

@@ -6,6 +6,10 @@ import ./geometry { Point, Pose, is_in_reach }
 pub data Pointing { pose: Pose, filter: Text, seconds: PlannedSeconds }
   where is_in_reach(pose.center)
 
+// A night of 0 has no limit.
+pub type NightSeconds = Int where 0 <= it <= 86_400
+pub type OverheadSeconds = Int where 0 <= it <= 3_600
+
 pub data Plan {
   // The selected filter.
   filter: Text,
@@ -14,6 +18,9 @@ pub data Plan {
   pointings: List<Pointing> = [],
   // Whether each exposure is rejected, by its id, where she has overruled the archive.
   verdicts: Map<Text, Bool> = Map(),
+  night: NightSeconds = 0,
+  // What each pointing takes of the night, besides its exposure.
+  overhead: OverheadSeconds = 0,
 }
 
 pub fn Plan.new(given: Field) -> Plan {

@@ -10,6 +10,15 @@ test "a plan reads back as it was saved" (generated: Plan, center: sky.Center) {
   expect read_plan(given, plan_json(given, generated)) == generated
 }
 
+test "a plan from before there was a night opens as it was, with no limit and no overhead" {
+  text = `{"stet_version":2,"center":{"ra":0,"dec":-60},"plan":{"filter":"r","goals":{},"outline":[],"pointings":[{"pose":{"center":{"east":10000,"north":-20000},"angle":15000},"filter":"r","seconds":100}],"verdicts":{}}}`
+  expect read_plan(small_field(), text)
+    == Plan { filter: "r", pointings: [pointing(pose(10, -20, 15))], night: 0, overhead: 0 }
+
+  flat = read_plan(southern_field(), samples.flat_plan_json)
+  expect flat.night == 0 and flat.overhead == 0 and flat.pointings.size == 1
+}
+
 test "a plan that doesn't fit the field is refused" {
   text = plan_json(small_field(), small_plan([pointing(pose(1, 0))]))
   moved = Field { ..small_field(), center: sky.Center { ra: 1.0, dec: -60.0 } }

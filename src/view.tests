@@ -147,6 +147,31 @@ test "a time that isn't whole seconds in range is refused" {
   expect after("g7{escape}").state.mosaic().goal() == 100
 }
 
+test "the night and the overhead are set in the plan, and can be undone" {
+  expect after("N86400\ro3600\r").state.plan()
+    == Plan { ..small_plan(), night: 86_400, overhead: 3600 }
+  expect after("N390\ro30\ru").state.plan() == Plan { ..small_plan(), night: 390 }
+  expect after(each("N390\ro30\ruu", "N390\ro30\rN0\ro0\r", "N390{escape}")).state.plan()
+    == small_plan()
+  expect after("N0\ro0\r").state.planner.past.is_empty()
+}
+
+test "a night or an overhead that isn't whole seconds in range is refused" {
+  (typed, most) = each(
+    ("N86401", 86_400),
+    ("N1.5", 86_400),
+    ("N-1", 86_400),
+    ("N", 86_400),
+    ("o3601", 3600),
+    ("o-1", 3600),
+    ("o1.5", 3600),
+    ("o", 3600),
+  )
+  bench = after("N390\ro30\r{typed}\r")
+  expect bench.screen.contains("from 0 to {most}.") and bench.state.mode is :asking(_, _)
+  expect bench.state.planner == after("N390\ro30\r").state.planner
+}
+
 test "two corners make a box, and more a polygon" {
   expect after("t llj\r").state.mosaic().target_size() == 6
   expect after("t ll  jj\r").state.plan().outline == [point(0, 0), point(-20, 0), point(-20, -20)]
