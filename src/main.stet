@@ -97,7 +97,12 @@ fn export_pointings(path: Path, edit state: State) {
   }
 
   state.export_problem = none
-  state.app.say("Exported {count.with_noun("pointing", "pointings")} to pointings.csv.")
+  var message = "Exported {count.with_noun("pointing", "pointings")} to pointings.csv."
+  if state.app.plan().overrun() is some(over) {
+    message += " That's {over.with_commas()} s over the night."
+  }
+
+  state.app.say(message)
 }
 
 // Draws the screen and handles a key.

@@ -164,6 +164,17 @@ test "e exports the pointings of every filter" with scenarios {
   })
 }
 
+test "an export says if it's over the night, and leaves out the overhead" with scenarios {
+  with_field(() => {
+    program = start()
+    press(program, "N130\ro30\r e", "Exported 1 pointing")
+    expect not screen(program).contains("over the night")
+    press(program, " e", "Exported 2 pointings to pointings.csv. That's 130 s over the night.")
+    expect io.read_text("sky/pointings.csv").count(",r,100\n") == 2
+    quit(program)
+  })
+}
+
 test "an export that fails is reported, even if q follows at once" with scenarios {
   // With the Space, the plan can't be saved either.
   typed = each("eq", " eq")

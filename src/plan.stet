@@ -144,6 +144,15 @@ pub fn Plan.in_filter(self) -> List<Size> {
   places
 }
 
+// The seconds that the pointings of every filter take, with their overheads.
+pub fn Plan.time_used(self) -> Int { @pointings.sum(new => Int(new.seconds) + @overhead) }
+
+// How far that's over the night's length, or none if it fits.
+pub fn Plan.overrun(self) -> Int? {
+  used = @time_used()
+  if @night > 0 and used > @night { used - @night } else { none }
+}
+
 pub fn Pointing.exposure(self) -> Exposure {
   Exposure { pose: @pose, filter: @filter, seconds: @seconds }
 }

@@ -4,28 +4,52 @@ import extra/tui { Run, Style }
 import ./app { App }
 import ./bands { Band }
 import ./mosaic { Mosaic }
+import ./plan { Plan }
 import ./sky_map { Rendering }
 
 const width = 28
 const heading = Style { bold: true }
 
+// The most rows that the sidebar takes with its separators, besides those about the night.
+const other_rows = 21
+
 pub fn show(edit state: App, rendering: Rendering) {
-  ui.column(width: :fixed(width), () => {
+  ui.with_size(width: :fixed(width), (_, rows) => {
+    night = night_rows(state.plan())
+
+    // On a short screen the separators make way for the numbers.
+    has_room = rows >= other_rows + night.size
     ui.label(state.mosaic().field.name, style: heading)
     ui.label("Filter {state.plan().filter}, goal {state.mosaic().goal().with_commas()} s")
     shortfall(state.mosaic())
-    ui.separator()
+    for (text, style) in night { ui.label(text, style: style) }
+    if has_room { ui.separator() }
     if state.mode is :browsing(place) {
       state.highlight(archive_list(state, place))
       return
     }
 
     legend(state.mosaic(), rendering)
-    ui.separator()
+    if has_room { ui.separator() }
     readout(state)
-    ui.separator()
+    if has_room { ui.separator() }
     new_time(state)
   })
+}
+
+fn night_rows(chosen: Plan) -> List<(Text, Style)> {
+  var used = "{chosen.time_used().with_commas()} s used"
+  if chosen.night > 0 { used += " of {chosen.night.with_commas()}" }
+  var rows: List<(Text, Style)> = [(used, Style {})]
+  if chosen.overrun() is some(over) {
+    rows.push(("{over.with_commas()} s over the night", Style { color: :red, bold: true }))
+  }
+
+  if chosen.overhead > 0 {
+    rows.push(("Overhead {chosen.overhead.with_commas()} s each", Style { dim: true }))
+  }
+
+  rows
 }
 
 // Returns the place that's highlighted after any key that the list took.

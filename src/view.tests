@@ -172,6 +172,27 @@ test "a night or an overhead that isn't whole seconds in range is refused" {
   expect bench.state.planner == after("N390\ro30\r").state.planner
 }
 
+test "the time used is every filter's seconds and overheads, and going over the night is flagged" {
+  (night, used, over) = each(
+    (0, "205 s used", none),
+    (206, "205 s used of 206", none),
+    (205, "205 s used of 205", none),
+    (204, "205 s used of 204", some("1 s over the night")),
+  )
+  screen = after("N{night}\ro30\r fs45\r {each("", "a")}").screen
+  expect screen.lines().any(line => line.trim().ends_with(used))
+  expect screen.contains("Overhead 30 s each")
+  expect if over is some(text) {
+    screen.contains(" {text}")
+  } else {
+    not screen.contains("over the")
+  }
+}
+
+test "overhead adds no depth" {
+  expect after("o30\r ").state.mosaic().depth == after(" ").state.mosaic().depth
+}
+
 test "two corners make a box, and more a polygon" {
   expect after("t llj\r").state.mosaic().target_size() == 6
   expect after("t ll  jj\r").state.plan().outline == [point(0, 0), point(-20, 0), point(-20, -20)]
@@ -468,5 +489,24 @@ test "a long heading doesn't cut off the angle, or push anything off the screen"
   bench.press(shift_tab)
   for text in ["No. 100, 86400 s", "357.255°", "Depth here", "The next gets", "Esc let go"] {
     expect bench.screen.contains(text)
+  }
+}
+
+// The row that warns of a failed save takes one of the 24.
+test "the fullest sidebar fits the screen" {
+  long = plan.Pointing { ..pointing(pose(3600, 0)), seconds: 86_400 }
+  (night, overhead) = (each(0, 86_400), each(0, 3600))
+  var bench = Bench.new(small_plan())
+  bench.state =
+    App.new(southern_field(), Plan { ..small_plan(List.filled(100, long)), night, overhead })
+  bench.session.resize((80, each(23, 24)))
+  bench.press(shift_tab)
+  for text in ["Test patch", " s used", "357.255°", "100 pointings, 8,640,000 s", "The next gets"] {
+    expect bench.screen.contains(text)
+  }
+
+  if night > 0 and overhead > 0 {
+    expect bench.screen.contains("9,000,000 s used of 86,400")
+    expect bench.screen.contains("8,913,600 s over the night")
   }
 }
