@@ -171,6 +171,21 @@ pub fn App.delete(edit self) {
   @change(Plan { ..@plan(), pointings })
 }
 
+// Deletes all the pointings in the selected filter.
+pub fn App.start_over(edit self) {
+  proved require @mode is :planning
+
+  kept = @plan().pointings.filter(new => new.filter != @plan().filter)
+  count = @plan().pointings.size - kept.size
+  if count == 0 {
+    return @say("There are no pointings in this filter to delete.")
+  }
+
+  @select(none)
+  @change(Plan { ..@plan(), pointings: kept })
+  @say("Deleted {count.with_noun("pointing", "pointings")} in this filter.")
+}
+
 pub fn App.move(edit self, columns: Int, rows: Int) {
   if @selected is none and @mode is not :dithering(_) {
     return @put_cursor(Cell { column: @cursor.column + columns, row: @cursor.row + rows })

@@ -68,6 +68,7 @@ fn planning_keys(edit state: App) {
   if ui.is_pressed(:tab, mods: :shift) { state.select_next(-1) }
   if ui.is_pressed(:escape) or ui.is_pressed(:enter) { state.select(none) }
   if pressed('x') or ui.is_pressed(:delete) { state.delete() }
+  if pressed('X') { state.start_over() }
   if pressed('u') { state.undo() }
   if pressed('U') { state.redo() }
   if pressed('f') { state.next_filter() }
@@ -180,7 +181,7 @@ const help: List<(Text, Text)> = [
   ("p", "stamp a pattern of shifted footprints"),
   ("Tab, Esc", "select the next pointing, or let go"),
   ("r R, < >", "turn it by 1°, or by 15°"),
-  ("x", "delete it"),
+  ("x, X", "delete it, or all the pointings in this filter"),
   ("n", "suggest a nudge for it, or for any if none is selected"),
   ("s", "set the exposure time"),
   ("N, o", "set the night's length, or each pointing's overhead"),

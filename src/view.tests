@@ -61,6 +61,20 @@ test "Tab goes round the pointings, and x deletes one" {
   expect not after("xh").screen.contains("No pointing is selected")
 }
 
+test "X deletes this filter's pointings as one change, and says how many" {
+  typed = " fh f h h"
+  before = after(typed).state.plan()
+  var bench = after("{typed}X")
+  expect bench.screen.contains("Deleted 3 pointings") and bench.state.selected is none
+  expect bench.state.plan() == Plan { ..before, pointings: [before.pointings[1]] }
+
+  planner = copy bench.state.planner
+  bench.press("X")
+  expect bench.screen.contains("no pointings in this filter") and bench.state.planner == planner
+  bench.press("u")
+  expect bench.state.plan() == before
+}
+
 test "a run of moves is undone as one change, and can be redone" {
   expect poses_after(" hhru") == [pose(0, 0)]
   expect poses_after(" hhruu").is_empty()
@@ -379,6 +393,9 @@ test "undo and redo walk through exactly the plans that there were" (choices: [u
     "ax{escape}",
     "pp]lr\r",
     "n\r",
+    "X",
+    "N390\r",
+    "o30\r",
   ]
 
   var bench = after(""), plans: List<Plan> = [small_plan()], at = 0
