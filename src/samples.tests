@@ -3,6 +3,7 @@ import ./camera { Camera, Detector, Exposure }
 import ./field { Archived, Field }
 import ./field_files
 import ./geometry { Grid, Point, Pose, Rect }
+import ./mosaic { Mosaic }
 import ./plan { Plan, Pointing }
 import ./sky
 
@@ -120,3 +121,76 @@ pub fn southern_field(aims: [Str] = []) -> Field {
 
 // The program saved this for `southern_field` when the map was a flat patch.
 pub const flat_plan_json = `{"center":{"ra":54,"dec":-70},"plan":{"filter":"r","goals":{},"outline":[{"east":0,"north":0},{"east":0,"north":600000},{"east":600000,"north":600000},{"east":600000,"north":0}],"pointings":[{"pose":{"center":{"east":3600000,"north":0},"angle":0},"filter":"r","seconds":100}],"verdicts":{}}}`
+
+pub type SceneSide = Int where 1 <= it <= 8
+pub type SceneSeconds = Int where 1 <= it <= 300
+
+// A rectangle's low edges and its sizes, in steps of half a cell, so that many edges fall on
+// centers.
+pub data Area { x: u8, y: u8, width: u8, height: u8 }
+
+fn Area.rect(self) -> Rect {
+  (x, y) = ((Int(@x) % 20 - 14) * 5, (Int(@y) % 20 - 14) * 5)
+  rect(x, x + (Int(@width) % 24 + 1) * 5, y, y + (Int(@height) % 24 + 1) * 5)
+}
+
+// A small field with any shape of grid, camera and target, and one pointing, for generated tests.
+pub data Scene {
+  columns: SceneSide,
+  rows: SceneSide,
+  detectors: [(Area, [Area; 2]); 3],
+  corners: [NearPose; 3]?,
+  planned: NearPose,
+  goal: SceneSeconds,
+  seconds: SceneSeconds,
+}
+
+pub fn Scene.mosaic(self) -> Mosaic {
+  var camera = small_camera()
+  for index, (area, dead) in @detectors {
+    camera.detectors[index].area = area.rect()
+    camera.detectors[index].dead_areas = dead.map(each => each.rect())
+  }
+
+  grid = Grid { columns: @columns, rows: @rows, cell_arcseconds: 10 }
+  outline: List<Point> = if @corners is some(poses) {
+    poses.map(each => each.pose().center)
+  } else {
+    [point(40, 40), point(-40, 40), point(-40, -40), point(40, -40)]
+  }
+
+  Mosaic.new(Frozen.of(Field { ..small_field(), grid, camera, goal: @goal }), Plan {
+    ..small_plan([pointing(@planned.pose())]),
+    outline,
+  })
+}
+
+// The slow way to count the missing seconds.
+pub fn missing_in(shown: Mosaic) -> Int {
+  var missing = 0
+  for row, wanted in shown.target {
+    for column, is_wanted in wanted {
+      if is_wanted {
+        missing += max(shown.goal() - shown.depth.totals[row][column], 0)
+      }
+    }
+  }
+
+  missing
+}
+
+// The slow way to choose a fill's next pointing. Returns its center, and the seconds it takes away.
+pub fn best_by_stamping(now: Mosaic, seconds: Int) -> (Point, Int) {
+  var tried = List<(Point, Int)>(), trial = copy now
+  for row in 0..now.field.grid.rows {
+    for column in 0..now.field.grid.columns {
+      center = now.field.grid.center_of(column, row)
+      new = Pointing { pose: Pose { center }, filter: now.plan.filter, seconds }
+      trial.set_plan(Plan { ..now.plan, pointings: now.plan.pointings + [new] })
+      tried.push((center, missing_in(now) - missing_in(trial)))
+    }
+  }
+
+  tried.min_by(((at, gain)) => (-gain, at.east.pow(2) + at.north.pow(2), -at.north, -at.east))
+    else panic("a grid has a cell")
+}
