@@ -88,6 +88,27 @@ pub fn Mosaic.goal(self) -> field.Goal {
 
 pub fn Mosaic.target_size(self) -> Int { @target.sum(row => row.count(is_wanted => is_wanted)) }
 
+// What the short cells lack of the goal, all together.
+pub fn Mosaic.missing_seconds(self) -> Int {
+  var missing = 0
+  for row in 0..@target.size {
+    missing += missing_in_row(@depth.totals[row], @target[row], @goal())
+  }
+
+  missing
+}
+
+fn missing_in_row(totals: [Int], wanted: [Bool], goal: Int) -> Int {
+  require totals.size == wanted.size
+
+  var missing = 0
+  for column in 0..wanted.size {
+    if wanted[column] and totals[column] < goal { missing += goal - totals[column] }
+  }
+
+  missing
+}
+
 // The totals are exact for the archive and the plan as they are now.
 pub proof fn totals_are_exact(shown: Mosaic, column: Int, row: Int) {
   require 0 <= column < shown.field.grid.columns, 0 <= row < shown.field.grid.rows

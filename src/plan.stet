@@ -134,6 +134,10 @@ pub fn Plan.with_pose(self, index: Size, pose: Pose) -> Plan {
   Plan { ..self, pointings }
 }
 
+pub fn Plan.with_added(self, added: [Pointing]) -> Plan {
+  Plan { ..self, pointings: @pointings + added }
+}
+
 // The places in the list of the pointings in the selected filter.
 pub fn Plan.in_filter(self) -> List<Size> {
   var places = List<Size>()

@@ -122,6 +122,33 @@ pub fn southern_field(aims: [Str] = []) -> Field {
 // The program saved this for `southern_field` when the map was a flat patch.
 pub const flat_plan_json = `{"center":{"ra":54,"dec":-70},"plan":{"filter":"r","goals":{},"outline":[{"east":0,"north":0},{"east":0,"north":600000},{"east":600000,"north":600000},{"east":600000,"north":0}],"pointings":[{"pose":{"center":{"east":3600000,"north":0},"angle":0},"filter":"r","seconds":100}],"verdicts":{}}}`
 
+// Two detectors that span 5 by 5 cells, with a gap of one column between them.
+pub const box_json = `
+  {
+    "name": "Test patch", "center": {"ra": 54, "dec": -70},
+    "columns": 21, "rows": 21, "cell_arcseconds": 60,
+    "filters": ["r", "g"], "goal_seconds": 100, "exposure_seconds": 100,
+    "detectors": [
+      {"name": "E", "x": [30, 150], "y": [-150, 150]},
+      {"name": "W", "x": [-150, -30], "y": [-150, 150]}
+    ]
+  }
+  `
+
+pub fn box_field() -> Field { field_files.read_field(box_json) }
+
+// Its one detector is off the patch, wherever on it the camera is aimed.
+pub fn far_sighted_field() -> Field {
+  detector = Detector { name: "E", area: rect(3000, 3600, -150, 150) }
+  Field { ..box_field(), camera: Camera { detectors: [detector] } }
+}
+
+// The target is the 5 by 5 cells around the center.
+pub fn box_plan(take pointings: List<Pointing> = []) -> Plan {
+  outline = [point(120, 120), point(-120, 120), point(-120, -120), point(120, -120)]
+  Plan { filter: "r", outline, pointings }
+}
+
 pub type SceneSide = Int where 1 <= it <= 8
 pub type SceneSeconds = Int where 1 <= it <= 300
 
