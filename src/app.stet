@@ -1,6 +1,8 @@
 // The state of the interface, and what the scientist can do to it. There are no ports here.
 import ./dither { Dither }
 import ./field { Archived, Field, PlannedSeconds }
+import ./fill { Fill }
+import ./fill_text
 import ./geometry { Cell, Grid, Point, Pose }
 import ./mosaic { Mosaic }
 import ./plan { Plan, Pointing }
@@ -8,6 +10,9 @@ import ./planner { Planner }
 import ./target
 
 const max_zoom = 64
+
+// How much of a fill's search is done before keys are looked at again: about a fifth of a second.
+const search_slice = 200_000_000
 
 // A number of seconds that the scientist types in.
 pub table Question | prompt: Str                            | least: Int | most: Int {
@@ -25,6 +30,8 @@ pub type Mode =
   | dithering(Stamp)
   // The place of the highlighted exposure among those in the selected filter.
   | browsing(Size)
+  // The plan stays as it is while a fill is searched for, and then offered.
+  | filling(Fill)
   | reading_help
 
 // A pattern that's still being placed. Its pointings are already in the plan, from `first` on.
@@ -82,6 +89,16 @@ pub fn App.new(take given: Field, take chosen: Plan) -> App {
 pub fn App.mosaic(self) -> read Mosaic { @planner.mosaic }
 
 pub fn App.plan(self) -> read Plan { @planner.mosaic.plan }
+
+// The fill that's on offer, once its search has stopped.
+pub fn App.proposal(self) -> read Fill? {
+  if @mode is :filling(filling) and filling.stop is not none { filling } else { none }
+}
+
+// What the map and the sidebar show.
+pub fn App.shown(self) -> read Mosaic {
+  if @proposal() is some(offered) { offered.after } else { @planner.mosaic }
+}
 
 pub fn App.grid(self) -> Grid { @mosaic().field.grid }
 
@@ -384,6 +401,46 @@ pub fn App.accept_nudge(edit self) {
 }
 
 pub fn App.decline_nudge(edit self) { @planner.decline() }
+
+pub fn App.start_fill(edit self) {
+  @select(none)
+  if @mosaic().target_size() == 0 {
+    return @say("There's no target to fill. Press t to outline one.")
+  }
+
+  @mode = :filling(Fill.new(@mosaic(), @seconds))
+  @continue_fill()
+}
+
+pub fn App.continue_fill(edit self) {
+  if edit @mode is :filling(filling) { filling.advance(search_slice) }
+  @drop_empty_fill()
+}
+
+pub fn App.interrupt_fill(edit self) {
+  if edit @mode is :filling(filling) { filling.interrupt() }
+  @drop_empty_fill()
+}
+
+fn App.drop_empty_fill(edit self) {
+  if @mode is :filling(filling) and filling.stop is some(stop) and filling.found.is_empty() {
+    @say(fill_text.why_none(stop))
+    @mode = :planning
+  }
+}
+
+// Drops the last pointing on offer if `step` is -1, or puts one back if it's 1.
+pub fn App.trim_fill(edit self, step: Int) {
+  if edit @mode is :filling(filling) and 1 <= filling.count + step <= filling.found.size {
+    filling.offer_first(filling.count + step)
+  }
+}
+
+pub fn App.accept_fill(edit self) {
+  :filling(offered) = replace(edit @mode, :planning) else panic("a fill is on offer")
+  @planner.adopt(offered.after)
+  @say("Added {offered.count.with_noun("pointing", "pointings")} to the plan.")
+}
 
 // The archive's exposures in the selected filter, by their indexes.
 pub fn App.archive_in_filter(self) -> List<Size> {

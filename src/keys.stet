@@ -24,6 +24,8 @@ pub fn handle(edit state: App) {
     :outlining(_) => outlining_keys(edit state)
     :dithering(_) => dithering_keys(edit state)
     :browsing(_) => browsing_keys(edit state)
+    :filling(_) if state.proposal() is none => searching_keys(edit state)
+    :filling(_) => proposal_keys(edit state)
     :reading_help => return help_dialog(edit state)
     :asking(question, typed) => return asking_keys(edit state, question, typed)
   }
@@ -79,6 +81,7 @@ fn planning_keys(edit state: App) {
   if pressed('t') { state.start_outline() }
   if pressed('p') { state.start_pattern() }
   if pressed('n') { state.suggest() }
+  if pressed('F') { state.start_fill() }
   if pressed('a') { state.browse() }
   if pressed('?') { state.show_help() }
 }
@@ -94,6 +97,21 @@ fn offer_keys(edit state: App) {
 
   if ui.is_pressed(:enter) { state.accept_nudge() }
   if ui.is_pressed(:escape) { state.decline_nudge() }
+}
+
+// The timer only fires when no key is waiting.
+fn searching_keys(edit state: App) {
+  move_keys(edit state)
+  if ui.is_pressed(:escape) { state.interrupt_fill() }
+  if ui.every("fill", 1ms) { state.continue_fill() }
+}
+
+fn proposal_keys(edit state: App) {
+  move_keys(edit state)
+  if pressed('[') { state.trim_fill(-1) }
+  if pressed(']') { state.trim_fill(1) }
+  if ui.is_pressed(:enter) { state.accept_fill() }
+  if ui.is_pressed(:escape) { state.leave_mode() }
 }
 
 fn dithering_keys(edit state: App) {
@@ -140,6 +158,7 @@ pub fn hints(state: App) -> List<(Str, Str)> {
       ("t", "target"),
       ("Space", "stamp"),
       ("p", "pattern"),
+      ("F", "fill"),
       ("n", "nudge"),
       ("e", "export"),
       ("?", "all keys"),
@@ -169,6 +188,16 @@ pub fn hints(state: App) -> List<(Str, Str)> {
       ("Esc", "cancel"),
     ]
     :browsing(_) => [("↑ ↓", "choose"), ("x", "reject or restore"), ("Esc", "back")]
+    :filling(_) if state.proposal() is none => [
+      ("Esc", "stop, and offer those found"),
+      ("q", "quit"),
+    ]
+    :filling(_) => [
+      ("Enter", "accept"),
+      ("Esc", "decline"),
+      ("[", "drop the last"),
+      ("]", "put it back"),
+    ]
     :reading_help => [("Esc", "back")]
     :asking(_, _) => [("Enter", "set"), ("Esc", "cancel")]
   }
@@ -179,6 +208,8 @@ const help: List<(Text, Text)> = [
   ("t", "outline the target"),
   ("Space", "stamp a footprint, or copy the selected one"),
   ("p", "stamp a pattern of shifted footprints"),
+  ("F", "propose pointings that fill the target"),
+  ("[ ]", "drop the last one proposed, or put it back"),
   ("Tab, Esc", "select the next pointing, or let go"),
   ("r R, < >", "turn it by 1°, or by 15°"),
   ("x, X", "delete it, or all the pointings in this filter"),

@@ -99,9 +99,19 @@ pub fn Planner.accept(edit self) {
   claim @follows(old self) and @undone.is_empty()
 
   offered = @offer.take() else panic("an offer is required")
+  @adopt(offered.after)
+}
+
+// Makes a change whose mosaic has already been worked out.
+pub fn Planner.adopt(edit self, take after: Mosaic) {
+  proved require identical(after.field, @mosaic.field)
+
+  claim identical(@mosaic, after) and @follows(old self) and @undone.is_empty()
+
   @past.push(Frozen.of(@mosaic.plan))
   @undone.clear()
-  @mosaic = offered.after
+  @offer = none
+  @mosaic = after
 }
 
 // Two changes, the second of them amended, are undone and redone. Each step gives exactly the plan

@@ -15,13 +15,13 @@ const other_rows = 21
 
 pub fn show(edit state: App, rendering: Rendering) {
   ui.with_size(width: :fixed(width), (_, rows) => {
-    night = night_rows(state.plan())
+    night = night_rows(state.shown().plan)
 
     // On a short screen the separators make way for the numbers.
     has_room = rows >= other_rows + night.size
     ui.label(state.mosaic().field.name, style: heading)
     ui.label("Filter {state.plan().filter}, goal {state.mosaic().goal().with_commas()} s")
-    shortfall(state.mosaic())
+    shortfall(state.shown())
     for (text, style) in night { ui.label(text, style: style) }
     if has_room { ui.separator() }
     if state.mode is :browsing(place) {
@@ -29,7 +29,7 @@ pub fn show(edit state: App, rendering: Rendering) {
       return
     }
 
-    legend(state.mosaic(), rendering)
+    legend(state.shown(), rendering)
     if has_room { ui.separator() }
     readout(state)
     if has_room { ui.separator() }
@@ -115,7 +115,7 @@ fn band_counts(shown: Mosaic) -> List<Int> {
 }
 
 fn readout(state: App) {
-  shown = state.mosaic()
+  shown = state.shown()
   aim = state.aim()
   if state.selected is some(index) {
     // This wraps, since the end of a long one is the angle.
@@ -135,8 +135,9 @@ fn readout(state: App) {
 }
 
 fn new_time(state: App) {
-  places = state.plan().in_filter()
-  seconds = places.sum(index => Int(state.plan().pointings[index].seconds))
+  chosen = state.shown().plan
+  places = chosen.in_filter()
+  seconds = places.sum(index => Int(chosen.pointings[index].seconds))
   ui.label("{places.size.with_noun("pointing", "pointings")}, {seconds.with_commas()} s in all")
   ui.label("The next gets {state.seconds} s", style: Style { dim: true })
 }

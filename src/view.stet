@@ -2,6 +2,7 @@
 import extra/term_ui as ui
 import extra/tui { Run, Style }
 import ./app { App }
+import ./fill_text
 import ./geometry
 import ./keys
 import ./offer_text
@@ -9,9 +10,16 @@ import ./sidebar
 import ./sky_map { Mark, Overlay, Rendering }
 
 pub fn show(edit state: App, rendering: Rendering) {
+  if state.proposal() is not none {
+    ui.label(
+      " PROPOSAL: this is how the plan would be. Each * is a proposed pointing. ",
+      style: Style { color: :cyan, bold: true, reverse: true },
+    )
+  }
+
   ui.row(height: :fill, gap: 1, () => {
     ui.canvas(
-      (edit frame) => sky_map.paint(edit frame, state.mosaic(), overlay_of(state), rendering)
+      (edit frame) => sky_map.paint(edit frame, state.shown(), overlay_of(state), rendering)
     )
     sidebar.show(edit state, rendering)
   })
@@ -20,6 +28,10 @@ pub fn show(edit state: App, rendering: Rendering) {
     ui.label(prompt_of(state), style: Style { bold: true })
   } else {
     ui.label(state.notice, style: Style { color: :yellow })
+  }
+
+  if state.proposal() is some(offered) {
+    ui.text(fill_text.gains(offered, state.mosaic().short_count), style: Style { bold: true })
   }
 
   hint_line(state)
@@ -38,6 +50,7 @@ fn prompt_of(state: App) -> Text {
       "{state.dither.pattern.title}, in steps of {step} arcsec, at {state.aim_degrees()}°"
     }
     :browsing(_) => describe_archived(state)
+    :filling(filling) => fill_text.describe(filling)
     :asking(question, typed) => "{question.prompt}, in seconds: {typed}_"
   }
 }
@@ -58,20 +71,21 @@ fn describe_archived(state: App) -> Text {
 fn hint_line(state: App) {
   var runs = List<Run>()
   for (key, action) in keys.hints(state) {
+    if not runs.is_empty() { runs.push(Run { text: "  ", style: Style {} }) }
     runs.push(Run { text: key, style: Style { bold: true } })
-    runs.push(Run { text: " {action}  ", style: Style { dim: true } })
+    runs.push(Run { text: " {action}", style: Style { dim: true } })
   }
 
   ui.styled_text(runs, wraps: false)
 }
 
 fn overlay_of(state: App) -> Overlay {
-  pointings = state.plan().pointings
+  pointings = state.shown().plan.pointings
   var overlay = Overlay { focus: state.cursor, zoom: state.zoom }
-  for index in state.plan().in_filter() {
+  for index in state.shown().plan.in_filter() {
     overlay.marks.push(Mark {
       cell: state.grid().cell_at(pointings[index].pose.center),
-      glyph: "+",
+      glyph: if index < state.plan().pointings.size { "+" } else { "*" },
     })
   }
 

@@ -1,8 +1,11 @@
 // These tests press keys and read the screen, with no terminal.
 import ./field { Field }
+import ./field_files
 import ./geometry
 import ./plan { Plan }
-import ./samples { NearPose, point, pointing, pose, small_field, small_plan, southern_field }
+import ./samples {
+  NearPose, box_field, box_plan, point, pointing, pose, small_field, small_plan, southern_field,
+}
 import ./sky
 
 const up = "\x1b[A"
@@ -394,6 +397,7 @@ test "undo and redo walk through exactly the plans that there were" (choices: [u
     "pp]lr\r",
     "n\r",
     "X",
+    "F[\r",
     "N390\r",
     "o30\r",
   ]
@@ -526,4 +530,131 @@ test "the fullest sidebar fits the screen" {
     expect bench.screen.contains("9,000,000 s used of 86,400")
     expect bench.screen.contains("8,913,600 s over the night")
   }
+}
+
+// Starts on this field with the 5 by 5 cells around the center as the target.
+fn in_box(typed: Str, take given: Field = box_field()) -> Bench {
+  var bench = Bench.new(small_plan())
+  bench.state = App.new(given, box_plan())
+  bench.press(typed)
+  bench
+}
+
+fn Bench.expect_texts(self, texts: [Str]) {
+  for text in texts { expect @screen.contains(text) }
+}
+
+test "F offers a fill, Enter accepts it, and one undo takes it back" {
+  var bench = in_box("F")
+  bench.expect_texts([
+    "2 pointings, adding 200 s. Stopped: no cell is short.",
+    "Short cells 25 → 0, missing seconds 2,500 → 0",
+  ])
+  expect bench.state.plan() == box_plan()
+
+  bench.press("\r")
+  expect bench.state.plan() == box_plan([pointing(pose(0, 0)), pointing(pose(60, 0))])
+  expect not bench.screen.contains("PROPOSAL") and not bench.screen.contains("*")
+  bench.press("u")
+  expect bench.state.plan() == box_plan() and bench.screen.contains("25 of 25 cells short")
+}
+
+test "the last pointings of a fill can be dropped, down to one, and put back" {
+  var bench = in_box("g250\rF")
+  bench.expect_texts(["6 pointings, adding 600 s", "missing seconds 6,250 → 0"])
+  bench.press("[[[")
+  bench.expect_texts([
+    "3 pointings, adding 300 s. You dropped 3 of the 6 found.",
+    "Short cells 25 → 5, missing seconds 6,250 → 1,250",
+  ])
+  bench.press("]")
+  bench.expect_texts(["4 pointings, adding 400 s", "25 → 5, missing seconds 6,250 → 750"])
+  bench.press("\r")
+  expect bench.state.plan().pointings.map(new => new.pose)
+    == List.filled(3, pose(0, 0)) + [pose(60, 0)]
+
+  expect in_box("g250\rF[[[[[[[").screen.contains("1 pointing, adding 100 s")
+  expect in_box("g250\rF[]]]").screen == in_box("g250\rF").screen
+}
+
+test "the map and the sidebar show a proposal as it will be once it's accepted" {
+  var offered = in_box("g250\rN900\ro30\rllF{each("", "[", "[[[[]")}")
+  expect offered.screen.starts_with(" PROPOSAL") and offered.screen.count("*") > 1
+
+  // The offer takes two more rows.
+  var accepted = copy offered
+  accepted.session.resize((80, 22))
+  accepted.press("\r")
+  expect offered.screen.replace("*", "+").lines()[1..21] == accepted.screen.lines()[..20]
+}
+
+test "a fill stops for the night, which counts the overheads and the other filters" {
+  start = "g250\ro30\rf f"
+  in_box("{start}N390\rF").expect_texts([
+    "2 pointings, adding 260 s. Stopped: another wouldn't fit in the night.",
+    "Short cells 25 → 25, missing seconds 6,250 → 2,250",
+    "390 s used of 390",
+  ])
+  in_box("{start}N389\rF").expect_texts(["1 pointing, adding 130 s", "6,250 → 4,250"])
+}
+
+test "a fill counts the archive, unless that's rejected" {
+  archive = "{samples.exposures_csv.lines()[0]}\ne1,54,-70,0,r,100,no,"
+  var bench = in_box("F", field_files.with_archive(box_field(), archive))
+  expect bench.state.shown().plan.pointings == [pointing(pose(60, 0))]
+  bench.expect_texts(["1 pointing, adding", "Short cells 5 → 0"])
+  bench.press("{escape}ax{escape}F")
+  expect bench.state.shown().plan.pointings == in_box("F\r").state.plan().pointings
+}
+
+test "a fill lets go of the selection, and uses the filter and the next stamp's time" {
+  bench = in_box("f <{escape}s40\r\tF\r")
+  [first, second, ..] = bench.state.plan().pointings else panic("nothing was added")
+  expect first == plan.Pointing { pose: pose(0, 0, 15), filter: "g", seconds: 100 }
+  expect second.pose.angle == 0 and second.filter == "g" and second.seconds == 40
+  expect bench.state.selected is none
+}
+
+test "a fill that finds nothing says why, and changes nothing" {
+  (start, reason) = each(
+    (after_in(box_field(), " u"), "no target"),
+    (in_box("F\r u"), "no cell is short"),
+    (in_box("o30\rf fN259\r u"), "none fits in the night"),
+    (in_box(" u", samples.far_sighted_field()), "no position helps"),
+  )
+  var bench = start
+  before = copy bench.state.planner
+  bench.press("F")
+  expect bench.screen.contains(reason) and bench.state.mode is :planning
+  expect bench.state.planner == before
+}
+
+test "during an offer only the cursor and the zoom work, and declining leaves undo and redo" {
+  var bench = in_box(" hu")
+  before = copy bench.state.planner
+  bench.press("F")
+  offer = bench.screen
+  for key in " \txXuUfgsNotpFnae?rR<>".chars {
+    bench.press("{key}")
+    expect bench.screen == offer
+  }
+
+  bench.press("k+")
+  expect bench.state.cursor_point() == point(60, 60) and bench.state.zoom == 2
+  bench.press(escape)
+  expect bench.state.planner == before and bench.state.mode is :planning
+}
+
+test "the longest offer and the hints fit the screen" {
+  in_box("g1000000\rF").expect_texts([
+    "100 pointings, adding 10,000 s. Stopped: 100 is the most at a time.",
+    "missing seconds 25,000,000 → 24,800,000",
+  ])
+  in_box("g1000000000\rN86400\ro800\rF").expect_texts([
+    "96 pointings, adding 86,400 s. Stopped: another wouldn't fit in the night.",
+    "missing seconds 25,000,000,000 → 24,999,808,000",
+    "86,400 s used of 86,400",
+    "The next gets",
+  ])
+  in_box("").expect_texts(["F fill", "q quit"])
 }

@@ -1,0 +1,43 @@
+// The words in which a fill is offered.
+import ./fill { Fill, Stop }
+
+fn reason(stop: Stop) -> Text {
+  match stop {
+    :nothing_short => "no cell is short"
+    :night_full => "another wouldn't fit in the night"
+    :at_most => "{fill.max_pointings} is the most at a time"
+    :nothing_helps => "no position helps"
+    :interrupted => "you pressed Esc"
+  }
+}
+
+pub fn why_none(stop: Stop) -> Text {
+  match stop {
+    :night_full => "No pointings to propose: none fits in the night."
+    :interrupted => "The search was stopped before it found any pointings."
+    :nothing_short | :at_most | :nothing_helps => "No pointings to propose: {reason(stop)}."
+  }
+}
+
+pub fn describe(filling: Fill) -> Text {
+  pointings = filling.count.with_noun("pointing", "pointings")
+  stop = filling.stop else return "Searching: {pointings} found so far."
+  added = filling.after.plan.time_used() - filling.before.time_used()
+  offer = "{pointings}, adding {added.with_commas()} s."
+
+  // Why the search stopped may not be true of fewer pointings.
+  dropped = filling.found.size - filling.count
+  if dropped > 0 {
+    "{offer} You dropped {dropped} of the {filling.found.size} found."
+  } else {
+    "{offer} Stopped: {reason(stop)}."
+  }
+}
+
+// `short_now` is the number of short cells without the fill.
+pub fn gains(filling: Fill, short_now: Int) -> Text {
+  short = change(short_now, filling.after.short_count)
+  "Short cells {short}, missing seconds {change(filling.missing[0], filling.missing[filling.count])}"
+}
+
+fn change(before: Int, after: Int) -> Text { "{before.with_commas()} → {after.with_commas()}" }
