@@ -67,14 +67,19 @@ fn mark_detector(edit covered: List<Bool>, line: Line, detector: Detector) {
   }
 
   span = line.span_in(detector.area, covered.size)
-  for column in span.first..span.end {
-    invariant covered.size == old covered.size
-    invariant every other in 0..covered.size {
-      covered[other]
-        == ((old covered)[other] or (other < column and is_live_at(detector, line.at(other))))
-    }
+  if span.first >= span.end { return }
 
-    if not detector.dead_areas.any(dead => dead.has(line.at(column))) { covered[column] = true }
+  // Whether each column of the span is outside all the dead areas.
+  var is_live = List.filled(span.end - span.first, true)
+  for dead in detector.dead_areas {
+    gap = line.span_in(dead, covered.size)
+    for column in max(gap.first, span.first)..min(gap.end, span.end) {
+      is_live[column - span.first] = false
+    }
+  }
+
+  for column in span.first..span.end {
+    if is_live[column - span.first] { covered[column] = true }
   }
 }
 

@@ -36,6 +36,17 @@ test "a detector that failed for one exposure is left out of it" {
   expect picture(small_camera(), failed)[3] == "......##..."
 }
 
+test "dead areas may overlap, and only hide their own detector" {
+  dead_areas = [rect(-5, 15, -5, 5), rect(5, 25, -5, 15)]
+  detectors = [
+    Detector { name: "W", area: rect(-25, -5, -15, 15) },
+    Detector { name: "E", area: rect(-5, 35, -15, 15), dead_areas },
+  ]
+
+  expect picture(Camera { detectors }, exposure(pose(0, 0)))[2..5]
+    == ["..#..###...", "..#...##...", "..######..."]
+}
+
 test "a center on a detector's low edge is covered, and one on its high edge isn't" {
   square = Camera { detectors: [Detector { name: "A", area: rect(0, 20, -10, 10) }] }
   expect picture(square, exposure(pose(0, 0)))[3] == "....##....."
