@@ -11,9 +11,6 @@ import ./target
 
 const max_zoom = 64
 
-// How much of a fill's search is done before keys are looked at again: about a fifth of a second.
-const search_slice = 200_000_000
-
 // A number of seconds that the scientist types in.
 pub table Question | prompt: Str                            | least: Int | most: Int {
   goal             | "Goal for this filter"                 | 1          | 1_000_000_000
@@ -51,6 +48,8 @@ pub type App {
   pub readonly is_adjusting: Bool = false,
   // Shown until the next key.
   pub readonly notice: Text = "",
+  // How many lookups a fill's search makes before keys are looked at again.
+  slice: Int,
 }
   // From when a pattern appears until it's kept or canceled, whatever is done to it, the plan from
   // before it is the next to be brought back.
@@ -80,10 +79,15 @@ pub type App {
     }
   }
 
-pub fn App.new(take given: Field, take chosen: Plan) -> App {
+// Esc may wait for two slices, each with the drawing that follows it. So the larger the grid, the
+// shorter the slice, and one with its drawing takes about a third of a second.
+fn usual_slice(grid: Grid) -> Int { 1_000_000_000 - 160 * grid.columns * grid.rows }
+
+pub fn App.new(take given: Field, take chosen: Plan, given_slice: Int? = none) -> App {
   cursor = Cell { column: given.grid.columns / 2, row: given.grid.rows / 2 }
   seconds = given.exposure_seconds
-  App { planner: Planner.new(Mosaic.new(Frozen.of(given), chosen)), cursor, seconds }
+  slice = given_slice else usual_slice(given.grid)
+  App { planner: Planner.new(Mosaic.new(Frozen.of(given), chosen)), cursor, seconds, slice }
 }
 
 pub fn App.mosaic(self) -> read Mosaic { @planner.mosaic }
@@ -413,7 +417,7 @@ pub fn App.start_fill(edit self) {
 }
 
 pub fn App.continue_fill(edit self) {
-  if edit @mode is :filling(filling) { filling.advance(search_slice) }
+  if edit @mode is :filling(filling) { filling.advance(@slice) }
   @drop_empty_fill()
 }
 

@@ -36,8 +36,12 @@ pub fn describe(filling: Fill) -> Text {
 
 // `short_now` is the number of short cells without the fill.
 pub fn gains(filling: Fill, short_now: Int) -> Text {
-  short = change(short_now, filling.after.short_count)
-  "Short cells {short}, missing seconds {change(filling.missing[0], filling.missing[filling.count])}"
+  short = "Short cells {change(short_now, filling.after.short_count)},"
+  missing = "missing seconds {change(filling.missing[0], filling.missing[filling.count])}"
+
+  // On a large field the two take a row each.
+  line = "{short} {missing}"
+  if line.char_count() <= 80 { line } else { "{short}\n{missing}" }
 }
 
 fn change(before: Int, after: Int) -> Text { "{before.with_commas()} → {after.with_commas()}" }

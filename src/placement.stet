@@ -83,7 +83,7 @@ pub fn Search.best(edit self, now: Mosaic, edit budget: Int) -> Place? {
 }
 
 // Roughly how many lookups take as long as any other work on one cell or one rectangle.
-const work_per_item = 20
+const work_per_item = 50
 
 fn work_to_stamp_row(now: Mosaic) -> Int {
   rectangles = now.field.camera.detectors.sum(detector => 1 + detector.dead_areas.size)
@@ -158,11 +158,17 @@ fn Search.best_in_row(self, grid: Grid, row: Int) -> Place {
 
 // Adds to each column the quarter that starts `shift` columns to its right. One that starts left of
 // the patch has every column, and one that starts right of it has none.
+//
+// A guard would keep these loops from being vectorized. They can't overflow: the whole patch gains
+// under 2^39 seconds, and under 2^24 corners have each sign.
 simd fn add_shifted(edit sums: [Int], quarters: [Int], shift: Int) {
   require sums.size == quarters.size, -sums.size < shift < sums.size
 
   (first, end) = (max(-shift, 0), sums.size - max(shift, 0))
   whole = quarters[0]
-  for column in 0..first { sums[column] += whole }
-  for column in first..end { sums[column] += quarters[column + shift] }
+  for column in 0..first { sums[column] +%= whole }
+
+  edit moved = sums[first..end]
+  source = quarters[first + shift..end + shift]
+  for index in 0..moved.size { moved[index] +%= source[index] }
 }

@@ -658,3 +658,57 @@ test "the longest offer and the hints fit the screen" {
   ])
   in_box("").expect_texts(["F fill", "q quit"])
 }
+
+// Starts a fill of 6 pointings, which is searched for in many small slices.
+fn searching() -> Bench {
+  var bench = Bench.new(small_plan())
+  bench.state = App.new(Field { ..box_field(), goal: 250 }, box_plan(), given_slice: 10_000)
+  bench.press("F")
+  bench
+}
+
+fn Bench.wait_for(edit self, text: Str) {
+  for _ in 0..1000 {
+    if @screen.contains(text) { return }
+    @session.advance(1ms)
+    @press("")
+  }
+
+  @expect_texts([text])
+}
+
+test "a search shows how many it has found, and ends in the same offer however it's sliced" {
+  var bench = searching()
+  for count in 0..6 { bench.wait_for("Searching: {count} pointing") }
+  bench.wait_for("PROPOSAL")
+  expect bench.state.shown().plan.pointings == in_box("g250\rF").state.shown().plan.pointings
+}
+
+test "Esc stops a search, and offers those found so far" {
+  var bench = searching()
+  bench.wait_for("2 pointings found")
+  bench.press(escape)
+  bench.session.advance(1s)
+  bench.press("]")
+  bench.expect_texts(["2 pointings, adding 200 s. Stopped: you pressed Esc.", "6,250 → 2,250"])
+  expect bench.state.plan() == box_plan()
+  bench.press("\r")
+  expect bench.state.plan() == box_plan(List.filled(2, pointing(pose(0, 0))))
+}
+
+test "a search that's stopped before it finds any says so" {
+  var bench = searching()
+  bench.press(escape)
+  expect bench.screen.contains("stopped before it found any") and bench.state.mode is :planning
+  expect bench.state.plan() == box_plan() and bench.state.planner.past.is_empty()
+}
+
+test "a search ignores the keys that would change the plan, but q quits" {
+  var bench = searching()
+  bench.wait_for("1 pointing found")
+  before = copy bench.state.planner
+  bench.press(" \r\txXufgtpFna[]r")
+  expect bench.state.planner == before and bench.screen.contains("1 pointing found")
+  bench.press("q")
+  expect bench.session.has_quit()
+}

@@ -3,7 +3,6 @@
 import exec
 import file_details
 import io
-import net
 import settings
 import tasks
 import extra/tui
@@ -12,16 +11,45 @@ const demo_field: [u8] = embed "../demo/field.json"
 const demo_exposures: [u8] = embed "../demo/exposures.csv"
 const archive_header = "id,ra,dec,angle,filter,seconds,rejected,failed_detectors\n"
 
-// Plays the program's output on `screen`, which is a terminal emulator, until that shows `text`.
-fn wait_for(terminal: net.Conn, edit screen: tui.Pane, text: Str) {
-  while not screen.frame(0).text().contains(text) {
-    output = tasks.limit_waits(60s, () => terminal.next()) catch _ { none }
-    _ = screen.push(output else panic("it didn't show {text}, but {screen.frame(0).text()}"))
+// The program, and a terminal emulator that plays its output.
+type Running { child: exec.Child, screen: tui.Pane }
+
+fn Running.send(self, keys: Str) {
+  terminal = Exec.stream(@child, :input) else panic("it has no terminal")
+  terminal.add(keys.bytes)
+}
+
+// This is none once the program has ended, or has been silent for a minute.
+fn Running.next_output(self) -> List<u8>? {
+  terminal = Exec.stream(@child, :input) else panic("it has no terminal")
+  tasks.limit_waits(60s, () => terminal.next()) catch _ { none }
+}
+
+// Types the keys, and waits for the screen to show the text. Returns how long that took.
+fn Running.press(edit self, keys: Str, text: Str) -> Duration {
+  began = Clock.monotonic()
+  @send(keys)
+  while not @screen.frame(0).text().contains(text) {
+    output = @next_output() else panic("it didn't show {text}, but {@screen.frame(0).text()}")
+    _ = @screen.push(output)
   }
+
+  Clock.monotonic() - began
+}
+
+// Returns how long it took.
+fn Running.quit(self, exit_code: Int = 0) -> Duration {
+  began = Clock.monotonic()
+  @send("q")
+
+  // Read to the end, since it can't end while the terminal's buffer is full.
+  while @next_output() is not none {}
+  if exec.wait_for_end(@child) != :exited(exit_code) { panic("it didn't exit with {exit_code}") }
+  Clock.monotonic() - began
 }
 
 // Starts the program on the folder sky. Each step is some keys, and what the screen then shows.
-fn start(steps: [(Str, Str)]) -> exec.Child {
+fn start(steps: [(Str, Str)]) -> Running {
   program = settings.program("PROGRAM") else panic("PROGRAM isn't set")
   options = exec.Start {
     input: :terminal,
@@ -32,26 +60,13 @@ fn start(steps: [(Str, Str)]) -> exec.Child {
   }
 
   :started(child) = exec.start("{program} sky", options) else panic("it didn't start")
-  terminal = Exec.stream(child, :input) else panic("it has no terminal")
-  var screen = tui.Pane.new(80, 24, 0)
-  for (keys, shown) in steps {
-    terminal.add(keys.bytes)
-    wait_for(terminal, edit screen, shown)
-  }
-
-  child
+  var running = Running { child, screen: tui.Pane.new(80, 24, 0) }
+  for (keys, shown) in steps { _ = running.press(keys, shown) }
+  running
 }
 
 // Takes the steps, and quits.
-fn play(steps: [(Str, Str)], exit_code: Int = 0) {
-  child = start(steps)
-  terminal = Exec.stream(child, :input) else panic("it has no terminal")
-  terminal.add("q".bytes)
-
-  // Read to the end, since it can't end while the terminal's buffer is full.
-  while tasks.limit_waits(60s, () => terminal.next()) is not none {}
-  if exec.wait_for_end(child) != :exited(exit_code) { panic("it didn't exit with {exit_code}") }
-}
+fn play(steps: [(Str, Str)], exit_code: Int = 0) { _ = start(steps).quit(exit_code) }
 
 // This is the walk through in README.md.
 fn plan_the_demo() {
@@ -111,12 +126,68 @@ fn plan_the_largest_field() {
 // On the largest field, trying 38 pointings takes longer than the program is given to stop.
 fn stop_during_a_long_nudge() {
   io.save("sky/exposures.csv", archive_header)
-  child = start([("", "Largest"), ("pp\rp\rp\rp\r", "37 pointings")])
-  terminal = Exec.stream(child, :input) else panic("it has no terminal")
-  terminal.add(" \rn".bytes)
+  running = start([("", "Largest"), ("pp\rp\rp\rp\r", "37 pointings")])
+  running.send(" \rn")
   _ = tasks.sleep(2s)
-  _ = exec.stop(child, :term, 60s)
+  _ = exec.stop(running.child, :term, 60s)
   if io.read_text("sky/plan.json").count(`"pose"`) != 38 { panic("a pointing was lost") }
+}
+
+// A camera of 62 detectors over a square of 12,000 arcseconds, all of which is in the target.
+fn write_field_to_fill(side: Int, goal: Int) {
+  detectors = List.filled_by(62, i => {
+    (x, y) = (i % 8 * 1250 - 5000 + i, i / 8 * 1250 - 5000 + i)
+    dead = "\{\"x\": [{x + 90}, {x + 120}], \"y\": [{y + 300}, {y + 900}]}"
+    "\{\"name\": \"D{i}\", \"x\": [{x}, {x + 1100}], \"y\": [{y}, {y + 1100}], \"dead\": [{dead}]}"
+  })
+
+  start = `{"name": "To fill", "center": {"ra": 54, "dec": -70}, "filters": ["r"],`
+  size = "\"columns\": {side}, \"rows\": {side}, \"cell_arcseconds\": {12_000 / side},"
+  times = "\"goal_seconds\": {goal}, \"exposure_seconds\": 100,"
+  io.save("sky/field.json", "{start} {size} {times} \"detectors\": [{detectors.join(",")}]}")
+  io.save("sky/exposures.csv", archive_header)
+
+  corners = [(1, 1), (1, -1), (-1, -1), (-1, 1)].map(
+    ((east, north)) => "\{\"east\": {east * 6_000_000}, \"north\": {north * 6_000_000}}"
+  )
+  head = `{"stet_version": 2, "center": {"ra": 54, "dec": -70}, "plan": {"filter": "r",`
+  io.save("sky/plan.json", "{head} \"outline\": [{corners.join(",")}]}}")
+}
+
+fn expect_within(limit: Duration, what: Str, taken: Duration) {
+  if taken > limit { panic("{what} took {taken}") }
+}
+
+// The first pointing is the slowest, since it traces the footprint and tries every row.
+fn fill_a_million_cells() {
+  write_field_to_fill(1000, 300)
+  var running = start([("", "of 1000000"), ("N100\r", "used of 100")])
+  expect_within(2s, "one pointing", running.press("F", "1 pointing, adding"))
+  _ = running.press("\rN0\rF", "Stopped: no cell is short")
+  _ = running.press("\r", "Added")
+  _ = running.press("", "All 1,000,000 cells")
+  _ = running.quit()
+}
+
+fn stop_a_fill_of_the_largest_field() {
+  write_field_to_fill(2000, 1_000_000)
+  saved = io.read("sky/plan.json")
+  var running = start([("", "of 4000000")])
+
+  // In the real build an ordinary key takes under a fifth of a second here, so the limit is two
+  // seconds. Without --thorough, scripts get a quick build that's several times slower at
+  // everything.
+  limit = max(2s, running.press("g", "Goal for") * 10)
+  _ = running.press("\x1bF", "Searching")
+  while running.screen.frame(0).text().contains("Searching: 0") {
+    _ = running.screen.push(running.next_output() else panic("it found none"))
+  }
+
+  expect_within(limit, "Esc", running.press("\x1b", "you pressed Esc"))
+  _ = running.press("", "missing seconds 4,000,000,000,000 → 3,9")
+  _ = running.press("\x1bF", "Searching")
+  expect_within(limit, "quitting", running.quit())
+  if io.read("sky/plan.json") != saved { panic("the plan was changed") }
 }
 
 fn main() {
@@ -125,4 +196,6 @@ fn main() {
   export_over_the_archive()
   plan_the_largest_field()
   stop_during_a_long_nudge()
+  fill_a_million_cells()
+  stop_a_fill_of_the_largest_field()
 }
