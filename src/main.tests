@@ -321,3 +321,61 @@ test "a plan from the flat patch is refused and left alone if a pointing would b
     expect read_file("sky/plan.json") == text
   })
 }
+
+// Starts on the field with two detectors, and outlines the 5 by 5 cells around its center.
+fn start_in_box() -> HostProcess {
+  write_file("sky/field.json", samples.box_json)
+  write_file("sky/exposures.csv", exposures_csv.lines()[0])
+  program = start()
+  press(program, "thhkk lllljjjj\r", "25 of 25 cells short")
+  program
+}
+
+test "an accepted fill is exported as ordinary pointings" with scenarios {
+  with_field(() => {
+    program = start_in_box()
+    press(program, "F\re", "Exported 2 pointings")
+    expect read_file("sky/pointings.csv") == """
+      id,ra,dec,angle,filter,seconds
+      1,54.00000000,-70.00000000,0.000,r,100
+      2,54.04873006,-69.99999334,359.954,r,100
+
+      """
+
+    quit(program)
+  })
+}
+
+test "nothing of an offer is saved or exported" with scenarios {
+  with_field(() => {
+    program = start_in_box()
+    press(program, "g250\r", "goal 250 s")
+    saved = read_file("sky/plan.json")
+    press(program, "F[[[e]", "4 pointings, adding 400 s")
+    quit(program)
+    expect read_file("sky/plan.json") == saved and read_file("sky/pointings.csv") is none
+
+    again = start()
+    expect screen(again).contains("0 pointings,")
+    quit(again)
+  })
+}
+
+test "a night is filled, overrun by hand, cleared, and there again next time" with scenarios {
+  with_field(() => {
+    program = start_in_box()
+    press(program, "g250\ro30\rf fN390\r", "130 s used of 390")
+    press(program, "F\r ", "520 s used of 390")
+    expect screen(program).contains("130 s over the night")
+    press(program, "e", "Exported 4 pointings to pointings.csv. That's 130 s over the night.")
+    expect io.read_text("sky/pointings.csv").count(",100\n") == 4
+    press(program, "X", "Deleted 3 pointings")
+    expect screen(program).contains("130 s used of 390")
+    press(program, "u", "3 pointings, 300 s")
+    quit(program)
+
+    again = start()
+    expect screen(again).contains("520 s used of 390") and screen(again).contains("Overhead 30 s")
+    quit(again)
+  })
+}
