@@ -78,6 +78,24 @@ pub type App {
       }
     }
   }
+  // A fill is for the plan as it is now, and is only offered if it has a pointing.
+  claim if @mode is :filling(filling) {
+    filling.starts_from(@planner.mosaic)
+      and @selected is none
+      and not @is_adjusting
+      and (filling.stop is none or filling.count > 0)
+  }
+  // Nothing that's done during a fill, but accepting it, touches the plan, undo or redo.
+  claim every pub method except [accept_fill] {
+    if old @mode is :filling(_) {
+      identical(@planner.mosaic, old @planner.mosaic)
+        and identical(@planner.past, old @planner.past)
+        and identical(@planner.undone, old @planner.undone)
+    }
+  }
+  claim every pub method except [start_fill] {
+    if @mode is :filling(_) { old @mode is :filling(_) }
+  }
 
 // Esc may wait for two slices, each with the drawing that follows it. So the larger the grid, the
 // shorter the slice, and one with its drawing takes about a third of a second.
@@ -139,6 +157,8 @@ pub fn App.aim_degrees(self) -> F64 { geometry.in_degrees(@mosaic().field.center
 
 // The cursor stays under the selected pointing, so the map and the readout follow it.
 pub fn App.select(edit self, index: Size?) {
+  proved require index is none or @mode is not :filling(_)
+
   @selected = index
   @is_adjusting = false
   @put_cursor(@grid().cell_at(@aim().center))
@@ -146,6 +166,8 @@ pub fn App.select(edit self, index: Size?) {
 
 // Selects the next pointing in this filter if `step` is 1, or the one before if it's -1.
 pub fn App.select_next(edit self, step: Int) {
+  proved require @mode is not :filling(_)
+
   shown = @plan().in_filter()
   if shown.is_empty() {
     return @say("There are no new pointings in this filter. Space stamps one.")
@@ -163,6 +185,8 @@ pub fn App.show_help(edit self) { @mode = :reading_help }
 pub fn App.say(edit self, message: Str) { @notice = message }
 
 fn App.change(edit self, take chosen: Plan) {
+  proved require @mode is not :filling(_)
+
   @is_adjusting = false
   @planner.change(chosen)
 }
@@ -195,6 +219,10 @@ pub fn App.delete(edit self) {
 // Deletes all the pointings in the selected filter.
 pub fn App.start_over(edit self) {
   proved require @mode is :planning
+
+  claim identical(@plan(), Plan { ..old @plan(), pointings: @plan().pointings })
+  claim @plan().pointings
+    == (old @plan()).pointings.filter(new => new.filter != (old @plan()).filter)
 
   kept = @plan().pointings.filter(new => new.filter != @plan().filter)
   count = @plan().pointings.size - kept.size
@@ -273,6 +301,8 @@ pub fn App.ask(edit self, question: Question, typed: Str = "") { @mode = :asking
 
 // An answer that's refused is kept, to be corrected.
 pub fn App.answer(edit self, question: Question, typed: Str) {
+  proved require @mode is not :filling(_)
+
   // A goal is set for the selected filter alone, and one that's refused changes nothing.
   claim if question is :goal {
     if typed.to_int() is some(seconds) and 1 <= seconds <= 1_000_000_000 {
@@ -281,6 +311,19 @@ pub fn App.answer(edit self, question: Question, typed: Str) {
     } else {
       identical(@plan(), old @plan())
     }
+  }
+
+  // The night or the overhead becomes what she typed, if that's in range, and nothing else changes.
+  claim if question is :night {
+    identical(@plan(), Plan { ..old @plan(), night: @plan().night })
+      and @plan().night
+        == if typed.to_int() is some(n) and 0 <= n <= 86_400 { n } else { old @plan().night }
+  }
+
+  claim if question is :overhead {
+    identical(@plan(), Plan { ..old @plan(), overhead: @plan().overhead })
+      and @plan().overhead
+        == if typed.to_int() is some(n) and 0 <= n <= 3_600 { n } else { old @plan().overhead }
   }
 
   refusal = "Type whole seconds, from {question.least} to {question.most}."
@@ -343,17 +386,27 @@ pub fn App.close_outline(edit self) {
 }
 
 // Stamps a pattern at the cursor. It then moves as one, until it's kept or canceled.
-pub fn App.start_pattern(edit self) { @place_pattern(@aim(), @dither) }
+pub fn App.start_pattern(edit self) {
+  proved require @mode is not :filling(_)
+
+  @place_pattern(@aim(), @dither)
+}
 
 pub fn App.next_pattern(edit self) {
+  proved require @mode is not :filling(_)
+
   @place_pattern(@aim(), Dither { ..@dither, pattern: @dither.pattern.next() })
 }
 
 pub fn App.spread_pattern(edit self, cells: Int) {
+  proved require @mode is not :filling(_)
+
   @place_pattern(@aim(), Dither { ..@dither, step_cells: max(1, @dither.step_cells + cells) })
 }
 
 fn App.place_pattern(edit self, around: Pose, shape: Dither) {
+  proved require @mode is not :filling(_)
+
   poses = shape.poses(@grid(), around)
   if not poses.all(pose => geometry.is_in_reach(pose.center)) { return @say(out_of_reach) }
 
@@ -367,6 +420,8 @@ fn App.place_pattern(edit self, around: Pose, shape: Dither) {
 }
 
 pub fn App.cancel_pattern(edit self) {
+  proved require @mode is not :filling(_)
+
   claim (old @planner.past).is_empty() or @planner.precedes(old @planner)
 
   @mode = :planning
@@ -375,6 +430,8 @@ pub fn App.cancel_pattern(edit self) {
 
 // Offers a nudge for the selected pointing, or for whichever gains most if none is selected.
 pub fn App.suggest(edit self) {
+  proved require @mode is not :filling(_)
+
   if @plan().in_filter().is_empty() {
     return @say("There's nothing to nudge. Space stamps a pointing.")
   }
@@ -407,30 +464,40 @@ pub fn App.accept_nudge(edit self) {
 pub fn App.decline_nudge(edit self) { @planner.decline() }
 
 pub fn App.start_fill(edit self) {
+  claim identical(@planner, old @planner)
+
   @select(none)
   if @mosaic().target_size() == 0 {
     return @say("There's no target to fill. Press t to outline one.")
   }
 
-  @mode = :filling(Fill.new(@mosaic(), @seconds))
-  @continue_fill()
+  var filling = Fill.new(@mosaic(), @seconds)
+  filling.advance(@slice)
+  @show_fill(filling)
 }
 
 pub fn App.continue_fill(edit self) {
-  if edit @mode is :filling(filling) { filling.advance(@slice) }
-  @drop_empty_fill()
+  var filling = @take_fill()
+  filling.advance(@slice)
+  @show_fill(filling)
 }
 
 pub fn App.interrupt_fill(edit self) {
-  if edit @mode is :filling(filling) { filling.interrupt() }
-  @drop_empty_fill()
+  var filling = @take_fill()
+  filling.interrupt()
+  @show_fill(filling)
 }
 
-fn App.drop_empty_fill(edit self) {
-  if @mode is :filling(filling) and filling.stop is some(stop) and filling.found.is_empty() {
-    @say(fill_text.why_none(stop))
-    @mode = :planning
-  }
+fn App.take_fill(edit self) -> Fill {
+  :filling(filling) = replace(edit @mode, :planning) else panic("there's a fill")
+  filling
+}
+
+fn App.show_fill(edit self, take filling: Fill) {
+  proved require filling.starts_from(@mosaic()), @selected is none, not @is_adjusting
+
+  if filling.stop is some(stop) and filling.count == 0 { return @say(fill_text.why_none(stop)) }
+  @mode = :filling(filling)
 }
 
 // Drops the last pointing on offer if `step` is -1, or puts one back if it's 1.
@@ -441,7 +508,16 @@ pub fn App.trim_fill(edit self, step: Int) {
 }
 
 pub fn App.accept_fill(edit self) {
-  :filling(offered) = replace(edit @mode, :planning) else panic("a fill is on offer")
+  require @proposal() is not none
+
+  // She gets the very mosaic that was shown, as one change that only adds pointings.
+  claim identical(@planner.mosaic, old @shown()) and @planner.follows(old @planner)
+  claim old @mode is :filling(filling)
+    and @plan().adds_to(old @plan(), filling.found[..filling.count])
+  claim @plan().fits_night()
+
+  offered = @take_fill()
+  proof fill.offer_is_true(offered, @mosaic())
   @planner.adopt(offered.after)
   @say("Added {offered.count.with_noun("pointing", "pointings")} to the plan.")
 }

@@ -1,6 +1,6 @@
 // Proposes pointings for the selected filter one after another, and keeps the mosaic that they'd
 // give.
-import ./field { PlannedSeconds }
+import ./field { Field, PlannedSeconds }
 import ./geometry { Pose }
 import ./mosaic { Mosaic }
 import ./placement { Place, Search }
@@ -24,8 +24,76 @@ pub type Fill {
   pub readonly stop: Stop? = none,
   search: Search,
 }
+  // What's on offer is the old plan, untouched, with the first of those found on the end.
+  claim @count <= @found.size <= max_pointings and @after.plan.adds_to(@before, @found[..@count])
+  claim every new in @found {
+    new.filter == @before.filter and new.seconds == @seconds and new.pose.angle == 0
+  }
+  // Every pointing takes away some missing seconds, counting those before it.
+  claim @missing.size == @found.size + 1
+  claim every i in 0..@missing.size {
+    @missing[i] == missing_with(@after.field.value, @before, @found[..i])
+  }
+  claim every i in 0..@found.size { @missing[i + 1] < @missing[i] }
+  // They all fit in the night, and while the search goes on, so would another.
+  claim @found.is_empty() or has_room(@before, @seconds, @found.size)
+  claim if @stop is none {
+    @count == @found.size and @count < max_pointings and has_room(@before, @seconds, @count + 1)
+  }
+  claim every method {
+    identical(@before, old @before) and identical(@after.field, old @after.field)
+  }
+
+// The missing seconds if these pointings were added to the plan.
+spec fn missing_with(given: Field, chosen: Plan, added: [Pointing]) -> Int {
+  mosaic.missing_under(given, chosen, chosen.exposures_with(given.archive, added))
+}
+
+proof fn exposures_agree(before: Plan, added: [Pointing], after: Mosaic) {
+  require after.plan.adds_to(before, added)
+
+  claim after.depth.exposures == before.exposures_with(after.field.archive, added)
+}
+
+proof fn seconds_add_up(added: [Pointing], seconds: Int) {
+  require every new in added { new.seconds == seconds }
+
+  claim added.sum(new => new.seconds) == added.size * seconds
+}
+
+spec fn has_room(chosen: Plan, seconds: Int, count: Int) -> Bool {
+  chosen.night == 0
+    or plan.time_for(chosen.pointings, chosen.overhead) + count * (seconds + chosen.overhead)
+      <= chosen.night
+}
+
+pub spec fn Fill.starts_from(self, now: Mosaic) -> Bool {
+  identical(@before, now.plan) and identical(@after.field, now.field)
+}
+
+// The numbers that are offered are those of the plan before and after, and that one fits the night.
+pub proof fn offer_is_true(offered: Fill, now: Mosaic) {
+  require offered.starts_from(now), offered.count > 0
+
+  spec after = offered.after
+  claim offered.missing[0] == mosaic.missing_under(now.field.value, now.plan, now.depth.exposures)
+  claim offered.missing[offered.count]
+    == mosaic.missing_under(after.field.value, after.plan, after.depth.exposures)
+  claim after.plan.fits_night()
+
+  exposures_agree(now.plan, offered.found[..0], now)
+  exposures_agree(now.plan, offered.found[..offered.count], after)
+  seconds_add_up(offered.found[..offered.count], offered.seconds)
+  spec each = offered.seconds + now.plan.overhead
+  prove offered.count * each <= offered.found.size * each
+  prove plan.time_for(after.plan.pointings, now.plan.overhead)
+    == plan.time_for(now.plan.pointings, now.plan.overhead) + offered.count * each
+}
 
 pub fn Fill.new(now: Mosaic, seconds: PlannedSeconds) -> Fill {
+  claim result.starts_from(now) and result.seconds == seconds and result.found.is_empty()
+
+  proof exposures_agree(now.plan, [], now)
   Fill {
     before: now.plan,
     seconds,
@@ -48,6 +116,8 @@ fn reason_to_stop(now: Mosaic, seconds: Int, count: Int) -> Stop? {
 
 // Searches until it stops, or has done about this much work.
 pub fn Fill.advance(edit self, work: Int) {
+  claim if old @stop is not none { identical(self, old self) }
+
   var budget = work
   while @stop is none {
     place = @search.best(@after, edit budget) else return
@@ -61,11 +131,14 @@ pub fn Fill.advance(edit self, work: Int) {
 }
 
 fn Fill.add(edit self, place: Place) {
+  proved require @stop is none
+
   pose = Pose { center: @after.field.grid.center_of(place.cell.column, place.cell.row) }
   new = Pointing { pose, filter: @before.filter, seconds: @seconds }
   @found.push(new)
   @after.set_plan(@before.with_added(@found))
   left = @after.missing_seconds()
+  proof exposures_agree(@before, @found, @after)
 
   // The search isn't proved, so the proved count has the last word.
   if place.gain <= 0 or left != @missing[@count] - place.gain {
@@ -84,6 +157,8 @@ pub fn Fill.interrupt(edit self) {
 // Offers just the first `count` of those that were found.
 pub fn Fill.offer_first(edit self, count: Size) {
   require @stop is not none, count <= @found.size
+
+  claim @count == count and @found == old @found and @stop == old @stop
 
   @after.set_plan(@before.with_added(@found[..count]))
   @count = count

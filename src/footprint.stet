@@ -71,7 +71,13 @@ fn mark_detector(edit covered: List<Bool>, line: Line, detector: Detector) {
 
   // Whether each column of the span is outside all the dead areas.
   var is_live = List.filled(span.end - span.first, true)
-  for dead in detector.dead_areas {
+  for done, dead in detector.dead_areas {
+    invariant is_live.size == span.end - span.first
+    invariant every column in span.first..span.end {
+      is_live[column - span.first]
+        == not detector.dead_areas[..done].any(earlier => earlier.has(line.at(column)))
+    }
+
     gap = line.span_in(dead, covered.size)
     for column in max(gap.first, span.first)..min(gap.end, span.end) {
       is_live[column - span.first] = false
@@ -79,6 +85,12 @@ fn mark_detector(edit covered: List<Bool>, line: Line, detector: Detector) {
   }
 
   for column in span.first..span.end {
+    invariant covered.size == old covered.size
+    invariant every other in 0..covered.size {
+      covered[other]
+        == ((old covered)[other] or (other < column and is_live_at(detector, line.at(other))))
+    }
+
     if is_live[column - span.first] { covered[column] = true }
   }
 }

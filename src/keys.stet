@@ -42,6 +42,7 @@ pub fn is_export_pressed(state: App) -> Bool {
 
 fn move_keys(edit state: App) {
   claim if old state.mode is :planning { state.mode is :planning }
+  claim if state.mode is :filling(_) { old state.mode is :filling(_) }
 
   for way in Direction.all {
     if ui.is_pressed(way.arrow) or pressed(way.letter) { state.move(way.columns, way.rows) }
@@ -53,6 +54,7 @@ fn move_keys(edit state: App) {
 
 fn turn_keys(edit state: App) {
   claim if old state.mode is :planning { state.mode is :planning }
+  claim if state.mode is :filling(_) { old state.mode is :filling(_) }
 
   if pressed('r') { state.turn(1) }
   if pressed('R') { state.turn(-1) }
@@ -115,6 +117,8 @@ fn proposal_keys(edit state: App) {
 }
 
 fn dithering_keys(edit state: App) {
+  proved require state.mode is :dithering(_)
+
   move_keys(edit state)
   turn_keys(edit state)
   if pressed('p') { state.next_pattern() }
@@ -133,6 +137,8 @@ fn outlining_keys(edit state: App) {
 }
 
 fn asking_keys(edit state: App, question: app.Question, typed: Str) {
+  proved require state.mode is :asking(_, _)
+
   // Other characters are shown too, so that 1.5 is refused and isn't read as 15.
   ui.on_event(event => {
     :key(:char(letter), :plain) = event else return false

@@ -2,6 +2,7 @@
 import ./camera
 import ./depth { Depth, fits }
 import ./field { Field }
+import ./geometry { Point }
 import ./plan { Plan }
 import ./target
 
@@ -17,6 +18,7 @@ pub type Mosaic {
   // Nothing here is ever out of date.
   claim @depth.grid == @field.grid and @depth.camera == @field.camera
   claim @depth.filter == @plan.filter and @depth.exposures == @plan.exposures(@field.archive)
+  claim @depth.exposures == @plan.exposures_with(@field.archive, [])
   claim fits(@target, @field.grid) and @target == target.cells(@field.grid, @plan.outline)
   claim @short_count == short_cells(@depth.totals, @target, @plan.goal(@field.value), @target.size)
 
@@ -90,16 +92,36 @@ pub fn Mosaic.target_size(self) -> Int { @target.sum(row => row.count(is_wanted 
 
 // What the short cells lack of the goal, all together.
 pub fn Mosaic.missing_seconds(self) -> Int {
+  claim result == missing_under(@field.value, @plan, @depth.exposures)
+
   var missing = 0
   for row in 0..@target.size {
+    invariant missing == missing_above(
+      @field.value,
+      @plan.outline,
+      @plan.filter,
+      goal_in(self),
+      @depth.exposures,
+      row,
+    )
+
+    proof lacks_agree(self, @field.grid.columns, row)
     missing += missing_in_row(@depth.totals[row], @target[row], @goal())
   }
 
   missing
 }
 
+spec fn lack_in_row(totals: [Int], wanted: [Bool], goal: Int, columns: Int) -> Int {
+  if columns <= 0 or columns > totals.size or columns > wanted.size { return 0 }
+  lack_in_row(totals, wanted, goal, columns - 1)
+    + if wanted[columns - 1] { max(goal - totals[columns - 1], 0) } else { 0 }
+}
+
 fn missing_in_row(totals: [Int], wanted: [Bool], goal: Int) -> Int {
   require totals.size == wanted.size
+
+  claim result == lack_in_row(totals, wanted, goal, wanted.size)
 
   var missing = 0
   for column in 0..wanted.size {
@@ -172,4 +194,57 @@ proof fn columns_agree(shown: Mosaic, columns: Int, row: Int) {
     == short_left_of(shown, shown.depth.exposures, columns, row)
 
   if columns > 0 { columns_agree(shown, columns - 1, row) }
+}
+
+// The missing seconds that these exposures would leave, from the field and from the plan's target,
+// filter and goal alone.
+pub spec fn missing_under(given: Field, chosen: Plan, exposures: [camera.Exposure]) -> Int {
+  goal = if chosen.goals.get(chosen.filter) is some(own) { own } else { given.goal }
+  missing_above(given, chosen.outline, chosen.filter, goal, exposures, given.grid.rows)
+}
+
+spec fn missing_above(
+  given: Field,
+  outline: [Point],
+  filter: Str,
+  goal: Int,
+  exposures: [camera.Exposure],
+  rows: Int,
+) -> Int {
+  if rows <= 0 { return 0 }
+  missing_above(given, outline, filter, goal, exposures, rows - 1)
+    + missing_left_of(given, outline, filter, goal, exposures, given.grid.columns, rows - 1)
+}
+
+spec fn missing_left_of(
+  given: Field,
+  outline: [Point],
+  filter: Str,
+  goal: Int,
+  exposures: [camera.Exposure],
+  columns: Int,
+  row: Int,
+) -> Int {
+  if not (0 < columns <= given.grid.columns and 0 <= row < given.grid.rows) { return 0 }
+  center = given.grid.center_of(columns - 1, row)
+  total = camera.total_at(given.camera, exposures, filter, center)
+  missing_left_of(given, outline, filter, goal, exposures, columns - 1, row)
+    + if target.is_inside(outline, center) and total < goal { goal - total } else { 0 }
+}
+
+proof fn lacks_agree(shown: Mosaic, columns: Int, row: Int) {
+  require 0 <= columns <= shown.field.grid.columns, 0 <= row < shown.field.grid.rows
+
+  claim lack_in_row(shown.depth.totals[row], shown.target[row], goal_in(shown), columns)
+    == missing_left_of(
+      shown.field.value,
+      shown.plan.outline,
+      shown.plan.filter,
+      goal_in(shown),
+      shown.depth.exposures,
+      columns,
+      row,
+    )
+
+  if columns > 0 { lacks_agree(shown, columns - 1, row) }
 }

@@ -93,8 +93,16 @@ pub fn Plan.exposures(self, archive: [Archived]) -> List<Exposure> {
       == Exposure { pose: new.pose, filter: new.filter, seconds: new.seconds }
   }
 
+  claim result == @exposures_with(archive, [])
+
   past = archive.map(each => Exposure { ..each.exposure, is_rejected: @rejects(each) })
   past + @pointings.map(new => new.exposure())
+}
+
+// What those would be with these pointings added.
+pub spec fn Plan.exposures_with(self, archive: [Archived], added: [Pointing]) -> [Exposure] {
+  archive.map(past => Exposure { ..past.exposure, is_rejected: @rejects(past) })
+    + (@pointings + added).map(new => new.exposure())
 }
 
 // A verdict on one exposure changes nothing about any other, archived or planned.
@@ -134,7 +142,14 @@ pub fn Plan.with_pose(self, index: Size, pose: Pose) -> Plan {
   Plan { ..self, pointings }
 }
 
+// Whether this is the other plan with these pointings on the end, and nothing else changed.
+pub spec fn Plan.adds_to(self, other: Plan, added: [Pointing]) -> Bool {
+  identical(self, Plan { ..other, pointings: @pointings }) and @pointings == other.pointings + added
+}
+
 pub fn Plan.with_added(self, added: [Pointing]) -> Plan {
+  claim result.adds_to(self, added)
+
   Plan { ..self, pointings: @pointings + added }
 }
 
@@ -149,10 +164,25 @@ pub fn Plan.in_filter(self) -> List<Size> {
 }
 
 // The seconds that the pointings of every filter take, with their overheads.
-pub fn Plan.time_used(self) -> Int { @pointings.sum(new => Int(new.seconds) + @overhead) }
+pub fn Plan.time_used(self) -> Int {
+  claim result == time_for(@pointings, @overhead)
+
+  @pointings.sum(new => Int(new.seconds) + @overhead)
+}
+
+pub spec fn time_for(pointings: [Pointing], overhead: Int) -> Int {
+  pointings.sum(new => new.seconds) + pointings.size * overhead
+}
+
+pub spec fn Plan.fits_night(self) -> Bool {
+  @night == 0 or time_for(@pointings, @overhead) <= @night
+}
 
 // How far that's over the night's length, or none if it fits.
 pub fn Plan.overrun(self) -> Int? {
+  claim (result is none) == @fits_night()
+  claim if result is some(over) { @night + over == time_for(@pointings, @overhead) }
+
   used = @time_used()
   if @night > 0 and used > @night { used - @night } else { none }
 }
