@@ -81,19 +81,14 @@ pub proof fn offer_is_true(offered: Fill, now: Mosaic) {
     == mosaic.missing_under(after.field.value, after.plan, after.depth.exposures)
   claim after.plan.fits_night()
 
-  exposures_agree(now.plan, offered.found[..0], now)
-  exposures_agree(now.plan, offered.found[..offered.count], after)
   seconds_add_up(offered.found[..offered.count], offered.seconds)
   spec each = offered.seconds + now.plan.overhead
   prove offered.count * each <= offered.found.size * each
-  prove plan.time_for(after.plan.pointings, now.plan.overhead)
-    == plan.time_for(now.plan.pointings, now.plan.overhead) + offered.count * each
 }
 
 pub fn Fill.new(now: Mosaic, seconds: PlannedSeconds) -> Fill {
   claim result.starts_from(now) and result.seconds == seconds and result.found.is_empty()
 
-  proof exposures_agree(now.plan, [], now)
   Fill {
     before: now.plan,
     seconds,

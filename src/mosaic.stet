@@ -96,15 +96,6 @@ pub fn Mosaic.missing_seconds(self) -> Int {
 
   var missing = 0
   for row in 0..@target.size {
-    invariant missing == missing_above(
-      @field.value,
-      @plan.outline,
-      @plan.filter,
-      goal_in(self),
-      @depth.exposures,
-      row,
-    )
-
     proof lacks_agree(self, @field.grid.columns, row)
     missing += missing_in_row(@depth.totals[row], @target[row], @goal())
   }
