@@ -1,5 +1,9 @@
 # Notes
 
+## Open question
+- How many dead areas may the 62 detectors have, for a fill's two seconds a pointing? It's met up to
+  about 20 separate ones on every detector. Many more would need another kind of search.
+
 ## Rules that must always hold
 1. A cell's total is exactly the whole seconds from the working detectors that cover its center, in
    the filter that I selected. Gaps and dead areas add nothing.
@@ -62,29 +66,31 @@
   ones, the least turn wins, and then the shortest shift.
 - A nudge may make a good cell fall short, as long as it fills more than it opens.
 - A search for a nudge can't be interrupted, and shows no progress. The plan is saved before it.
-- A night is 0 to 86,400 seconds, where 0 means no limit, and each pointing's overhead is 0 to 3,600.
-  Both are part of the plan, and start at 0, also in a plan from before there were any.
-- The time used is the seconds plus the overhead of every planned pointing, in all filters. It may go
-  over the night by hand, and then the sidebar and the export's message say by how much. Overhead
+- A night is 0 to 86,400 seconds, where 0 means no limit, and each pointing's overhead is 0 to
+  3,600. Both are part of the plan, and start at 0, also in a plan from before there were any.
+- The time used is the seconds plus the overhead of every planned pointing, in all filters. It may
+  go over the night by hand, and then the sidebar and the export's message say by how much. Overhead
   adds no depth, and isn't exported.
+- The sidebar shows the overhead unless it's 0, and leaves out its separators when it's short of
+  rows.
 - A short cell's missing seconds are the goal less its total.
 - A fill lets go of any selection, and proposes pointings for the selected filter, on top of those
-  that are there. Each has the exposure time of the next new stamp, stands upright on the map, and is
-  centered on a cell of the patch, in the target or not.
+  that are there. Each has the exposure time of the next new stamp, stands upright on the map, and
+  is centered on a cell of the patch, in the target or not.
 - Each goes where it takes away the most missing seconds over the target, counting those before it.
   Ties go to the cell nearest the patch's center, then the northernmost, then the easternmost.
 - A fill stops, and says why, at the first of these that applies: no cell is short, another pointing
-  wouldn't fit in the night, it has 100, or no position helps. If it found none, or the target has no
-  cells, it says why and changes nothing.
-- While a fill searches, it shows how many it has found, over the plan as it is. On 1000 by 1000 cells
-  with 62 detectors, each takes two seconds at most. On any field, Esc stops it within two seconds
-  and offers those found so far, and quitting is as prompt. The cursor and zoom work meanwhile, and
-  any other key, even Enter, is dropped.
+  wouldn't fit in the night, it has 100, or no position helps. If it found none, or the target has
+  no cells, it says why and changes nothing.
+- While a fill searches, it shows how many it has found, over the plan as it is. On 1000 by 1000
+  cells with 62 detectors, each takes two seconds at most. On any field, Esc stops it within two
+  seconds and offers those found so far, and quitting is as prompt. The cursor and zoom work
+  meanwhile, and any other key, even Enter, is dropped.
 - A fill's offer gives the number of pointings, the time that they add with overheads, and the short
   cells and missing seconds before and after. The map and the sidebar show the result, marked as a
-  proposal. `[` drops the last pointing, down to one, and `]` puts it back. While any is dropped, the
-  offer says how many, in place of why the search stopped. Besides Enter and Esc, only the cursor,
-  zoom and quitting work.
+  proposal. `[` drops the last pointing, down to one, and `]` puts it back. While any is dropped,
+  the offer says how many, in place of why the search stopped. Besides Enter and Esc, only the
+  cursor, zoom and quitting work.
 - Accepted pointings join the end of the plan in the order chosen, as one change. Until then nothing
   of the offer is saved or exported, so declining or quitting leaves the plan, undo and redo alone.
 - `X` deletes all the pointings in the selected filter, as one change, and says how many. With none,

@@ -1,7 +1,7 @@
 # Sky Mosaic Gap Filler
 Plans the telescope pointings that bring a small patch of sky to even depth. It draws the exposure
 time that your archive already has, lets you stamp the camera's gappy footprint over it, suggests
-nudges, and exports the pointings for another night.
+nudges, proposes the pointings that fill your target, and exports them for another night.
 
     stet build
     tmp/main demo
@@ -14,10 +14,11 @@ lists every key.
 To try the demo, whose data is made up:
 1. Type `t`, `HHHHKKKK`, Space, `LLLLLLLLJJJJJJJJ` and Enter, to outline a box. The arrows move too,
    and more corners make a polygon.
-2. Type `HHHHKKKK` and `p`, to stamp a pattern in the middle, and Enter to keep it. Space would stamp
-   one footprint. `r` and `R` turn either.
+2. Type `HHHHKKKK` and `p`, to stamp a pattern in the middle, and Enter to keep it. Space would
+stamp one footprint. `r` and `R` turn either.
 3. Type `n` for a nudge, and Enter to accept it.
-4. Type `e` to export, and `q` to quit.
+4. Type `X` to delete those, and `F` to have a fill proposed instead. Enter accepts it.
+5. Type `e` to export, and `q` to quit.
 
 ## Your own field
 Make a folder with the first two of these files. [demo/](demo) has a sample of each.
@@ -26,7 +27,7 @@ Make a folder with the first two of these files. [demo/](demo) has a sample of e
 |-|-|
 | field.json | The patch's center in degrees, its grid of cells, the filters, the starting goal and exposure time, and the detectors |
 | exposures.csv | The archive: `id`, `ra`, `dec`, `angle`, `filter`, `seconds`, `rejected` (yes or no) and `failed_detectors` (names with `;` between, or empty). Other columns are ignored |
-| plan.json | Your target, goals, pointings and rejections, saved as you work. Remove it to start again |
+| plan.json | Your target, goals, night, overhead, pointings and rejections, saved as you work. Remove it to start again |
 | pointings.csv | What `e` writes: `id`, `ra`, `dec`, `angle`, `filter` and `seconds` |
 
 A detector and its `dead` areas are ranges of `x` and `y`, in arcseconds from the camera's center.
@@ -36,6 +37,22 @@ arcseconds each. Choose cells narrower than the gaps, since only their centers c
 
 At 2000 by 2000 cells, 500 exposures of 196 detectors take about 6 seconds to load, a move takes a
 tenth of a second, and a nudge a third of a second for each pointing that's tried.
+
+## The night and the fill
+`N` sets the night's length, where 0 means no limit, and `o` the overhead of each pointing. The
+sidebar shows the time used by the pointings of every filter, and warns if you go over by hand.
+
+`F` proposes more upright pointings for the selected filter, with the next stamp's exposure time.
+Each goes on the cell where it takes away the most missing seconds, which are what the target's
+cells lack of the goal. It stops when no cell is short, another wouldn't fit in the night, it has
+100, or no position helps. Esc stops it sooner. The map and the sidebar then show the proposal. `[`
+drops the last pointing and `]` puts it back, Enter accepts, and Esc declines. `X` deletes all of a
+filter's pointings, to start over.
+
+At 1000 by 1000 cells, a camera of 62 detectors with a dead area on each takes a third of a second
+for a pointing at most, and usually far less. The time grows with the number of separate dead areas:
+1.7 seconds with 20 on every detector, and 6 with 100. At 2000 by 2000 cells, Esc or `q` takes under
+a second. It can't interrupt one stamp, which only matters beyond tens of thousands of dead areas.
 
 ## The map and the sky
 The map is the plane that touches the sky at the patch's center (the gnomonic projection). Away from
@@ -85,6 +102,20 @@ alone, if a pointing would then be over 10° from the center along one of the ma
 - The offer is worded from the true counts, and from directions that take the named pointing to
   its new pose (src/offer_text.stet). Spelling those out, as in `10" east`, is only tested, by
   reading the screen and following what it says.
+- Accepting a fill never leaves the time used above the night's length, if you set one. It puts the
+  offered pointings on the end of the plan, in order, as one change, and alters nothing else in it
+  (src/fill.stet, src/app.stet).
+- Every proposed pointing is upright, is in the selected filter, and takes away some missing
+  seconds, counting those before it. The search isn't proved, so its answer is checked on every call
+  by the proved count. That it finds the best cell, breaks ties as it should, and stops no sooner
+  than it has to, for the reason given, are tested against stamping on every cell.
+- An offer holds the true missing seconds from before and after, and accepting gives the very totals
+  and short count that it holds, however many were dropped. Putting those on the screen is only
+  tested. From `F` until you accept, nothing changes the plan, undo or redo (src/app.stet).
+- The time used is every pointing's seconds and overhead, and the overrun is what that exceeds a
+  night by (src/plan.stet). Showing them is only tested. A night or an overhead that you type is set
+  if it's in range, and changes nothing else. `X` deletes just the selected filter's pointings
+  (src/app.stet).
 - Undo brings back exactly the plan from before the last change, and redo exactly the one that was
   undone, however many steps there are (src/planner.stet). Everything that changes the plan can be
   undone, alone or with its run of moves or its pattern. Which moves make up one run is only tested.
@@ -109,13 +140,14 @@ the key that caused it, and says so.
 ## What's only tested
 Reading the files, converting from and to right ascension and declination, the size of a footprint's
 error, the shapes of patterns, what the screen draws and which key does what, the lock on the
-folder, and that a saved plan and exported pointings read back exactly as they were planned.
+folder, how quickly a fill searches and stops, and that a saved plan and exported pointings read
+back exactly as they were planned.
 
 ## The code
 | In src/ | Job |
 |-|-|
 | geometry, sky, camera | Positions, and the rule for what an exposure adds |
 | footprint, depth, target, mosaic | Coverage, totals and the shortfall |
-| field, plan, planner, dither, nudge | What's given, what's decided, and ways to change it |
+| field, plan, planner, dither, nudge, fill, placement | What's given, what's decided, and ways to change it |
 | field_files, plan_files, flat_plan, folder, main | The files, and starting and stopping |
-| app, keys, view, offer_text, sidebar, sky_map, viewport, bands | The interface |
+| app, keys, view, offer_text, fill_text, sidebar, sky_map, viewport, bands | The interface |

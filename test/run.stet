@@ -1,5 +1,5 @@
-// Plans a night with the built program, PROGRAM, first on the demo field and then on a field of the
-// largest size.
+// Plans a night with the built program, PROGRAM, first on the demo field and then on fields of up
+// to the largest size.
 import exec
 import file_details
 import io
@@ -78,6 +78,8 @@ fn plan_the_demo() {
     ("HHHHKKKKp\r", "5 pointings"),
     ("n", "by nudging"),
     ("\r", "Nudged"),
+    ("XF", "5 pointings, adding 750 s"),
+    ("\r", "Added 5 pointings"),
     ("e", "Exported 5 pointings"),
   ])
   if io.read_text("sky/pointings.csv").lines().size != 6 { panic("the export is wrong") }
