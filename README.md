@@ -14,8 +14,8 @@ lists every key.
 To try the demo, whose data is made up:
 1. Type `t`, `HHHHKKKK`, Space, `LLLLLLLLJJJJJJJJ` and Enter, to outline a box. The arrows move too,
    and more corners make a polygon.
-2. Type `HHHHKKKK` and `p`, to stamp a pattern in the middle, and Enter to keep it. Space would
-stamp one footprint. `r` and `R` turn either.
+2. Type `HHHHKKKK` and `p`, to stamp a pattern in the middle, and Enter to keep it. Space would stamp
+   one footprint. `r` and `R` turn either.
 3. Type `n` for a nudge, and Enter to accept it.
 4. Type `X` to delete those, and `F` to have a fill proposed instead. Enter accepts it.
 5. Type `e` to export, and `q` to quit.
