@@ -1,8 +1,13 @@
 # Notes
 
-## Open question
-- How many dead areas may the 62 detectors have, for a fill's two seconds a pointing? It's met up to
-  about 20 separate ones on every detector. Many more would need another kind of search.
+## Open questions
+The ticket lets a fill on offer take any time from 1 to 86,400 s, but a longer one can break two
+rules that it doesn't name. The rules are kept. Is that what you want?
+- Rule 9: a time is refused if a proposed pointing, even a dropped one, would then take away no
+  missing seconds. In the ticket's field that's 125 s or more, where two deep reaches the goal.
+  Should such pointings be allowed, or left out of the offer?
+- Rule 8: a time that takes the offer over the night can be tried, but Enter won't accept the offer
+  until it fits. Should it accept with a warning, as when you go over by hand?
 
 ## Rules that must always hold
 1. A cell's total is exactly the whole seconds from the working detectors that cover its center, in
@@ -18,7 +23,9 @@
 8. Accepting a fill never leaves the time used above the night's length, if I set one.
 9. Every proposed pointing takes away some missing seconds, and accepting gives exactly the totals
    and counts that the offer showed.
-10. A fill never changes or removes anything that was already in my plan.
+10. A fill never changes or removes anything that was already in my plan. So the pointings that were
+    there keep their own exposure times.
+11. Changing a fill's exposure time never moves a proposed pointing, or changes their order.
 
 ## Other rules
 - The map is the plane that touches the sky at the patch's center (the gnomonic projection), with
@@ -75,22 +82,31 @@
   rows.
 - A short cell's missing seconds are the goal less its total.
 - A fill lets go of any selection, and proposes pointings for the selected filter, on top of those
-  that are there. Each has the exposure time of the next new stamp, stands upright on the map, and
-  is centered on a cell of the patch, in the target or not.
+  that are there. Each starts with the exposure time of the next new stamp, stands upright on the
+  map, and is centered on a cell of the patch, in the target or not.
 - Each goes where it takes away the most missing seconds over the target, counting those before it.
   Ties go to the cell nearest the patch's center, then the northernmost, then the easternmost.
 - A fill stops, and says why, at the first of these that applies: no cell is short, another pointing
   wouldn't fit in the night, it has 100, or no position helps. If it found none, or the target has
   no cells, it says why and changes nothing.
 - While a fill searches, it shows how many it has found, over the plan as it is. On 1000 by 1000
-  cells with 62 detectors, each takes two seconds at most. On any field, Esc stops it within two
-  seconds and offers those found so far, and quitting is as prompt. The cursor and zoom work
-  meanwhile, and any other key, even Enter, is dropped.
-- A fill's offer gives the number of pointings, the time that they add with overheads, and the short
-  cells and missing seconds before and after. The map and the sidebar show the result, marked as a
-  proposal. `[` drops the last pointing, down to one, and `]` puts it back. While any is dropped,
-  the offer says how many, in place of why the search stopped. Besides Enter and Esc, only the
-  cursor, zoom and quitting work.
+  cells with 62 detectors, of up to 20 dead areas each, a pointing takes two seconds at most. On any
+  field, Esc stops it within two seconds and offers those found so far, and quitting is as prompt,
+  though either may wait for one stamp. The cursor and zoom work meanwhile, and any other key, even
+  Enter or `s`, is dropped.
+- A fill's offer gives the number of pointings, how long each is, the time that they add with
+  overheads, and the short cells and missing seconds before and after. The map and the sidebar show
+  the result, marked as a proposal. `[` drops the last pointing, down to one, and `]` puts it back.
+  While any is dropped, the offer says how many, in place of why the search stopped. Besides those,
+  `s`, Enter and Esc, only the cursor, zoom and quitting work.
+- During an offer, `s` asks for an exposure time of 1 to 86,400 whole seconds, with the proposal
+  still on the map. Enter gives it to every proposed pointing, dropped or not, with no new search,
+  and as many stay on offer. Esc goes back to the offer as it was. The next stamp keeps its time.
+- While that time differs from the one that it searched with, the offer leaves out why it stopped.
+- A time that's refused says why, changes nothing, and can be corrected. One that would leave a
+  proposed pointing with no missing seconds to take away is refused, and the first such is named.
+- While an offer is over the night, the sidebar says by how much, in place of its progress bar if
+  it's short of rows. Enter then says so too, and leaves the offer there to be trimmed or shortened.
 - Accepted pointings join the end of the plan in the order chosen, as one change. Until then nothing
   of the offer is saved or exported, so declining or quitting leaves the plan, undo and redo alone.
 - `X` deletes all the pointings in the selected filter, as one change, and says how many. With none,
