@@ -23,7 +23,8 @@ pub fn describe(filling: Fill) -> Text {
   pointings = filling.count.with_noun("pointing", "pointings")
   stop = filling.stop else return "Searching: {pointings} found so far."
   added = filling.after.plan.time_used() - filling.before.time_used()
-  offer = "{pointings}, adding {added.with_commas()} s."
+  verb = if filling.count == 1 { "adds" } else { "add" }
+  offer = "{pointings} of {filling.seconds} s {verb} {added.with_commas()} s."
 
   // Why the search stopped may not be true of fewer pointings.
   dropped = filling.found.size - filling.count

@@ -351,7 +351,7 @@ test "nothing of an offer is saved or exported" with scenarios {
     program = start_in_box()
     press(program, "g250\r", "goal 250 s")
     saved = read_file("sky/plan.json")
-    press(program, "F[[[e]", "4 pointings, adding 400 s")
+    press(program, "F[[[e]", "4 pointings of 100 s add 400 s")
     quit(program)
     expect read_file("sky/plan.json") == saved and read_file("sky/pointings.csv") is none
 

@@ -547,7 +547,7 @@ fn Bench.expect_texts(self, texts: [Str]) {
 test "F offers a fill, Enter accepts it, and one undo takes it back" {
   var bench = in_box("F")
   bench.expect_texts([
-    "2 pointings, adding 200 s. Stopped: no cell is short.",
+    "2 pointings of 100 s add 200 s. Stopped: no cell is short.",
     "Short cells 25 → 0, missing seconds 2,500 → 0",
   ])
   expect bench.state.plan() == box_plan()
@@ -561,19 +561,19 @@ test "F offers a fill, Enter accepts it, and one undo takes it back" {
 
 test "the last pointings of a fill can be dropped, down to one, and put back" {
   var bench = in_box("g250\rF")
-  bench.expect_texts(["6 pointings, adding 600 s", "missing seconds 6,250 → 0"])
+  bench.expect_texts(["6 pointings of 100 s add 600 s", "missing seconds 6,250 → 0"])
   bench.press("[[[")
   bench.expect_texts([
-    "3 pointings, adding 300 s. You dropped 3 of the 6 found.",
+    "3 pointings of 100 s add 300 s. You dropped 3 of the 6 found.",
     "Short cells 25 → 5, missing seconds 6,250 → 1,250",
   ])
   bench.press("]")
-  bench.expect_texts(["4 pointings, adding 400 s", "25 → 5, missing seconds 6,250 → 750"])
+  bench.expect_texts(["4 pointings of 100 s add 400 s", "25 → 5, missing seconds 6,250 → 750"])
   bench.press("\r")
   expect bench.state.plan().pointings.map(new => new.pose)
     == List.filled(3, pose(0, 0)) + [pose(60, 0)]
 
-  expect in_box("g250\rF[[[[[[[").screen.contains("1 pointing, adding 100 s")
+  expect in_box("g250\rF[[[[[[[").screen.contains("1 pointing of 100 s adds 100 s")
   expect in_box("g250\rF[]]]").screen == in_box("g250\rF").screen
 }
 
@@ -591,18 +591,18 @@ test "the map and the sidebar show a proposal as it will be once it's accepted" 
 test "a fill stops for the night, which counts the overheads and the other filters" {
   start = "g250\ro30\rf f"
   in_box("{start}N390\rF").expect_texts([
-    "2 pointings, adding 260 s. Stopped: another wouldn't fit in the night.",
+    "2 pointings of 100 s add 260 s. Stopped: another wouldn't fit in the night.",
     "Short cells 25 → 25, missing seconds 6,250 → 2,250",
     "390 s used of 390",
   ])
-  in_box("{start}N389\rF").expect_texts(["1 pointing, adding 130 s", "6,250 → 4,250"])
+  in_box("{start}N389\rF").expect_texts(["1 pointing of 100 s adds 130 s", "6,250 → 4,250"])
 }
 
 test "a fill counts the archive, unless that's rejected" {
   archive = "{samples.exposures_csv.lines()[0]}\ne1,54,-70,0,r,100,no,"
   var bench = in_box("F", field_files.with_archive(box_field(), archive))
   expect bench.state.shown().plan.pointings == [pointing(pose(60, 0))]
-  bench.expect_texts(["1 pointing, adding", "Short cells 5 → 0"])
+  bench.expect_texts(["1 pointing of 100 s adds", "Short cells 5 → 0"])
   bench.press("{escape}ax{escape}F")
   expect bench.state.shown().plan.pointings == in_box("F\r").state.plan().pointings
 }
@@ -647,15 +647,20 @@ test "during an offer only the cursor and the zoom work, and declining leaves un
 
 test "the longest offer and the hints fit the screen" {
   in_box("g1000000\rF").expect_texts([
-    "100 pointings, adding 10,000 s. Stopped: 100 is the most at a time.",
+    "100 pointings of 100 s add 10,000 s. Stopped: 100 is the most at a time.",
     "missing seconds 25,000,000 → 24,800,000",
   ])
   in_box("g1000000000\rN86400\ro800\rF").expect_texts([
-    "96 pointings, adding 86,400 s. Stopped: another wouldn't fit in the night.",
+    "96 pointings of 100 s add 86,400 s. Stopped: another wouldn't fit in the night.",
     "missing seconds 25,000,000,000 → 24,999,808,000",
     "86,400 s used of 86,400",
     "The next gets",
   ])
+  in_box("g1000000\rN86400\rs8640\rF").expect_texts([
+    "10 pointings of 8640 s add 86,400 s. Stopped: another wouldn't fit in the night.",
+  ])
+  in_box("g1000000000\ro3600\rs86400\rF")
+    .expect_texts(["100 pointings of 86400 s add 9,000,000 s. Stopped: 100 is the most at a time."])
   in_box("").expect_texts(["F fill", "q quit"])
 }
 
@@ -690,7 +695,7 @@ test "Esc stops a search, and offers those found so far" {
   bench.press(escape)
   bench.session.advance(1s)
   bench.press("]")
-  bench.expect_texts(["2 pointings, adding 200 s. Stopped: you pressed Esc.", "6,250 → 2,250"])
+  bench.expect_texts(["2 pointings of 100 s add 200 s. Stopped: you pressed Esc.", "6,250 → 2,250"])
   expect bench.state.plan() == box_plan()
   bench.press("\r")
   expect bench.state.plan() == box_plan(List.filled(2, pointing(pose(0, 0))))

@@ -78,7 +78,7 @@ fn plan_the_demo() {
     ("HHHHKKKKp\r", "5 pointings"),
     ("n", "by nudging"),
     ("\r", "Nudged"),
-    ("XF", "5 pointings, adding 750 s"),
+    ("XF", "5 pointings of 150 s add 750 s"),
     ("\r", "Added 5 pointings"),
     ("e", "Exported 5 pointings"),
   ])
@@ -164,7 +164,7 @@ fn expect_within(limit: Duration, what: Str, taken: Duration) {
 fn fill_a_million_cells() {
   write_field_to_fill(1000, 300)
   var running = start([("", "of 1000000"), ("N100\r", "used of 100")])
-  expect_within(2s, "one pointing", running.press("F", "1 pointing, adding"))
+  expect_within(2s, "one pointing", running.press("F", "1 pointing of 100 s adds"))
   _ = running.press("\rN0\rF", "Stopped: no cell is short")
   _ = running.press("\r", "Added")
   _ = running.press("", "All 1,000,000 cells")
