@@ -13,6 +13,8 @@ pub type Stop = nothing_short | night_full | at_most | nothing_helps | interrupt
 
 pub type Fill {
   pub readonly before: Plan,
+  // How long each pointing was for the search, and how long it is now.
+  pub readonly searched_seconds: PlannedSeconds,
   pub readonly seconds: PlannedSeconds,
   pub readonly found: List<Pointing> = [],
   // How many of those are on offer, from the first, and the mosaic once they're in the plan.
@@ -35,13 +37,18 @@ pub type Fill {
     @missing[i] == missing_with(@after.field.value, @before, @found[..i])
   }
   claim every i in 0..@found.size { @missing[i + 1] < @missing[i] }
-  // They all fit in the night, and while the search goes on, so would another.
-  claim @found.is_empty() or has_room(@before, @seconds, @found.size)
+  // As they were found, they all fit in the night, and while the search goes on, so would another.
+  claim @found.is_empty() or has_room(@before, @searched_seconds, @found.size)
   claim if @stop is none {
-    @count == @found.size and @count < max_pointings and has_room(@before, @seconds, @count + 1)
+    @seconds == @searched_seconds
+      and @count == @found.size
+      and @count < max_pointings
+      and has_room(@before, @seconds, @count + 1)
   }
   claim every method {
-    identical(@before, old @before) and identical(@after.field, old @after.field)
+    identical(@before, old @before)
+      and identical(@after.field, old @after.field)
+      and @searched_seconds == old @searched_seconds
   }
 
 // The missing seconds if these pointings were added to the plan.
@@ -71,7 +78,8 @@ pub spec fn Fill.starts_from(self, now: Mosaic) -> Bool {
   identical(@before, now.plan) and identical(@after.field, now.field)
 }
 
-// The numbers that are offered are those of the plan before and after, and that one fits the night.
+// The numbers that are offered are those of the plan before and after. That one fits the night,
+// unless its pointings have been made longer.
 pub proof fn offer_is_true(offered: Fill, now: Mosaic) {
   require offered.starts_from(now), offered.count > 0
 
@@ -79,11 +87,12 @@ pub proof fn offer_is_true(offered: Fill, now: Mosaic) {
   claim offered.missing[0] == mosaic.missing_under(now.field.value, now.plan, now.depth.exposures)
   claim offered.missing[offered.count]
     == mosaic.missing_under(after.field.value, after.plan, after.depth.exposures)
-  claim after.plan.fits_night()
+  claim if offered.seconds <= offered.searched_seconds { after.plan.fits_night() }
 
   seconds_add_up(offered.found[..offered.count], offered.seconds)
   spec each = offered.seconds + now.plan.overhead
-  prove offered.count * each <= offered.found.size * each
+  spec searched = offered.searched_seconds + now.plan.overhead
+  prove if each <= searched { offered.count * each <= offered.found.size * searched }
 }
 
 pub fn Fill.new(now: Mosaic, seconds: PlannedSeconds) -> Fill {
@@ -91,6 +100,7 @@ pub fn Fill.new(now: Mosaic, seconds: PlannedSeconds) -> Fill {
 
   Fill {
     before: now.plan,
+    searched_seconds: seconds,
     seconds,
     after: now,
     missing: [now.missing_seconds()],
@@ -157,4 +167,28 @@ pub fn Fill.offer_first(edit self, count: Size) {
 
   @after.set_plan(@before.with_added(@found[..count]))
   @count = count
+}
+
+// The place among those found of a pointing that would take away no missing seconds.
+pub data Needless { place: Size }
+
+// Gives this time to all those that were found, unless that would make one of them needless. `now`
+// is the mosaic without the fill.
+pub fn Fill.set_seconds(edit self, now: Mosaic, seconds: PlannedSeconds) {
+  proved require @starts_from(now), @stop is not none
+
+  found = @found.map(new => Pointing { ..new, seconds })
+  var after = copy now, missing: List<Int> = [@missing[0]]
+  for place in 0..found.size {
+    after.set_plan(@before.with_added(found[..place + 1]))
+    left = after.missing_seconds()
+    if left >= missing[place] { fail Needless { place } }
+    missing.push(left)
+  }
+
+  after.set_plan(@before.with_added(found[..@count]))
+  @seconds = seconds
+  @found = found
+  @missing = missing
+  @after = after
 }

@@ -86,3 +86,61 @@ test "a fill is the one that stamping on every cell gives" (scene: Scene, night:
   expect fill.after == after and fill.stop == stop
   expect fill.missing[fill.count] == samples.missing_in(after)
 }
+
+test "another time goes to the dropped pointings too, and the first time brings back the fill" {
+  now = Mosaic.new(Frozen.of(with_goal(250)), box_plan())
+  var fill = filled(with_goal(250), box_plan())
+  fill.offer_first(3)
+  first = copy fill
+  fill.set_seconds(now, 90)
+  expect fill.found == first.found.map(new => Pointing { ..new, seconds: 90 }) and fill.count == 3
+  expect fill.missing == [6250, 4450, 2650, 1250, 800, 350, 0]
+  expect fill.after == Mosaic.new(now.field, box_plan(copy fill.found[..3]))
+
+  fill.set_seconds(now, 100)
+  expect fill == first
+}
+
+test "a time that would make a pointing needless is refused, even if that one is dropped" {
+  now = Mosaic.new(Frozen.of(with_goal(250)), box_plan())
+  var fill = filled(with_goal(250), box_plan())
+  fill.offer_first(each(1, 6))
+  fill.set_seconds(now, 124)
+  before = copy fill
+  expect fill.set_seconds(now, 125) fails Needless { place: 2 }
+  expect fill.set_seconds(now, each(250, 86_400)) fails Needless { place: 1 }
+  expect fill == before
+}
+
+test "another time gives what stamping those pointings afresh gives" (
+  scene: Scene,
+  seconds: samples.SceneSeconds,
+  dropped: u8,
+) {
+  set_time_limit(120s)
+  now = scene.mosaic()
+  var fill = filled(copy now.field.value, copy now.plan, scene.seconds)
+  if fill.found.is_empty() { return }
+  count = fill.found.size - Int(dropped) % fill.found.size
+  fill.offer_first(count)
+  before = copy fill
+
+  var stamped: List<Mosaic> = [copy now], chosen = copy now.plan
+  for new in before.found {
+    chosen.pointings.push(Pointing { pose: new.pose, filter: chosen.filter, seconds })
+    stamped.push(Mosaic.new(now.field, copy chosen))
+  }
+
+  missing = stamped.map(each => samples.missing_in(each))
+  for place in 0..before.found.size {
+    if missing[place + 1] == missing[place] {
+      expect seconds > scene.seconds
+      expect fill.set_seconds(now, seconds) fails Needless { place: first } and first == place
+      expect fill == before
+      return
+    }
+  }
+
+  fill.set_seconds(now, seconds)
+  expect fill.after == stamped[count] and fill.missing == missing and fill.count == count
+}
