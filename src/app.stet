@@ -19,6 +19,14 @@ pub table Question | prompt: Str                            | least: Int | most:
   overhead         | "Overhead of each pointing"            | 0          | 3_600
 }
 
+// This is none unless it's whole seconds in range.
+fn Question.seconds_in(self, typed: Str) -> Int? {
+  seconds = try typed.to_int()
+  if @least <= seconds <= @most { seconds } else { none }
+}
+
+fn Question.refusal(self) -> Text { "Type whole seconds, from {@least} to {@most}." }
+
 // What the keys are doing just now.
 pub type Mode =
   | planning
@@ -43,6 +51,8 @@ pub type App {
   pub readonly selected: Size? = none,
   // The length of the next pointing to be stamped.
   pub readonly seconds: PlannedSeconds,
+  // What has been typed so far, while another exposure time is asked for the fill on offer.
+  pub readonly typed_fill_time: Text? = none,
   pub readonly dither: Dither = Dither {},
   // True during a run of moves and turns, which is undone as one change.
   pub readonly is_adjusting: Bool = false,
@@ -326,9 +336,7 @@ pub fn App.answer(edit self, question: Question, typed: Str) {
         == if typed.to_int() is some(n) and 0 <= n <= 3_600 { n } else { old @plan().overhead }
   }
 
-  refusal = "Type whole seconds, from {question.least} to {question.most}."
-  seconds = typed.to_int() else return @say(refusal)
-  if not question.least <= seconds <= question.most { return @say(refusal) }
+  seconds = question.seconds_in(typed) else return @say(question.refusal())
 
   var chosen = copy @plan()
   match question {
@@ -507,15 +515,44 @@ pub fn App.trim_fill(edit self, step: Int) {
   }
 }
 
+pub fn App.ask_fill_time(edit self, typed: Str = "") { @typed_fill_time = Text(typed) }
+
+pub fn App.cancel_fill_time(edit self) { @typed_fill_time = none }
+
+// An answer that's refused is kept, to be corrected.
+pub fn App.answer_fill_time(edit self, typed: Str) {
+  require @proposal() is not none
+
+  seconds = Question.exposure.seconds_in(typed) else return @say(Question.exposure.refusal())
+  if edit @mode is :filling(offered) {
+    offered.set_seconds(@planner.mosaic, seconds) catch needless {
+      return @say(fill_text.why_too_long(offered, needless))
+    }
+  }
+
+  @typed_fill_time = none
+}
+
+// An offer that has been lengthened past the night stays, to be trimmed or shortened.
 pub fn App.accept_fill(edit self) {
   require @proposal() is not none
 
   // She gets the very mosaic that was shown, as one change that only adds pointings.
-  claim identical(@planner.mosaic, old @shown()) and @planner.follows(old @planner)
   claim old @mode is :filling(filling)
-    and @plan().adds_to(old @plan(), filling.found[..filling.count])
-  claim @plan().fits_night()
+    and if filling.after.plan.fits_night() {
+      identical(@planner.mosaic, old @shown())
+        and @planner.follows(old @planner)
+        and @plan().adds_to(old @plan(), filling.found[..filling.count])
+    } else {
+      identical(self, App { ..old self, notice: @notice })
+    }
 
+  // It never takes the plan over the night, and only refuses a fill that she has made longer.
+  claim identical(@planner, old @planner) or @plan().fits_night()
+  claim old @mode is :filling(filling)
+    and (filling.seconds > filling.searched_seconds or @planner.follows(old @planner))
+
+  if @shown().plan.overrun() is some(over) { return @say(fill_text.why_not_accepted(over)) }
   offered = @take_fill()
   proof fill.offer_is_true(offered, @mosaic())
   @planner.adopt(offered.after)

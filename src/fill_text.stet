@@ -1,5 +1,5 @@
 // The words in which a fill is offered.
-import ./fill { Fill, Stop }
+import ./fill { Fill, Needless, Stop }
 
 fn reason(stop: Stop) -> Text {
   match stop {
@@ -19,6 +19,19 @@ pub fn why_none(stop: Stop) -> Text {
   }
 }
 
+pub fn why_too_long(filling: Fill, needless: Needless) -> Text {
+  which = "pointing {needless.place + 1} of the {filling.found.size} found"
+  "Too long: {which} would take away no missing seconds."
+}
+
+pub fn why_not_accepted(overrun: Int) -> Text {
+  "Not accepted: {overrun.with_commas()} s over the night. Drop some, or set a shorter time."
+}
+
+pub fn question(filling: Fill, typed: Str) -> Text {
+  "Exposure time for this fill (now {filling.seconds} s), in seconds: {typed}_"
+}
+
 pub fn describe(filling: Fill) -> Text {
   pointings = filling.count.with_noun("pointing", "pointings")
   stop = filling.stop else return "Searching: {pointings} found so far."
@@ -26,10 +39,12 @@ pub fn describe(filling: Fill) -> Text {
   verb = if filling.count == 1 { "adds" } else { "add" }
   offer = "{pointings} of {filling.seconds} s {verb} {added.with_commas()} s."
 
-  // Why the search stopped may not be true of fewer pointings.
+  // Why the search stopped may not be true of fewer pointings, or of another time.
   dropped = filling.found.size - filling.count
   if dropped > 0 {
     "{offer} You dropped {dropped} of the {filling.found.size} found."
+  } else if filling.seconds != filling.searched_seconds {
+    offer
   } else {
     "{offer} Stopped: {reason(stop)}."
   }

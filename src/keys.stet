@@ -25,6 +25,7 @@ pub fn handle(edit state: App) {
     :dithering(_) => dithering_keys(edit state)
     :browsing(_) => browsing_keys(edit state)
     :filling(_) if state.proposal() is none => searching_keys(edit state)
+    :filling(_) if state.typed_fill_time is some(typed) => return fill_time_keys(edit state, typed)
     :filling(_) => proposal_keys(edit state)
     :reading_help => return help_dialog(edit state)
     :asking(question, typed) => return asking_keys(edit state, question, typed)
@@ -112,8 +113,15 @@ fn proposal_keys(edit state: App) {
   move_keys(edit state)
   if pressed('[') { state.trim_fill(-1) }
   if pressed(']') { state.trim_fill(1) }
+  if pressed('s') { state.ask_fill_time() }
   if ui.is_pressed(:enter) { state.accept_fill() }
   if ui.is_pressed(:escape) { state.leave_mode() }
+}
+
+fn fill_time_keys(edit state: App, typed: Str) {
+  state.ask_fill_time(edited(typed))
+  if ui.is_pressed(:enter) { state.answer_fill_time(typed) }
+  if ui.is_pressed(:escape) { state.cancel_fill_time() }
 }
 
 fn dithering_keys(edit state: App) {
@@ -139,21 +147,24 @@ fn outlining_keys(edit state: App) {
 fn asking_keys(edit state: App, question: app.Question, typed: Str) {
   proved require state.mode is :asking(_, _)
 
+  state.ask(question, edited(typed))
+  if ui.is_pressed(:enter) { state.answer(question, typed) }
+  if ui.is_pressed(:escape) { state.leave_mode() }
+}
+
+// An answer, after any character or Backspace that was pressed.
+fn edited(typed: Str) -> Text {
+  var text = Text(typed)
+
   // Other characters are shown too, so that 1.5 is refused and isn't read as 15.
   ui.on_event(event => {
     :key(:char(letter), :plain) = event else return false
-    state.ask(question, "{typed}{letter}")
+    text.push_char(letter)
     true
   })
 
-  if ui.is_pressed(:backspace) {
-    var shorter = Text(typed)
-    _ = shorter.pop()
-    state.ask(question, shorter)
-  }
-
-  if ui.is_pressed(:enter) { state.answer(question, typed) }
-  if ui.is_pressed(:escape) { state.leave_mode() }
+  if ui.is_pressed(:backspace) { _ = text.pop() }
+  text
 }
 
 // The keys that matter most just now, and what each does.
@@ -198,11 +209,16 @@ pub fn hints(state: App) -> List<(Str, Str)> {
       ("Esc", "stop, and offer those found"),
       ("q", "quit"),
     ]
+    :filling(_) if state.typed_fill_time is not none => [
+      ("Enter", "set"),
+      ("Esc", "back to the offer"),
+    ]
     :filling(_) => [
       ("Enter", "accept"),
       ("Esc", "decline"),
       ("[", "drop the last"),
       ("]", "put it back"),
+      ("s", "exposure time"),
     ]
     :reading_help => [("Esc", "back")]
     :asking(_, _) => [("Enter", "set"), ("Esc", "cancel")]
@@ -220,7 +236,7 @@ const help: List<(Text, Text)> = [
   ("r R, < >", "turn it by 1°, or by 15°"),
   ("x, X", "delete it, or all the pointings in this filter"),
   ("n", "suggest a nudge for it, or for any if none is selected"),
-  ("s", "set the exposure time"),
+  ("s", "set the exposure time, or that of a proposed fill"),
   ("N, o", "set the night's length, or each pointing's overhead"),
   ("f, g", "go to the next filter, or set this one's goal"),
   ("a", "browse the archive, and reject or restore exposures"),

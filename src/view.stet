@@ -50,6 +50,7 @@ fn prompt_of(state: App) -> Text {
       "{state.dither.pattern.title}, in steps of {step} arcsec, at {state.aim_degrees()}°"
     }
     :browsing(_) => describe_archived(state)
+    :filling(filling) if state.typed_fill_time is some(typed) => fill_text.question(filling, typed)
     :filling(filling) => fill_text.describe(filling)
     :asking(question, typed) => "{question.prompt}, in seconds: {typed}_"
   }

@@ -629,12 +629,12 @@ test "a fill that finds nothing says why, and changes nothing" {
   expect bench.state.planner == before
 }
 
-test "during an offer only the cursor and the zoom work, and declining leaves undo and redo" {
+test "of the usual keys, an offer leaves the cursor and the zoom, and declining leaves undo and redo" {
   var bench = in_box(" hu")
   before = copy bench.state.planner
   bench.press("F")
   offer = bench.screen
-  for key in " \txXuUfgsNotpFnae?rR<>".chars {
+  for key in " \txXuUfgNotpFnae?rR<>".chars {
     bench.press("{key}")
     expect bench.screen == offer
   }
@@ -712,8 +712,130 @@ test "a search ignores the keys that would change the plan, but q quits" {
   var bench = searching()
   bench.wait_for("1 pointing found")
   before = copy bench.state.planner
-  bench.press(" \r\txXufgtpFna[]r")
+  bench.press(" \r\txXufgstpFna[]r")
   expect bench.state.planner == before and bench.screen.contains("1 pointing found")
   bench.press("q")
   expect bench.session.has_quit()
+}
+
+test "s does nothing during a search, even once it ends" {
+  var bench = searching()
+  bench.press("s84\r")
+  bench.wait_for("PROPOSAL")
+  expect bench.screen == offered_after().screen
+}
+
+// The offer is 6 pointings of 100 s, once these keys have led up to it.
+fn offered_after(typed: Str = "") -> Bench {
+  in_box("{typed}F", Field { ..box_field(), goal: 250 })
+}
+
+// The first `count` of those 6, with this time.
+fn proposed(count: Size, seconds: Int) -> List<plan.Pointing> {
+  List.filled_by(count, i => plan.Pointing { ..pointing(pose(i / 3 * 60, 0)), seconds })
+}
+
+test "s gives an offer another time, and leaves the next stamp's" {
+  var bench = offered_after()
+  bench.expect_texts(["] put it back  s exposure time"])
+  first = bench.screen
+  bench.press("s84")
+  bench.expect_texts(["for this fill (now 100 s), in seconds: 84_", "Esc back to the offer"])
+  expect bench.screen.lines()[..21] == first.lines()[..21]
+
+  bench.press("\r")
+  bench.expect_texts([
+    "6 pointings of 84 s add 504 s.",
+    "Short cells 25 → 0, missing seconds 6,250 → 0",
+    "504 s used",
+    "Depth here 252 s",
+  ])
+  bench.press("\r")
+  expect bench.state.plan() == box_plan(proposed(6, 84))
+  bench.press("u")
+  expect bench.state.plan() == box_plan()
+  bench.press(" ")
+  expect bench.state.plan() == box_plan(proposed(1, 100))
+}
+
+test "an offer only says why the search stopped while it has the time that it searched with" {
+  var bench = offered_after()
+  bench.press("s50\r")
+  bench.expect_texts(["6 pointings of 50 s add 300 s.", "25 → 15, missing seconds 6,250 → 1,500"])
+  expect not bench.screen.contains("Stopped") and not bench.screen.contains("no cell is short")
+  bench.press("s100\r")
+  expect bench.screen == offered_after().screen
+}
+
+test "a pointing that's put back has the new time" {
+  var bench = offered_after()
+  bench.press("[[[s90\r")
+  bench.expect_texts([
+    "3 pointings of 90 s add 270 s. You dropped 3 of the 6 found.",
+    "25 → 5, missing seconds 6,250 → 1,250",
+  ])
+  bench.press("]")
+  bench.expect_texts(["4 pointings of 90 s add 360 s.", "25 → 5, missing seconds 6,250 → 800"])
+  bench.press("\r")
+  expect bench.state.plan() == box_plan(proposed(4, 90))
+}
+
+test "a pointing that was in the plan keeps its own time" {
+  var bench = offered_after(" ")
+  bench.press("s85\r")
+  bench.expect_texts(["5 pointings of 85 s add 425 s.", "missing seconds 4,250 → 0"])
+  bench.press("\r")
+  expect bench.state.plan() == box_plan(proposed(1, 100) + proposed(6, 85)[1..])
+}
+
+test "a longer time is counted with the overheads and the other filters" {
+  var bench = offered_after("o30\rf f")
+  bench.press("s110\r")
+  bench.expect_texts(["6 pointings of 110 s add 840 s.", "Short cells 25 → 0", "970 s used"])
+}
+
+test "a time for an offer that's refused says why, and can be corrected or given up" {
+  (typed, reason) = each(
+    ("0", "from 1 to 86400"),
+    ("86401", "from 1 to 86400"),
+    ("1.5", "from 1 to 86400"),
+    ("", "from 1 to 86400"),
+    ("q[", "from 1 to 86400"),
+    ("125", "Too long: pointing 3 of the 6 found would take away no missing seconds."),
+    ("86400", "Too long: pointing 2 of the 6 found"),
+  )
+  var bench = offered_after()
+  bench.press("s{typed}\r")
+  expect bench.screen.contains(reason) and bench.state.mode == offered_after().state.mode
+
+  var corrected = copy bench
+  corrected.press("{"\x7f".repeat(typed.size)}1\r")
+  corrected.expect_texts(["6 pointings of 1 s add 6 s."])
+
+  bench.press(escape)
+  expect bench.screen == offered_after().screen
+  bench.press(escape)
+  expect bench.state.mode is :planning and bench.state.plan() == box_plan()
+}
+
+test "declining forgets the other time" {
+  var bench = offered_after()
+  bench.press("s84\r{escape}")
+  expect bench.state.plan() == box_plan()
+  bench.press("F")
+  expect bench.screen == offered_after().screen
+}
+
+test "an offer that's over the night isn't accepted until it's trimmed or shortened" {
+  var bench = offered_after("o10\rN660\r")
+  before = copy bench.state.planner
+  bench.press(each("s101\r", "[s101\r]"))
+  bench.expect_texts(["6 pointings of 101 s add 666 s.", "6 s over the night"])
+  bench.press("\r")
+  bench.expect_texts(["PROPOSAL", "Not accepted: 6 s over the night."])
+  expect bench.state.planner == before
+
+  (typed, added) = each(("[", proposed(5, 101)), ("s100\r", proposed(6, 100)))
+  bench.press("{typed}\r")
+  expect bench.state.plan().pointings == added
 }
