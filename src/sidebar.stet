@@ -19,9 +19,12 @@ pub fn show(edit state: App, rendering: Rendering) {
 
     // On a short screen the separators make way for the numbers.
     has_room = rows >= other_rows + night.size
+
+    // An offer leaves the fewest rows, so there the bar makes way for the warning about the night.
+    has_bar = has_room or state.proposal() is none or state.shown().plan.overrun() is none
     ui.label(state.mosaic().field.name, style: heading)
     ui.label("Filter {state.plan().filter}, goal {state.mosaic().goal().with_commas()} s")
-    shortfall(state.shown())
+    shortfall(state.shown(), has_bar)
     for (text, style) in night { ui.label(text, style: style) }
     if has_room { ui.separator() }
     if state.mode is :browsing(place) {
@@ -65,7 +68,7 @@ fn archive_list(state: App, place: Size) -> Size {
   })
 }
 
-fn shortfall(shown: Mosaic) {
+fn shortfall(shown: Mosaic, has_bar: Bool) {
   (size, short) = (shown.target_size(), shown.short_count)
   if size == 0 {
     return ui.label("No target cells yet", style: Style { color: :yellow })
@@ -77,7 +80,9 @@ fn shortfall(shown: Mosaic) {
     ui.label("{short} of {size} cells short", style: Style { color: :yellow, bold: true })
   }
 
-  ui.progress_bar(size - short, size, style: Style { color: :green })
+  if has_bar {
+    ui.progress_bar(size - short, size, style: Style { color: :green })
+  }
 }
 
 // Each band's color, the total at which it starts, and how many target cells are in it.

@@ -839,3 +839,21 @@ test "an offer that's over the night isn't accepted until it's trimmed or shorte
   bench.press("{typed}\r")
   expect bench.state.plan().pointings == added
 }
+
+test "the fullest offer fits the screen, with its warning and its question" {
+  var bench = in_box("g1000000000\rN86400\ro800\rFs86400\r")
+  for (typed, text) in [
+    ("", "96 pointings of 86400 s add 8,371,200 s."),
+    ("\r", "Not accepted: 8,284,800 s over the night. Drop some, or set a shorter time."),
+    ("[", "95 pointings of 86400 s add 8,284,000 s. You dropped 1 of the 96 found."),
+    ("s86400", "(now 86400 s), in seconds: 86400_"),
+  ] {
+    bench.press(typed)
+    bench.expect_texts([text, " s over the night", "Overhead 800 s", "The next gets 100 s"])
+  }
+
+  // On a large field the gains take two rows, which leaves the sidebar one fewer.
+  bench.session.resize((80, 23))
+  bench.press(escape)
+  bench.expect_texts(["Test patch", "8,197,600 s over the night", "The next gets 100 s"])
+}
