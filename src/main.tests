@@ -379,3 +379,37 @@ test "a night is filled, overrun by hand, cleared, and there again next time" wi
     quit(again)
   })
 }
+
+test "a fill is exported with the time that it was given" with scenarios {
+  with_field(() => {
+    program = start_in_box()
+    press(program, "g250\rFs84\r\re", "Exported 6 pointings")
+    expect read_file("sky/pointings.csv") == """
+      id,ra,dec,angle,filter,seconds
+      1,54.00000000,-70.00000000,0.000,r,84
+      2,54.00000000,-70.00000000,0.000,r,84
+      3,54.00000000,-70.00000000,0.000,r,84
+      4,54.04873006,-69.99999334,359.954,r,84
+      5,54.04873006,-69.99999334,359.954,r,84
+      6,54.04873006,-69.99999334,359.954,r,84
+
+      """
+
+    expect screen(program).contains("The next gets 100 s")
+    press(program, "u", "0 pointings,")
+    quit(program)
+  })
+}
+
+test "an offer with another time isn't saved either" with scenarios {
+  with_field(() => {
+    program = start_in_box()
+    press(program, "g250\rFs84\r", "6 pointings of 84 s")
+    quit(program)
+
+    again = start()
+    expect screen(again).contains("0 pointings,")
+    press(again, "F", "6 pointings of 100 s")
+    quit(again)
+  })
+}

@@ -857,3 +857,47 @@ test "the fullest offer fits the screen, with its warning and its question" {
   bench.press(escape)
   bench.expect_texts(["Test patch", "8,197,600 s over the night", "The next gets 100 s"])
 }
+
+type OfferStep = drop | put_back | accept | set(samples.SceneSeconds) | give_up(u8)
+
+test "whatever is tried on an offer, it keeps the rules" (steps: [OfferStep; 10], night: u8) {
+  set_time_limit(120s)
+  var bench = offered_after(" f fo10\rN{330 + 3 * Int(night)}\r")
+  before = copy bench.state.planner
+  poses = bench.state.shown().plan.pointings.map(new => new.pose)
+  for step in steps {
+    shown = copy bench.state.shown()
+    bench.press(match step {
+      :drop => "["
+      :put_back => "]"
+      :accept => "\r"
+      :set(seconds) => "s{seconds}\r"
+      :give_up(seconds) => "s{seconds}"
+    })
+
+    if bench.state.typed_fill_time is not none {
+      bench.press(escape)
+      expect bench.state.shown() == shown
+    }
+
+    expect bench.state.seconds == 100
+    used = shown.plan.pointings.sum(new => Int(new.seconds) + 10)
+    if step is :accept and used <= shown.plan.night {
+      expect bench.state.mosaic() == shown and bench.state.mode is :planning
+      return
+    }
+
+    expect bench.state.planner == before and bench.screen.contains("PROPOSAL")
+    offered = copy bench.state.shown().plan.pointings
+    expect offered[..2] == before.mosaic.plan.pointings
+    expect offered.map(new => new.pose) == poses[..offered.size]
+    var after = copy before.mosaic
+    for new in offered[2..] {
+      missing = samples.missing_in(after)
+      after = App.new(copy after.field.value, after.plan.with_added([new])).mosaic()
+      expect samples.missing_in(after) < missing
+    }
+
+    expect bench.state.shown() == after
+  }
+}
