@@ -103,6 +103,10 @@ pub type App {
         and identical(@planner.undone, old @planner.undone)
     }
   }
+  // Nor does anything change the next stamp's time, not even accepting a fill with another.
+  claim every pub method {
+    if old @mode is :filling(_) { @seconds == old @seconds }
+  }
   claim every pub method except [start_fill] {
     if @mode is :filling(_) { old @mode is :filling(_) }
   }
@@ -523,6 +527,23 @@ pub fn App.cancel_fill_time(edit self) { @typed_fill_time = none }
 pub fn App.answer_fill_time(edit self, typed: Str) {
   require @proposal() is not none
 
+  // Only the offer changes, and not the plan or the next stamp's time.
+  claim identical(self, App {
+    ..old self,
+    mode: @mode,
+    typed_fill_time: @typed_fill_time,
+    notice: @notice,
+  })
+
+  // Its pointings stay where they are, and either all get the time that she typed or none changes.
+  claim old @mode is :filling(was)
+    and @mode is :filling(now)
+    and now.count == was.count
+    and now.found.size == was.found.size
+    and (every i, new in now.found { new.pose == was.found[i].pose })
+    and (typed.to_int() == some(Int(now.seconds))
+      or identical(self, App { ..old self, notice: @notice }))
+
   seconds = Question.exposure.seconds_in(typed) else return @say(Question.exposure.refusal())
   if edit @mode is :filling(offered) {
     offered.set_seconds(@planner.mosaic, seconds) catch needless {
@@ -552,9 +573,11 @@ pub fn App.accept_fill(edit self) {
   claim old @mode is :filling(filling)
     and (filling.seconds > filling.searched_seconds or @planner.follows(old @planner))
 
-  if @shown().plan.overrun() is some(over) { return @say(fill_text.why_not_accepted(over)) }
+  proposed = @proposal() else panic("an offer is required")
+  proof fill.offer_is_true(proposed, @mosaic())
+  if proposed.after.plan.overrun() is some(over) { return @say(fill_text.why_not_accepted(over)) }
+
   offered = @take_fill()
-  proof fill.offer_is_true(offered, @mosaic())
   @planner.adopt(offered.after)
   @say("Added {offered.count.with_noun("pointing", "pointings")} to the plan.")
 }

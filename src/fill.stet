@@ -68,6 +68,14 @@ proof fn seconds_add_up(added: [Pointing], seconds: Int) {
   claim added.sum(new => new.seconds) == added.size * seconds
 }
 
+proof fn time_adds_up(before: Plan, added: [Pointing], seconds: Int, after: Plan) {
+  require after.adds_to(before, added), every new in added { new.seconds == seconds }
+
+  claim has_room(after, seconds, 1) == has_room(before, seconds, added.size + 1)
+
+  seconds_add_up(added, seconds)
+}
+
 spec fn has_room(chosen: Plan, seconds: Int, count: Int) -> Bool {
   chosen.night == 0
     or plan.time_for(chosen.pointings, chosen.overhead) + count * (seconds + chosen.overhead)
@@ -153,6 +161,7 @@ fn Fill.add(edit self, place: Place) {
   @missing.push(left)
   @count += 1
   @stop = reason_to_stop(@after, @seconds, @count)
+  proof time_adds_up(@before, @found, @seconds, @after.plan)
 }
 
 pub fn Fill.interrupt(edit self) {
@@ -177,11 +186,31 @@ pub data Needless { place: Size }
 pub fn Fill.set_seconds(edit self, now: Mosaic, seconds: PlannedSeconds) {
   proved require @starts_from(now), @stop is not none
 
+  // Each stays where it is, in the same order, and as many are on offer.
+  claim @found.size == old @found.size and @count == old @count and @stop == old @stop
+  claim every i, new in @found { new.pose == (old @found)[i].pose }
+  claim if succeeds { @seconds == seconds } else { identical(self, old self) }
+
+  // It's only refused if that pointing would take nothing away.
+  spec timed = (old @found).map(new => Pointing { ..new, seconds })
+  claim fails == any i in 0..timed.size {
+    missing_with(now.field.value, now.plan, timed[..i + 1])
+      >= missing_with(now.field.value, now.plan, timed[..i])
+  }
+
   found = @found.map(new => Pointing { ..new, seconds })
   var after = copy now, missing: List<Int> = [@missing[0]]
   for place in 0..found.size {
+    invariant identical(after.field, now.field) and missing.size == place + 1
+    invariant every i in 0..=place {
+      missing[i] == missing_with(now.field.value, @before, found[..i])
+    }
+
+    invariant every i in 0..place { missing[i + 1] < missing[i] }
+
     after.set_plan(@before.with_added(found[..place + 1]))
     left = after.missing_seconds()
+    proof exposures_agree(@before, found[..place + 1], after)
     if left >= missing[place] { fail Needless { place } }
     missing.push(left)
   }
