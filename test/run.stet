@@ -192,6 +192,18 @@ fn stop_a_fill_of_the_largest_field() {
   if io.read("sky/plan.json") != saved { panic("the plan was changed") }
 }
 
+// Each of the 100 pointings is stamped and counted again.
+fn shorten_the_largest_fill() {
+  write_field_to_fill(2000, 1_000_000)
+  play([
+    ("", "of 4000000"),
+    ("F", "100 is the most at a time"),
+    ("s84\r", "100 pointings of 84 s add 8,400 s."),
+    ("\r", "Added 100 pointings"),
+  ])
+  if io.read_text("sky/plan.json").count(`"seconds":84`) != 100 { panic("a time wasn't saved") }
+}
+
 fn main() {
   io.make_folders("sky")
   plan_the_demo()
@@ -200,4 +212,5 @@ fn main() {
   stop_during_a_long_nudge()
   fill_a_million_cells()
   stop_a_fill_of_the_largest_field()
+  shorten_the_largest_fill()
 }
