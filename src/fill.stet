@@ -72,8 +72,6 @@ proof fn time_adds_up(before: Plan, added: [Pointing], seconds: Int, after: Plan
   require after.adds_to(before, added), every new in added { new.seconds == seconds }
 
   claim has_room(after, seconds, 1) == has_room(before, seconds, added.size + 1)
-
-  seconds_add_up(added, seconds)
 }
 
 spec fn has_room(chosen: Plan, seconds: Int, count: Int) -> Bool {
