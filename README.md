@@ -17,7 +17,8 @@ To try the demo, whose data is made up:
 2. Type `HHHHKKKK` and `p`, to stamp a pattern in the middle, and Enter to keep it. Space would stamp
    one footprint. `r` and `R` turn either.
 3. Type `n` for a nudge, and Enter to accept it.
-4. Type `X` to delete those, and `F` to have a fill proposed instead. Enter accepts it.
+4. Type `X` to delete those, and `F` to have a fill proposed instead. Type `s`, `140` and Enter to
+   try it with shorter exposures, and Enter again to accept it.
 5. Type `e` to export, and `q` to quit.
 
 ## Your own field
@@ -49,10 +50,18 @@ cells lack of the goal. It stops when no cell is short, another wouldn't fit in 
 drops the last pointing and `]` puts it back, Enter accepts, and Esc declines. `X` deletes all of a
 filter's pointings, to start over.
 
+While a fill is on offer, `s` tries another exposure time on all its pointings, dropped or not. They
+stay where they are, and the next stamp keeps its own time. A time is refused if it's so long that
+one of them would take away no missing seconds. To use that time anyway, decline, set it with `s`,
+and fill again. If a longer time takes the offer over the night, drop some or shorten them before
+you accept.
+
 At 1000 by 1000 cells, a camera of 62 detectors with a dead area on each takes a third of a second
 for a pointing at most, and usually far less. The time grows with the number of separate dead areas:
 1.7 seconds with 20 on every detector, and 6 with 100. At 2000 by 2000 cells, Esc or `q` takes under
 a second. It can't interrupt one stamp, which only matters beyond tens of thousands of dead areas.
+Giving 100 pointings another time takes under a second at 1000 by 1000 cells, and 3.5 seconds at
+2000 by 2000. Keys wait for that.
 
 ## The map and the sky
 The map is the plane that touches the sky at the patch's center (the gnomonic projection). Away from
@@ -102,13 +111,20 @@ alone, if a pointing would then be over 10° from the center along one of the ma
 - The offer is worded from the true counts, and from directions that take the named pointing to
   its new pose (src/offer_text.stet). Spelling those out, as in `10" east`, is only tested, by
   reading the screen and following what it says.
-- Accepting a fill never leaves the time used above the night's length, if you set one. It puts the
-  offered pointings on the end of the plan, in order, as one change, and alters nothing else in it
-  (src/fill.stet, src/app.stet).
+- Accepting a fill never leaves the time used above the night's length, if you set one. An offer
+  that fits goes on the end of the plan, in order, as one change, and nothing else in the plan is
+  altered. One that doesn't fit stays on offer, and that only happens if you've made its pointings
+  longer (src/fill.stet, src/app.stet).
 - Every proposed pointing is upright, is in the selected filter, and takes away some missing
   seconds, counting those before it. The search isn't proved, so its answer is checked on every call
-  by the proved count. That it finds the best cell, breaks ties as it should, and stops no sooner
-  than it has to, for the reason given, are tested against stamping on every cell.
+  by the proved count, and so is another exposure time. That it finds the best cell, breaks ties as
+  it should, and stops no sooner than it has to, for the reason given, are tested against stamping
+  on every cell.
+- Another exposure time moves no proposed pointing, keeps their order and how many are on offer, and
+  changes neither your plan nor the next stamp's time. Either they all get the time that you typed,
+  or the offer stays as it was (src/fill.stet, src/app.stet). A fill only refuses a time if one of
+  its pointings would take nothing away. That just 1 to 86,400 get that far, and which pointing the
+  refusal names, are only tested.
 - An offer holds the true missing seconds from before and after, and accepting gives the very totals
   and short count that it holds, however many were dropped. Putting those on the screen is only
   tested. From `F` until you accept, nothing changes the plan, undo or redo (src/app.stet).
