@@ -189,7 +189,7 @@ pub fn Fill.set_seconds(edit self, now: Mosaic, seconds: PlannedSeconds) {
   claim every i, new in @found { new.pose == (old @found)[i].pose }
   claim if succeeds { @seconds == seconds } else { identical(self, old self) }
 
-  // It's only refused if that pointing would take nothing away.
+  // It's refused exactly if one of them would then take nothing away.
   spec timed = (old @found).map(new => Pointing { ..new, seconds })
   claim fails == any i in 0..timed.size {
     missing_with(now.field.value, now.plan, timed[..i + 1])
