@@ -79,85 +79,96 @@ and its target keeps its cells, so the number that are short may change. It's re
 alone, if a pointing would then be over 10° from the center along one of the map's axes.
 
 ## What's proved
+The proofs stop at the keys, the screen and the files' text. Which key does what, what's drawn, and
+what's read from a file or written to one are only tested, for every rule below. Nor do the proofs
+rule out a panic. One on the screen takes back the key that caused it, and says so.
+
+### Depth and the target
 - After any change to the plan, each cell's total is exactly the seconds of the exposures, archived
   or planned, that are in the selected filter and have a working detector over the cell's center,
-  outside its dead areas (src/depth.stet, src/mosaic.stet). The proof takes the geometry as given:
-  where a cell's center is, where it lands on a turned camera and whether that's in a rectangle are
-  only tested, against plain trigonometry.
+  outside its dead areas (src/depth.stet, src/mosaic.stet). The geometry is only tested, against
+  plain trigonometry: where a cell's center is, where it lands on a turned camera, and whether
+  that's in a rectangle.
 - A rejected exposure adds nothing, nor does one that's too far away to be on the map, and no cell
   has more time than all the exposures together. Which ones are that far is only tested.
-- If a pointing's position converts back to its own center, then the telescope's angle for it
-  converts back to just the turn that it had on the map (src/sky.stet). That the position does come
-  back, that the lean is the real sky's, and that the export and the archive use these conversions
-  are only tested.
-- Converting a plan from the flat patch keeps its target, goals, verdicts and filter, and each
-  pointing's number, filter, seconds and telescope angle (src/flat_plan.stet). That its RA and Dec
-  stay, which plans are converted, and which are refused are only tested.
-- An exposure counts as rejected by your verdict if you gave one, and otherwise by the archive's,
-  either way. A verdict changes that one exposure, and nothing else in the plan (src/plan.stet).
-  That rests on ids being unique, which is checked as the archive is read. Reading its yes or no,
-  and which row is highlighted, are only tested.
+- An exposure counts as rejected by your verdict if you gave one, and otherwise by the archive's.
+  A verdict changes that one exposure, and nothing else in the plan (src/plan.stet). That it falls
+  on the row that you highlighted is only tested.
 - A cell is in the target exactly if its center is on the outline, or a ray going east from it
   crosses an odd number of edges. A box takes in just what's between its two corners, and no outline
   takes in anything beyond the box around its corners (src/target.stet). Closing an outline changes
   the target alone. Placing its corners is only tested.
-- The number of short cells is the number of those cells whose totals are below the selected
+- The number of short cells is the number of target cells whose totals are below the selected
   filter's goal, which is the field's until you set one (src/mosaic.stet). A goal that you type is
   set for that filter alone, and going to another filter changes no goal (src/app.stet).
-- A nudge that's on offer changes only one pointing's pose, and leaves fewer cells short than the
+
+### The sky
+- An exported pointing should come back through the archive just as you planned it. Only its angle
+  is proved: if it comes back to the same place on the map, it's turned the same way (src/sky.stet).
+  That it does come back to that place, that the export and the archive use these conversions, and
+  that they match the real sky are only tested.
+- Converting a plan from the flat patch keeps its target, goals, verdicts and filter, and each
+  pointing's number, filter, seconds and telescope angle (src/flat_plan.stet). That its RA and Dec
+  stay, which plans are converted, and which are refused are only tested.
+
+### Nudges
+- A nudge that's on offer moves or turns just one pointing, and leaves fewer cells short than the
   plan as it is now. Accepting it gives that very plan (src/planner.stet). The search isn't proved,
-  so its answer is checked on every call by the proved count. That it finds the best nudge is tested
-  against trying every move.
-- The offer is worded from the true counts, and from directions that take the named pointing to
-  its new pose (src/offer_text.stet). Spelling those out, as in `10" east`, is only tested, by
-  reading the screen and following what it says.
+  so its answer is checked on every call by the proved count. That it finds a nudge when there is
+  one, and the best, is tested against trying every move.
+- A nudge's message is made from the true counts, and from directions that take the pointing to
+  where it would go (src/offer_text.stet). Putting those into words, as in `10" east`, is only
+  tested.
+
+### The night and the fill
+- The time used is every pointing's seconds and overhead, and the overrun is how far that goes past
+  the night (src/plan.stet). A night or an overhead that you type is set if it's in range, and
+  changes nothing else in the plan (src/app.stet).
+- Every proposed pointing is upright, is in the selected filter, and takes away some missing
+  seconds, counting those before it (src/fill.stet). The search isn't proved, so that last part is
+  checked on every call by the proved count, and again when you try another time. That it finds the
+  best cell, breaks ties as it should, and stops when and why it says, are tested against stamping
+  on every cell.
+- Another exposure time moves no proposed pointing, keeps their order and how many are on offer, and
+  changes neither your plan nor the next stamp's time. Either they all get the time that you typed,
+  or the offer stays as it was (src/fill.stet, src/app.stet).
+- A time should be refused only if it's not 1 to 86,400, or if a pointing would then take nothing
+  away. The check on the pointings is proved exact (src/fill.stet). The range, that nothing else
+  refuses a time, and which pointing the refusal names are only tested.
+- A fill's offer has the true missing seconds from before and after. Accepting gives the very totals
+  and short count that it has, however many were dropped. While a fill is searched for or on offer,
+  nothing but accepting it changes the plan, undo or redo (src/fill.stet, src/app.stet).
 - Accepting a fill never leaves the time used above the night's length, if you set one. An offer
   that fits goes on the end of the plan, in order, as one change, and nothing else in the plan is
   altered. One that doesn't fit stays on offer, and that only happens if you've made its pointings
   longer (src/fill.stet, src/app.stet).
-- Every proposed pointing is upright, is in the selected filter, and takes away some missing
-  seconds, counting those before it. The search isn't proved, so its answer is checked on every call
-  by the proved count, and so is another exposure time. That it finds the best cell, breaks ties as
-  it should, and stops no sooner than it has to, for the reason given, are tested against stamping
-  on every cell.
-- Another exposure time moves no proposed pointing, keeps their order and how many are on offer, and
-  changes neither your plan nor the next stamp's time. Either they all get the time that you typed,
-  or the offer stays as it was (src/fill.stet, src/app.stet). A fill only refuses a time if one of
-  its pointings would take nothing away. That just 1 to 86,400 get that far, and which pointing the
-  refusal names, are only tested.
-- An offer holds the true missing seconds from before and after, and accepting gives the very totals
-  and short count that it holds, however many were dropped. Putting those on the screen is only
-  tested. From `F` until you accept, nothing changes the plan, undo or redo (src/app.stet).
-- The time used is every pointing's seconds and overhead, and the overrun is what that exceeds a
-  night by (src/plan.stet). Showing them is only tested. A night or an overhead that you type is set
-  if it's in range, and changes nothing else. `X` deletes just the selected filter's pointings
-  (src/app.stet).
+- Starting over with `X` deletes just the selected filter's pointings (src/app.stet).
+
+### Undo
 - Undo brings back exactly the plan from before the last change, and redo exactly the one that was
   undone, however many steps there are (src/planner.stet). Everything that changes the plan can be
-  undone, alone or with its run of moves or its pattern. Which moves make up one run is only tested.
+  undone, alone or with a run of moves or a pattern. Where such a run ends is only tested.
 - Canceling a pattern brings back exactly the plan from before it was stamped, and the same things
   to undo, whatever was done to the pattern in between (src/app.stet).
-- Only one function changes files, and it saves only after the system has said that the path isn't
-  the archive or the field, or for an export, the plan (src/folder.stet). So that's checked on every
-  save. A link that another program makes between the check and the save isn't noticed.
-- A save or an export only succeeds if the system has said that it wrote the file that was meant
-  (src/folder.stet). The files' names are only tested.
-- No key is handled until the last change has been saved, unless a save has failed (src/main.stet).
-  The warning that's shown then, trying again, and that nothing but a save marks a plan as saved are
-  only tested.
-- When the screen closes, a plan that differs from the last one saved is saved, or else something is
-  printed and the run fails. An export is made from the current plan, and one that isn't written is
-  noted. The run fails if that note is there at the end (src/main.stet). The text that's written or
-  printed is only tested, and so is that only a later export clears the note.
 
-The proofs are about calls that return. They don't rule out a panic. One on the screen takes back
-the key that caused it, and says so.
+### Saving and exporting
+These are about what this program does. It doesn't notice if another one replaces or removes
+plan.json while it's open, or swaps a link just as it saves.
+- Nothing is saved over the archive or the field, and no export over the plan. That's checked on
+  every save, and it's proved that no save skips the check. A save or an export only succeeds if the
+  system has said that it wrote the file (src/folder.stet). The files' names are only tested.
+- No key is handled until the last change has been saved, unless a save has failed (src/main.stet).
+  Trying again after that, and that nothing but a save marks a plan as saved, are only tested.
+- When the screen closes, any unsaved change is saved, or else the plan is printed and the exit code
+  is 1. It's proved that this last step always runs, and that it saves, or prints something and
+  fails (src/main.stet). That it's given your latest plan, and the exit code, are only tested.
+- An export is made from the current plan. If the last one wasn't written, the exit code is 1. It's
+  proved that such an export is noted, and that the program fails if the note is there at the end
+  (src/main.stet). That only a later export clears the note, and the exit code, are only tested.
 
 ## What's only tested
-Reading the files, converting from and to right ascension and declination, the size of a footprint's
-error, the shapes of patterns, what the screen draws and which key does what, the lock on the
-folder, how quickly a fill searches and stops, and that a saved plan and exported pointings read
-back exactly as they were planned.
+Besides what's named above: the size of a footprint's error, the shapes of patterns, the lock on the
+folder, how quickly a fill searches and stops, and that a saved plan reads back exactly as it was.
 
 ## The code
 | In src/ | Job |
