@@ -59,3 +59,49 @@ Each was seen, and may be what you want.
   that it counts until it's deleted. Should the program point out such a pair?
 - **A nudge can't be stopped, even by Ctrl-C.** After a fill of 100 pointings at 2000 by 2000 cells,
   `n` held the program for 9 s, with no progress shown. The plan had been saved.
+
+## 2027-01-07, a second review, at 7f38d15
+One more bug was found. It gives no wrong total or export, and loses no data. The code hasn't changed
+since the review above, whose two bugs are still open.
+
+### What was tried
+All of it was in the built program, on a terminal, and in places that the first review left.
+- 120 random sessions of stamps, turns and patterns, against a model written apart from the code:
+  the best nudge (103 were offered), every step of undo, redo, the drawn map, and that map again
+  with the export as the archive. All agreed.
+- The footprint's error, which README.md names. Eight fills of a 2.2° camera, up to 4° from the
+  center, were exported and laid on a true sphere. Each offered no short cells. Seven left none, and
+  one left 7 of 129,600.
+- One short cell among a million, which shows in true color, in 256 colors and in characters.
+- 25 archives with stray quotes, odd numbers, other encodings and extra or repeated columns, and 24
+  hand-edited plans and fields. Long and wide names, and rejecting from a list that has scrolled.
+- Keys in quick succession, pastes, odd answers, Ctrl-Z, and closing the terminal during a nudge.
+  One field's folder inside another's. A save that keeps failing, and then opening the printed plan.
+- An outline of 500 corners at 2000 by 2000 cells, 100,000 exposures on a small patch, and 2,000
+  stamps undone. Each took under 6 s.
+
+### Bugs
+1. **Esc doesn't stop a fill's search if `[` follows it, and the key after that is lost too.**
+   - Input: the demo, with `columns` and `rows` set to 2000, `cell_arcseconds` to 2 and
+     `goal_seconds` to 6000. Type `t`, `HHHHHHHHKKKKKKKK`, Space, `LJ` 16 times, Enter and `F`. A
+     second later press Esc, and about 0.15 s after that `[`, as if to stop and drop the last one.
+   - Right: the search stops, and offers those found. NOTES.md says that on any field "Esc stops it
+     within two seconds", that "quitting is as prompt", and that any other key is just dropped.
+   - Seen: the search went on for 9 to 12 s, to "Stopped: 100 is the most at a time". A `q` typed
+     after the `[` was ignored as well. Esc was lost 12 times out of 12 with 0.1 to 0.2 s between the
+     two keys, and 2 out of 4 with 0.3 to 0.5 s. Alone, or followed by `]` or `l`, it stopped the
+     search in under a second. So did pressing it again.
+
+### For the owner to decide
+Each was seen, and may be what you want.
+- **`s` also changes the pointing that was just stamped.** In the ticket's field, stamp one of 100 s,
+  and type `s`, `300` and Enter to make the next one longer. Both are exported with 300 s, since the
+  first was still selected. The sidebar shows its new time, but the question, the help, README.md
+  and NOTES.md don't say that `s` does this. Should the question name the pointing?
+- **"The next gets 100 s" isn't true while a pointing is selected.** Accept a fill of 84 s, and press
+  Tab and Space. The sidebar says 100 s, and the new pointing is a copy with 84 s.
+- **An export that's out of date isn't pointed out.** Stamp, press `e`, move the pointing three cells
+  and quit. The exit code is 0, and pointings.csv has the old position. Should `q` warn?
+- **A filter's name that's almost the same takes an exposure out of the totals without a word.** An
+  archive's `R`, as NOTES.md says, becomes a new filter beside `r`. So does `r` with a no-break space
+  after it, which looks just like `r` on the screen. Should the program list the filters it adds?
