@@ -413,3 +413,93 @@ test "an offer with another time isn't saved either" with scenarios {
     quit(again)
   })
 }
+
+// Quits, and expects the plan not to be saved. Returns the plan that was printed instead.
+fn quit_unsaved(program: HostProcess) -> Plan {
+  program.type_text("q")
+  expect program.wait_for_exit(5s) == 1
+  expect program.terminal_output().contains("the plan couldn't be saved, so it's printed above")
+  printed = screen_left(program).lines().first_where(line => line.starts_with("\{"))
+    else panic("nothing was printed")
+  plan_files.read_plan(samples.box_field(), printed)
+}
+
+// What's on a terminal that's too wide to wrap a plan, once the program has ended.
+fn screen_left(program: HostProcess) -> Text {
+  var pane = tui.Pane.new(2000, 24, 0)
+  _ = pane.push(program.terminal_output().replace("\n", "\r\n").bytes)
+  pane.frame(0).text()
+}
+
+fn saved_plan() -> Plan {
+  plan_files.read_plan(samples.box_field(), io.read_text("sky/plan.json"))
+}
+
+test "a plan whose file has gone is written again" with scenarios {
+  with_field(() => {
+    program = start_in_box()
+    press(program, "hhkk ", "1 pointing,")
+    saved = read_file("sky/plan.json")
+    io.remove("sky/plan.json")
+    quit(program)
+    expect read_file("sky/plan.json") == saved
+
+    again = start()
+    expect screen(again).contains("1 pointing,") and screen(again).contains("5 of 25 cells short")
+    io.remove("sky/plan.json")
+    press(again, "N500\r", "used of 500")
+    expect saved_plan().night == 500 and saved_plan().pointings.size == 1
+    quit(again)
+  })
+}
+
+test "a backup that's restored is left alone, and the plan is printed unless it's moved away"
+    with scenarios {
+  (night, is_moved_away) = (each(0, 500), each(false, true))
+  with_field(() => {
+    program = start_in_box()
+    press(program, "   ", "3 pointings,")
+    (backup, mine) = (io.read_text("sky/plan.json"), Plan { ..saved_plan(), pointings: [], night })
+    press(program, "X", "Deleted 3")
+    write_file("sky/plan.json", backup)
+    if night > 0 {
+      press(program, "N{night}\r", "Not saved: something else has changed plan.json")
+    }
+
+    if is_moved_away {
+      io.rename("sky/plan.json", "sky/backup.json")
+      quit(program)
+      expect saved_plan() == mine
+    } else {
+      expect quit_unsaved(program) == mine and read_file("sky/plan.json") == backup
+    }
+  })
+}
+
+fn replace_folder_with_copy() {
+  io.remove_tree("old")
+  io.rename("sky", "old")
+  io.make_folders("sky")
+  for name in io.list_names("old") { io.copy_file("old/{name}", "sky/{name}") }
+}
+
+test "a copy of the folder is saved into, unless a second window has changed it" with scenarios {
+  is_changed = each(true, false)
+  with_field(() => {
+    first = start_in_box()
+    press(first, "hhkk ", "1 pointing,")
+    replace_folder_with_copy()
+    second = start()
+    if is_changed { press(second, "p\r", "6 pointings,") }
+    quit(second)
+
+    first.type_text("h")
+    moved = [samples.pointing(samples.pose(60, 0))]
+    if is_changed {
+      expect quit_unsaved(first).pointings == moved and saved_plan().pointings.size == 6
+    } else {
+      quit(first)
+      expect saved_plan().pointings == moved
+    }
+  })
+}
