@@ -503,3 +503,63 @@ test "a copy of the folder is saved into, unless a second window has changed it"
     }
   })
 }
+
+type FileStep = stamp | undo | export | remove | restore(u8) | scribble(u8) | copy_folder
+
+test "whatever happens to its file, no plan is lost without a word" (steps: [FileStep; 6])
+    with scenarios {
+  set_time_limit(120s)
+  with_field(() => {
+    program = start_in_box()
+    press(program, "hhkk ", "1 pointing,")
+
+    // Everything that the program has saved, and what someone else has put in its place.
+    var saves: List<List<u8>> = [io.read("sky/plan.json")], theirs: List<u8>? = none, count = 1
+    for step in steps {
+      match step {
+        :stamp => {
+          program.type_text(" ")
+          count += 1
+        }
+        :undo => if count > 1 {
+          program.type_text("u")
+          count -= 1
+        }
+        :export => program.type_text("e")
+        :remove => {
+          io.remove("sky/plan.json")
+          theirs = none
+        }
+        :restore(choice) => {
+          backup = saves[choice % saves.size]
+          write_file("sky/plan.json", backup)
+          theirs = if backup == saves[saves.size - 1] { none } else { backup }
+        }
+        :scribble(byte) => {
+          theirs = List.filled(byte % 3, byte)
+          write_file("sky/plan.json", List.filled(byte % 3, byte))
+        }
+        :copy_folder => replace_folder_with_copy()
+      }
+
+      _ = tasks.sleep(1s)
+      held = scenarios.read_file_bytes("sky/plan.json")
+      if theirs is not none {
+        expect held == theirs
+        if step is :stamp { expect screen(program).contains("Not saved") }
+      } else {
+        expect not screen(program).contains("Not saved")
+        if step is :stamp or held is not none { expect saved_plan().pointings.size == count }
+        if held is some(mine) { saves.push(mine) }
+      }
+    }
+
+    if theirs is none {
+      quit(program)
+      expect saved_plan().pointings.size == count
+    } else {
+      expect quit_unsaved(program).pointings.size == count
+      expect scenarios.read_file_bytes("sky/plan.json") == theirs
+    }
+  })
+}
