@@ -16,7 +16,8 @@ rules that it doesn't name. The rules are kept. Is that what you want?
 3. A nudge that I'm offered always leaves fewer target cells short than there are now.
 4. The pointings that I export are the ones that I planned: once they're observed, they give the
    depth that I saw.
-5. My archive is never changed, and my plan is never lost without my being told.
+5. My archive is never changed. My plan is never lost without my being told, and neither is one that
+   was put in its place.
 6. An exported pointing that comes back through the archive covers exactly the cells that it covered
    in my plan, wherever it is on the map.
 7. Opening, saving and opening a plan again, however often, never moves a pointing on the sky.
@@ -120,6 +121,9 @@ rules that it doesn't name. The rules are kept. Is that what you want?
 - A change is saved before it's drawn, and before the next key is handled. A save that fails is
   tried again every half second, and at the end. If that last try fails, the plan is printed, and
   the exit code is 1.
+- plan.json is looked at with each change, each export and at the end, and not in between. It's
+  compared byte for byte, and one that can't be read counts as a save that failed. If there never
+  was one, and nothing has changed, none is written.
 - A plan is refused, and left alone, if it's damaged, was made for another center, or uses a filter
   that the field no longer has.
 - Only one copy of the program may have a folder open.

@@ -28,7 +28,7 @@ Make a folder with the first two of these files. [demo/](demo) has a sample of e
 |-|-|
 | field.json | The patch's center in degrees, its grid of cells, the filters, the starting goal and exposure time, and the detectors |
 | exposures.csv | The archive: `id`, `ra`, `dec`, `angle`, `filter`, `seconds`, `rejected` (yes or no) and `failed_detectors` (names with `;` between, or empty). Other columns are ignored |
-| plan.json | Your target, goals, night, overhead, pointings and rejections, saved as you work. Remove it to start again |
+| plan.json | Your target, goals, night, overhead, pointings and rejections, saved as you work. To start again, quit and remove it |
 | pointings.csv | What `e` writes: `id`, `ra`, `dec`, `angle`, `filter` and `seconds` |
 
 A detector and its `dead` areas are ranges of `x` and `y`, in arcseconds from the camera's center.
@@ -38,6 +38,12 @@ arcseconds each. Choose cells narrower than the gaps, since only their centers c
 
 At 2000 by 2000 cells, 500 exposures of 196 detectors take about 6 seconds to load, a move takes a
 tenth of a second, and a nudge a third of a second for each pointing that's tried.
+
+If plan.json goes while the program is open, it's written again at your next change or export, or at
+the end. If something else changes it, such as a restored backup or a second window, it's left alone.
+Your next change then says that it isn't saved, and it's saved once you move that file away.
+Otherwise your plan is printed at the end, and the exit code is 1. A file that another program puts
+there in the very moment of a save, between the last look and the write, can still be overwritten.
 
 ## The night and the fill
 `N` sets the night's length, where 0 means no limit, and `o` the overhead of each pointing. The
@@ -152,16 +158,20 @@ rule out a panic. One on the screen takes back the key that caused it, and says 
   to undo, whatever was done to the pattern in between (src/app.stet).
 
 ### Saving and exporting
-These are about what this program does. It doesn't notice if another one replaces or removes
-plan.json while it's open, or swaps a link just as it saves.
+These are about what this program does. It doesn't notice if another one replaces a file or swaps a
+link just as it saves.
 - Nothing is saved over the archive or the field, and no export over the plan. That's checked on
   every save, and it's proved that no save skips the check. A save or an export only succeeds if the
   system has said that it wrote the file (src/folder.stet). The files' names are only tested.
+- A save only replaces a plan.json that's missing or that the program knows as its own. That's checked
+  on every save, and it's proved that no save skips the check (src/folder.stet). That it knows just
+  what it last read or saved, or has tried to save since, is only tested.
 - No key is handled until the last change has been saved, unless a save has failed (src/main.stet).
   Trying again after that, and that nothing but a save marks a plan as saved, are only tested.
-- When the screen closes, any unsaved change is saved, or else the plan is printed and the exit code
-  is 1. It's proved that this last step always runs, and that it saves, or prints something and
-  fails (src/main.stet). That it's given your latest plan, and the exit code, are only tested.
+- When the screen closes, your plan is in plan.json, or else it's printed and the exit code is 1.
+  It's proved that this last step always runs, and that it finds nothing changed, or saves, or prints
+  something and fails (src/main.stet). That it's given your latest plan, how it compares the file,
+  and the exit code are only tested.
 - An export is made from the current plan. If the last one wasn't written, the exit code is 1. It's
   proved that such an export is noted, and that the program fails if the note is there at the end
   (src/main.stet). That only a later export clears the note, and the exit code, are only tested.

@@ -1,4 +1,5 @@
 // The files in a field's folder. Nothing else in the program touches the disk.
+import file_changes { Snapshot }
 import io
 import ./field { Field }
 import ./field_files
@@ -51,45 +52,97 @@ pub fn lock(folder: Path) -> io.Lock {
   }
 }
 
+// What this program knows to be its own in plan.json. That's kept apart from the screen's state,
+// since a panic takes that back, but doesn't take back a save.
+pub shared port KnownPlan = PlanBytes { is_latest, is_own, note_held, note_try }
+
+pub type PlanBytes {
+  // What was last read or saved. It's none if there has been no file.
+  held: List<u8>? = none,
+  // A save that failed may still have replaced the file.
+  tried: List<u8>? = none,
+}
+
+pub fn PlanBytes.new() -> PlanBytes { PlanBytes {} }
+
+fn PlanBytes.is_latest(self, found: Snapshot) -> Bool { found.bytes == @held }
+
+fn PlanBytes.is_own(self, bytes: [u8]) -> Bool {
+  (@held is some(held) and held == bytes) or (@tried is some(tried) and tried == bytes)
+}
+
+fn PlanBytes.note_held(edit self, bytes: [u8]) { self = PlanBytes { held: copy bytes } }
+
+fn PlanBytes.note_try(edit self, bytes: [u8]) { @tried = copy bytes }
+
 pub fn load_plan(folder: Path, given: Field) -> Plan {
   text = io.read_text(File.plan.path(folder)) catch e {
     if e.reason is :missing { return Plan.new(given) }
     fail Problem { message: e.unquoted() }
   }
 
+  KnownPlan.note_held(text)
   plan_files.read_plan(given, text) catch e { fail Problem { message: "plan.json: {e.reason}" } }
 }
 
-pub fn save_plan(folder: Path, given: Field, chosen: Plan) {
-  claim if succeeds { is_written(folder, :plan) }
+// Whether plan.json is just as this program last read or saved it. That's false if it can't be
+// read.
+pub fn is_plan_intact(folder: Path) -> Bool {
+  found = file_changes.snapshot(File.plan.path(folder)) catch _ { return false }
+  KnownPlan.is_latest(found)
+}
 
-  write(folder, :plan, plan_files.plan_json(given, chosen))
+const changed_elsewhere = "something else has changed plan.json. Move it away to save yours"
+
+pub fn save_plan(folder: Path, given: Field, chosen: Plan) {
+  // It only replaces a file that's missing or is this program's own, and only while that's still
+  // so.
+  claim before Snapshot.replace_if_unchanged(found, path, _, _) {
+    is_apart(path, folder, :archive)
+      and is_apart(path, folder, :field)
+      and if found.bytes is some(bytes) { KnownPlan.is_own(bytes) returned true }
+  }
+
+  claim if succeeds {
+    Snapshot.replace_if_unchanged(_, File.plan.path(folder)) returned _
+  }
+
+  keep_apart(folder, :plan, :archive)
+  keep_apart(folder, :plan, :field)
+  found = file_changes.snapshot(File.plan.path(folder)) catch e {
+    fail Problem { message: e.unquoted() }
+  }
+
+  if found.bytes is some(bytes) {
+    if not KnownPlan.is_own(bytes) { fail Problem { message: changed_elsewhere } }
+    KnownPlan.note_held(bytes)
+  }
+
+  text = plan_files.plan_json(given, chosen)
+  KnownPlan.note_try(text)
+  found.replace_if_unchanged(File.plan.path(folder), text) catch e {
+    fail Problem { message: e.unquoted() }
+  }
+
+  KnownPlan.note_held(text)
 }
 
 pub fn export_pointings(folder: Path, given: Field, chosen: Plan) {
-  claim if succeeds { is_written(folder, :export) }
-
-  write(folder, :export, plan_files.pointings_csv(given, chosen))
-}
-
-// Whether the system has said that it saved this file.
-spec fn is_written(folder: Path, file: File) -> Bool { io.save(file.path(folder)) returned _ }
-
-// A save follows symbolic links, so a file's name doesn't say which file it would replace.
-fn write(folder: Path, file: File, text: Str) {
-  // Nothing is saved over the archive or the field, and only a plan is saved over the plan.
+  // Nothing is exported over the archive, the field or the plan.
   claim before io.save(path, _, _) {
     is_apart(path, folder, :archive)
       and is_apart(path, folder, :field)
-      and (file is :plan or is_apart(path, folder, :plan))
+      and is_apart(path, folder, :plan)
   }
 
-  claim if succeeds { is_written(folder, file) }
+  claim if succeeds { io.save(File.export.path(folder)) returned _ }
 
-  keep_apart(folder, file, :archive)
-  keep_apart(folder, file, :field)
-  if file is not :plan { keep_apart(folder, file, :plan) }
-  io.save(file.path(folder), text) catch e { fail Problem { message: e.unquoted() } }
+  keep_apart(folder, :export, :archive)
+  keep_apart(folder, :export, :field)
+  keep_apart(folder, :export, :plan)
+  io.save(File.export.path(folder), plan_files.pointings_csv(given, chosen)) catch e {
+    fail Problem { message: e.unquoted() }
+  }
 }
 
 // Whether the system has said that the path leads to some other file than `kept`.
@@ -97,6 +150,7 @@ spec fn is_apart(path: Path, folder: Path, kept: File) -> Bool {
   io.is_same_file(path, kept.path(folder)) returned false
 }
 
+// A save follows symbolic links, so a file's name doesn't say which file it would replace.
 fn keep_apart(folder: Path, file: File, kept: File) {
   is_same = io.is_same_file(file.path(folder), kept.path(folder)) catch e {
     fail Problem { message: e.unquoted() }

@@ -2,6 +2,7 @@
 //
 // Loads the field in FOLDER, and shows it on the terminal until the scientist quits.
 import cli
+import file_changes { Snapshot }
 import io
 import screen_io { ScreenIo }
 import system
@@ -9,16 +10,17 @@ import terminal
 import extra/term_ui as ui
 import extra/tui
 import ./app { App }
-import ./folder { Problem }
+import ./folder { KnownPlan, Problem }
 import ./keys
 import ./plan { Plan }
 import ./plan_files
 import ./sky_map
 import ./view
 
-// `folder.write` is the only way to change a file, and it keeps clear of the archive.
-claim never uses files except [files.read, io.lock, io.save]
-claim never uses io.save except [folder.write]
+// A save and an export are the only ways to change a file, and each looks at what it would replace.
+claim never uses files except [files.read, io.lock, io.save, Snapshot.replace_if_unchanged]
+claim never uses Snapshot.replace_if_unchanged except [folder.save_plan]
+claim never uses io.save except [folder.export_pointings]
 
 // Keys are only handled by `run_pass`, which sees to the plan first.
 claim never uses keys.handle except [run_pass]
@@ -36,7 +38,7 @@ const retry_interval = 500ms
 
 data State {
   app: App,
-  // The plan that the folder holds.
+  // The plan that was last read or saved.
   saved: Plan,
   save_problem: Text = "",
   // Why the last export that she asked for wasn't written.
@@ -45,6 +47,11 @@ data State {
 
 // A save that failed may still have replaced the file, so it's owed even if the change is undone.
 fn State.is_unsaved(self) -> Bool { @app.plan() != @saved or not @save_problem.is_empty() }
+
+// Whether the folder holds her plan, going by the file as it is now.
+fn is_in_folder(path: Path, state: State) -> Bool {
+  not state.is_unsaved() and folder.is_plan_intact(path)
+}
 
 fn save(path: Path, edit state: State) {
   // A plan only counts as saved once that very plan has been written.
@@ -87,7 +94,7 @@ fn export_pointings(path: Path, edit state: State) {
   }
 
   // A link between plan.json and pointings.csv can only be noticed once one of them exists.
-  if state.is_unsaved() {
+  if not is_in_folder(path, state) {
     save(path, edit state) catch e { state.save_problem = e.message }
   }
 
@@ -142,14 +149,16 @@ fn run_on_screen(path: Path, edit state: State) -> ui.Ending {
 }
 
 fn save_or_print(path: Path, edit state: State) {
-  // This only succeeds if the plan is saved, and otherwise it's printed.
+  // This only succeeds if the plan is saved now, or was saved and is still there. Otherwise it's
+  // printed.
   claim if succeeds {
-    save returned _ or old (state.app.plan() == state.saved)
+    save returned _
+      or (old (state.app.plan() == state.saved) and folder.is_plan_intact returned true)
   } else {
     Console.print called
   }
 
-  if not state.is_unsaved() { return }
+  if is_in_folder(path, state) { return }
   save(path, edit state) catch e {
     Console.print(plan_files.plan_json(state.app.mosaic().field.value, state.app.plan()).trim_end())
     fail Problem { message: "the plan couldn't be saved, so it's printed above: {e.message}" }
@@ -189,7 +198,7 @@ fn run(path: Path) -> ui.Ending {
 
 fn main() -> u8 {
   options = cli.read<Options>("skymosaic") catch e { return cli.report(e) }
-  ending = run(options.folder.path()) catch e {
+  ending = with KnownPlan = folder.PlanBytes.new() { run(options.folder.path()) } catch e {
     return io.report(1, "skymosaic: {system.unquoted_line(e.message)}")
   }
 

@@ -563,3 +563,66 @@ test "whatever happens to its file, no plan is lost without a word" (steps: [Fil
     }
   })
 }
+
+test "a save that fails at any point isn't taken for someone else's change" with scenarios {
+  (first, second) = (each(0..8), each(0..8))
+  with_field(() => {
+    program = start_in_box()
+    for failing in [first, second] {
+      main_host().edit_disk(disk => disk.failing_changes = [failing])
+      program.type_text(" ")
+      _ = tasks.sleep(100ms)
+    }
+
+    main_host().edit_disk(disk => disk.failing_changes = [])
+    quit(program)
+    expect saved_plan().pointings.size == 2
+  })
+}
+
+test "two windows that save at the same time don't both count as saved" with scenarios {
+  with_field(() => {
+    first = start_in_box()
+    replace_folder_with_copy()
+    windows = [first, start()]
+    simulate(only: [], () => {
+      for index, window in windows { window.type_text("N{index + 1}\rq") }
+      for window in windows { _ = window.wait_for_exit(5m) }
+    })
+
+    for index, window in windows {
+      is_saved = saved_plan().night == index + 1
+      expect window.exit_code() == if is_saved { 0 } else { 1 }
+      expect window.terminal_output().contains("\"night\":{index + 1}") == not is_saved
+    }
+  })
+}
+
+test "a program that was given no plan and no change leaves none" with scenarios {
+  with_field(() => {
+    quit(start())
+    expect read_file("sky/plan.json") is none
+  })
+}
+
+test "a plan that appears while there was none is left alone" with scenarios {
+  typed = each("", " ")
+  with_field(() => {
+    write_file("sky/field.json", samples.box_json)
+    program = start()
+    write_file("sky/plan.json", flat_plan_json)
+    program.type_text(typed)
+    expect quit_unsaved(program).pointings.size == typed.size
+    expect read_file("sky/plan.json") == flat_plan_json
+  })
+}
+
+test "a save still follows a link to a file of its own, even one that has gone" with scenarios {
+  with_field(() => {
+    link("plan.json", "mine.json")
+    program = start_in_box()
+    io.remove("sky/mine.json")
+    quit(program)
+    expect io.read_text("sky/mine.json").contains(`"outline":[{`)
+  })
+}
