@@ -626,3 +626,38 @@ test "a save still follows a link to a file of its own, even one that has gone" 
     expect io.read_text("sky/mine.json").contains(`"outline":[{`)
   })
 }
+
+const not_exported = "Nothing was exported. Finish or cancel this first."
+
+test "e says that it exported nothing while a pattern is being placed" with scenarios {
+  is_tried_again = each(false, true)
+  with_field(() => {
+    write_file("sky/pointings.csv", "last night")
+    program = start_in_box()
+    press(program, "pe", not_exported)
+    expect screen(program).contains("Enter keep")
+    if is_tried_again {
+      press(program, "\re", "Exported 5 pointings")
+      quit(program)
+      expect io.read_text("sky/pointings.csv").lines().size == 6
+    } else {
+      program.type_text("q")
+      expect program.wait_for_exit(5s) == 1 and read_file("sky/pointings.csv") == "last night"
+      expect program.terminal_output().contains("skymosaic: the last export wasn't written: ")
+    }
+
+    expect saved_plan().pointings.size == 5
+  })
+}
+
+test "e says that it exported nothing while a fill is on offer, which can still be accepted"
+    with scenarios {
+  with_field(() => {
+    program = start_in_box()
+    press(program, "F", "PROPOSAL")
+    press(program, "e", not_exported)
+    press(program, "\r", "Added 2 pointings")
+    program.type_text("q")
+    expect program.wait_for_exit(5s) == 1 and read_file("sky/pointings.csv") is none
+  })
+}
