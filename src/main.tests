@@ -26,6 +26,14 @@ fn press(program: HostProcess, keys: Str, expected: Str) {
   expect becomes_true(2s, () => screen(program).contains(expected))
 }
 
+// Gives each key time to be handled and drawn.
+fn type_slowly(program: HostProcess, keys: Str) {
+  for key in keys.chars {
+    program.type_text("{key}")
+    _ = tasks.sleep(100ms)
+  }
+}
+
 fn start() -> HostProcess {
   program = start_command("sky", has_terminal: true)
   press(program, "", "Test patch")
@@ -659,5 +667,49 @@ test "e says that it exported nothing while a fill is on offer, which can still 
     press(program, "\r", "Added 2 pointings")
     program.type_text("q")
     expect program.wait_for_exit(5s) == 1 and read_file("sky/pointings.csv") is none
+  })
+}
+
+// Each place that she can be in, the keys that lead there, and whether e asks for an export there.
+table Place | keys: Str | asks_export: Bool {
+  planning  | "\t"      | true
+  outline   | "t l"     | true
+  pattern   | "p"       | true
+  archive   | "a"       | true
+  nudge     | "n"       | true
+  fill      | "F"       | true
+  fill_time | "Fs"      | false
+  question  | "g"       | false
+  help      | "?"       | false
+}
+
+test "wherever e is pressed, it exports or says that it didn't, unless it's typing or the help"
+    with scenarios {
+  set_time_limit(120s)
+  (first, second) = (each(Place.all), each(Place.all))
+  with_field(() => {
+    program = start()
+    press(program, "t lll\r ", "1 pointing,")
+    var is_exported = false, has_failed = false
+    for place in [first, second] {
+      type_slowly(program, place.keys)
+      (before, saved) =
+        (screen(program).lines().map(line => Text(line)), read_file("sky/plan.json"))
+      type_slowly(program, "e")
+      if place.asks_export { has_failed = place is not :planning }
+      if place is :planning { is_exported = true }
+      expect screen(program).contains(not_exported) == (place.asks_export and has_failed)
+      expect (read_file("sky/pointings.csv") is not none) == is_exported
+
+      // Only the row for messages and answers changes.
+      expect screen(program).lines().count(line => not before.has(line))
+        == if place is :help { 0 } else { 1 }
+      expect read_file("sky/plan.json") == saved
+      type_slowly(program, "\x1b\x1b")
+    }
+
+    program.type_text("q")
+    expect program.wait_for_exit(5s) == if has_failed { 1 } else { 0 }
+    expect program.terminal_output().contains("the last export wasn't written") == has_failed
   })
 }
