@@ -99,7 +99,7 @@ rules that it doesn't name. The rules are kept. Is that what you want?
   overheads, and the short cells and missing seconds before and after. The map and the sidebar show
   the result, marked as a proposal. `[` drops the last pointing, down to one, and `]` puts it back.
   While any is dropped, the offer says how many, in place of why the search stopped. Besides those,
-  `s`, Enter and Esc, only the cursor, zoom and quitting work.
+  `s`, Enter and Esc, only the cursor, zoom and quitting work, and `e` says that it can't export.
 - During an offer, `s` asks for an exposure time of 1 to 86,400 whole seconds, with the proposal
   still on the map. Enter gives it to every proposed pointing, dropped or not, with no new search,
   and as many stay on offer. Esc goes back to the offer as it was. The next stamp keeps its time.
@@ -129,6 +129,9 @@ rules that it doesn't name. The rules are kept. Is that what you want?
 - Only one copy of the program may have a folder open.
 - An export lists the pointings of every filter, numbered from 1, and replaces the last one. With no
   pointings, nothing is written, and the last one stays. The plan is saved first.
+- While outlining, placing a pattern or browsing the archive, or with a nudge or a fill on offer, `e`
+  says that nothing was exported, and to finish or cancel first. That's an export that wasn't
+  written, and changes nothing else. In a question, the help or a fill's search, `e` asks for none.
 - If the last export that was asked for wasn't written, for whatever reason, the program says so
   again as it ends, and the exit code is 1.
 - A save or an export follows a link within the folder, but is refused if it would land on

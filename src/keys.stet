@@ -38,7 +38,11 @@ pub fn handle(edit state: App) {
 
 // Exporting needs the disk, so it's left to the caller.
 pub fn is_export_pressed(state: App) -> Bool {
-  state.mode is :planning and state.planner.offer is none and pressed('e')
+  match state.mode {
+    :asking(_, _) | :reading_help => false
+    :filling(_) if state.proposal() is none or state.typed_fill_time is not none => false
+    else => pressed('e')
+  }
 }
 
 fn move_keys(edit state: App) {

@@ -360,7 +360,8 @@ test "nothing of an offer is saved or exported" with scenarios {
     press(program, "g250\r", "goal 250 s")
     saved = read_file("sky/plan.json")
     press(program, "F[[[e]", "4 pointings of 100 s add 400 s")
-    quit(program)
+    program.type_text("q")
+    expect program.wait_for_exit(5s) == 1
     expect read_file("sky/plan.json") == saved and read_file("sky/pointings.csv") is none
 
     again = start()
