@@ -714,3 +714,54 @@ test "wherever e is pressed, it exports or says that it didn't, unless it's typi
     expect program.terminal_output().contains("the last export wasn't written") == has_failed
   })
 }
+
+// Runs the program on the field with two detectors, in which a fill needs 6 pointings for each
+// 250 s of the goal. It's searched for in many small slices, a millisecond apart.
+fn search_slowly() -> u8 {
+  with KnownPlan = folder.PlanBytes.new() {
+    given = folder.load_field("sky") catch _ { return 1 }
+    saved = folder.load_plan("sky", given) catch _ { return 1 }
+    var state = State { app: App.new(given, saved, given_slice: 50_000), saved }
+    _ = run_on_screen("sky", edit state) catch _ { return 1 }
+    0
+  }
+}
+
+// The scene begins once a search has found its first pointing.
+fn with_search(goal: Int, scene: fn(HostProcess)) {
+  given = samples.box_field()
+  files = [
+    ("sky/field.json", samples.box_json.replace(`"goal_seconds": 100`, "\"goal_seconds\": {goal}")),
+    ("sky/exposures.csv", Text(exposures_csv.lines()[0])),
+    ("sky/plan.json", plan_files.plan_json(given, samples.box_plan())),
+  ]
+
+  scenarios.run(search_slowly, autostart: false, files: files.map(x => (x.0, x.1.bytes)), () => {
+    program = start()
+    program.type_text("F")
+    watch_for(program, "Searching: 1 pointing")
+    scene(program)
+  })
+}
+
+// Returns within half a slice of when the screen shows the text.
+fn watch_for(program: HostProcess, text: Str) {
+  for _ in 0..1000 {
+    if screen(program).contains(text) { return }
+    _ = tasks.sleep(500us)
+  }
+
+  expect screen(program).contains(text)
+}
+
+// Keys that are pressed during one slice arrive together.
+test "Esc stops a search though [ follows it, and a q after that quits" with scenarios {
+  with_search(6000, program => {
+    press(program, "\x1b[", "Stopped: you pressed Esc")
+    press(program, "\x1b", "F fill")
+    program.type_text("F")
+    watch_for(program, "Searching")
+    program.type_text("\x1b[q")
+    expect program.wait_for_exit(2s) == 0 and saved_plan().pointings.is_empty()
+  })
+}

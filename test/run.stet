@@ -171,20 +171,29 @@ fn fill_a_million_cells() {
   _ = running.quit()
 }
 
+// In the real build an ordinary key takes under a fifth of a second on the largest field, so the
+// limit is two seconds. Without --thorough, scripts get a quick build that's several times slower
+// at everything.
+fn Running.time_to_stop(edit self) -> Duration {
+  limit = max(2s, @press("g", "Goal for") * 10)
+  _ = @press("\x1b", "F fill")
+  limit
+}
+
+// Starts a fill, and waits until it has found a pointing.
+fn Running.search_until_found(edit self) {
+  _ = @press("F", "Searching")
+  while @screen.frame(0).text().contains("Searching: 0") {
+    _ = @screen.push(@next_output() else panic("it found none"))
+  }
+}
+
 fn stop_a_fill_of_the_largest_field() {
   write_field_to_fill(2000, 1_000_000)
   saved = io.read("sky/plan.json")
   var running = start([("", "of 4000000")])
-
-  // In the real build an ordinary key takes under a fifth of a second here, so the limit is two
-  // seconds. Without --thorough, scripts get a quick build that's several times slower at
-  // everything.
-  limit = max(2s, running.press("g", "Goal for") * 10)
-  _ = running.press("\x1bF", "Searching")
-  while running.screen.frame(0).text().contains("Searching: 0") {
-    _ = running.screen.push(running.next_output() else panic("it found none"))
-  }
-
+  limit = running.time_to_stop()
+  running.search_until_found()
   expect_within(limit, "Esc", running.press("\x1b", "you pressed Esc"))
   _ = running.press("", "missing seconds 4,000,000,000,000 → 3,9")
   _ = running.press("\x1bF", "Searching")
@@ -204,6 +213,50 @@ fn shorten_the_largest_fill() {
   if io.read_text("sky/plan.json").count(`"seconds":84`) != 100 { panic("a time wasn't saved") }
 }
 
+// The demo, with 2000 by 2000 cells of this size.
+fn write_large_demo(cell_arcseconds: Int, goal: Int = 600) {
+  field = demo_field.utf8_lossy()
+    .replace(`"columns": 132`, `"columns": 2000`)
+    .replace(`"rows": 108`, `"rows": 2000`)
+    .replace(`"cell_arcseconds": 30`, "\"cell_arcseconds\": {cell_arcseconds}")
+    .replace(`"goal_seconds": 600`, "\"goal_seconds\": {goal}")
+  io.save("sky/field.json", field)
+  io.save("sky/exposures.csv", demo_exposures)
+  io.remove("sky/plan.json")
+}
+
+fn start_in_large_target(goal: Int) -> Running {
+  write_large_demo(2, goal)
+  start([("", "Fornax core"), ("tHHHHHHHHKKKKKKKK {"LJ".repeat(16)}\r", "of 1640961")])
+}
+
+// Sends the keys 0.15 s apart, which is less than one slice of a search takes.
+fn Running.tap(self, keys: Str) {
+  for key in keys.chars {
+    @send("{key}")
+    _ = tasks.sleep(150ms)
+  }
+}
+
+fn expect_no_pointings() {
+  if io.read_text("sky/plan.json").contains(`"pose"`) { panic("a fill was accepted") }
+}
+
+fn stop_a_fill_and_press_on() {
+  var running = start_in_large_target(6000)
+  limit = running.time_to_stop()
+  running.search_until_found()
+  running.tap("\x1b[")
+  expect_within(limit - 300ms, "Esc and [", running.press("", "PROPOSAL"))
+  if running.screen.frame(0).text().contains("100 pointings") { panic("Esc was lost") }
+
+  _ = running.press("\x1b", "F fill")
+  running.search_until_found()
+  running.tap("\x1b[")
+  expect_within(limit, "Esc, [ and q", running.quit())
+  expect_no_pointings()
+}
+
 fn main() {
   io.make_folders("sky")
   plan_the_demo()
@@ -213,4 +266,5 @@ fn main() {
   fill_a_million_cells()
   stop_a_fill_of_the_largest_field()
   shorten_the_largest_fill()
+  stop_a_fill_and_press_on()
 }
