@@ -1,6 +1,7 @@
 // These tests run the real main on a simulated machine, where waiting takes no time.
 import file_details
 import io
+import sim
 import tasks
 import extra/tui
 import server/scenarios {
@@ -721,7 +722,7 @@ fn search_slowly() -> u8 {
   with KnownPlan = folder.PlanBytes.new() {
     given = folder.load_field("sky") catch _ { return 1 }
     saved = folder.load_plan("sky", given) catch _ { return 1 }
-    var state = State { app: App.new(given, saved, given_slice: 50_000), saved }
+    var state = State { app: App.new(given, saved, given_slice: 2000), saved }
     _ = run_on_screen("sky", edit state) catch _ { return 1 }
     0
   }
@@ -729,6 +730,8 @@ fn search_slowly() -> u8 {
 
 // The scene begins once a search has found its first pointing.
 fn with_search(goal: Int, scene: fn(HostProcess)) {
+  // A simulated read would otherwise take longer than the millisecond between two slices.
+  sim.set_max_delay(0ms)
   given = samples.box_field()
   files = [
     ("sky/field.json", samples.box_json.replace(`"goal_seconds": 100`, "\"goal_seconds\": {goal}")),
@@ -763,5 +766,61 @@ test "Esc stops a search though [ follows it, and a q after that quits" with sce
     watch_for(program, "Searching")
     program.type_text("\x1b[q")
     expect program.wait_for_exit(2s) == 0 and saved_plan().pointings.is_empty()
+  })
+}
+
+// The program's own keys, but for a, F, H and R, which make other keys of Esc and [.
+const other_keys = "[] \r\t\x7fhjklJKL+=-<>?erstuxfgnopUXN"
+
+test "whatever arrives with Esc, the search stops" with scenarios {
+  set_time_limit(120s)
+  typed = "\x1b{each("[", "[[")}{each(other_keys.char_list())}"
+  with_search(6000, program => {
+    program.type_text(typed)
+    _ = tasks.sleep(100ms)
+    expect screen(program).contains("Stopped: you pressed Esc")
+    program.signal(:kill)
+  })
+}
+
+test "keys that arrive just after Esc work, in a search or out of one" with scenarios {
+  set_time_limit(120s)
+  is_searching = each(true, false)
+  between = each("", "[", "]", "[+", "[s", "[[[")
+  (typed, position) = each(("h", "54.04873"), ("\x1b[A", "-69.98333"), ("J", "-70.08333"))
+  with_search(6000, program => {
+    if not is_searching {
+      press(program, "\x1b", "PROPOSAL")
+      press(program, "\x1b", "F fill")
+      press(program, "g", "Goal for")
+    }
+
+    press(program, "\x1b{between}{typed}", position)
+    expect screen(program).contains(if is_searching { "PROPOSAL" } else { "F fill" })
+    quit(program)
+  })
+}
+
+test "other keys that begin as Esc does don't stop a search, even if they arrive in two parts"
+    with scenarios {
+  set_time_limit(120s)
+  (typed, position) = each(
+    ("\x1b[A", "-69.98333"),
+    ("\x1bOB", "-70.01667"),
+    ("\x1b[1;2A", "-69.91667"),
+    ("\x1b[15~", "-70.00000"),
+    ("\x1b[[A", "-70.00000"),
+    ("\x1b[E", "-70.00000"),
+    ("\x1b[?1;2c", "-70.00000"),
+    ("\x1b[200~\x1b[q\x1b[201~", "-70.00000"),
+  )
+  cut = each(1..=typed.size)
+  with_search(6000, program => {
+    program.type_bytes(typed.bytes[..cut])
+    _ = tasks.sleep(3ms)
+    program.type_bytes(typed.bytes[cut..])
+    _ = tasks.sleep(60ms)
+    expect screen(program).contains("Searching") and screen(program).contains(position)
+    quit(program)
   })
 }
