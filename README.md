@@ -69,6 +69,11 @@ a second. It can't interrupt one stamp, which only matters beyond tens of thousa
 Giving 100 pointings another time takes under a second at 1000 by 1000 cells, and 3.5 seconds at
 2000 by 2000. Keys wait for that.
 
+Keys that are pressed while the program is busy arrive together, and a terminal sends an arrow as
+Esc, `[` and a letter. So Esc and `[` count as two keys unless what arrives with them spells another
+key, or has a digit in it. Esc, `[` and `H` is Home, for instance, and `F`, `R` and `a` make other
+keys there too. Then press Esc again.
+
 ## The map and the sky
 The map is the plane that touches the sky at the patch's center (the gnomonic projection). Away from
 that center, north leans on it. Every angle that you read or export is the telescope's, from north
@@ -187,4 +192,4 @@ folder, how quickly a fill searches and stops, and that a saved plan reads back 
 | footprint, depth, target, mosaic | Coverage, totals and the shortfall |
 | field, plan, planner, dither, nudge, fill, placement | What's given, what's decided, and ways to change it |
 | field_files, plan_files, flat_plan, folder, main | The files, and starting and stopping |
-| app, keys, view, offer_text, fill_text, sidebar, sky_map, viewport, bands | The interface |
+| app, keyboard, keys, view, offer_text, fill_text, sidebar, sky_map, viewport, bands | The interface |

@@ -11,6 +11,7 @@ import extra/term_ui as ui
 import extra/tui
 import ./app { App }
 import ./folder { KnownPlan, Problem }
+import ./keyboard { Keyboard }
 import ./keys
 import ./plan { Plan }
 import ./plan_files
@@ -141,9 +142,11 @@ fn run_on_screen(path: Path, edit state: State) -> ui.Ending {
   rendering: sky_map.Rendering = if has_many_colors { :colors } else { :glyphs }
   options = ui.Options { uses_mouse: false, uses_alt: false }
   (ending, received) = terminal.full_screen(time_to_stop, screen => with ScreenIo = screen.io() {
-    ui.run(edit state, options, (edit draft, edit provider) => with ui.View = edit provider {
-      run_pass(path, edit draft, rendering)
-    })
+    with Keyboard = keyboard.Typed.new(), ScreenIo = keyboard.Screen {} {
+      ui.run(edit state, options, (edit draft, edit provider) => with ui.View = edit provider {
+        run_pass(path, edit draft, rendering)
+      })
+    }
   }) catch e {
     fail Problem { message: "can't use the terminal: {e}" }
   }
