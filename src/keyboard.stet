@@ -68,7 +68,10 @@ const read_size = 4096
 // Returns what has arrived, or arrives within this time. A deadline wouldn't do, since it can pass
 // before the read is tried.
 fn read_within(time: Duration) -> List<u8>? {
-  (read, _) = tasks.uncanceled(forever, () => tasks.race(() => ScreenIo.read(read_size), () => tasks.sleep(time)))
+  (read, _) = tasks.uncanceled(
+    forever,
+    () => tasks.race(() => ScreenIo.read(read_size), () => tasks.sleep(time)),
+  )
   if read is :bytes(bytes) { bytes } else { none }
 }
 

@@ -824,3 +824,20 @@ test "other keys that begin as Esc does don't stop a search, even if they arrive
     quit(program)
   })
 }
+
+test "Esc leaves the pointings on offer, even if it's pressed twice" with scenarios {
+  with_search(250, program => {
+    watch_for(program, "Searching: 5 pointings")
+    type_in_search(program, "\x1b\x1b")
+    expect screen(program).contains("5 pointings of 100 s add 500 s")
+    press(program, "\r", "Added 5 pointings")
+    quit(program)
+  })
+}
+
+// Types the keys while the screen still says that it's searching, and waits until that's over.
+fn type_in_search(program: HostProcess, keys: Str) {
+  expect screen(program).contains("Searching")
+  program.type_text(keys)
+  _ = tasks.sleep(1s)
+}

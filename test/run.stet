@@ -257,6 +257,33 @@ fn stop_a_fill_and_press_on() {
   expect_no_pointings()
 }
 
+// The last slice finds the 21st pointing, and the keys are pressed while it runs. Returns once
+// they've been dealt with.
+fn Running.press_late(edit self, keys: Str) -> Text {
+  _ = @press("F", "20 pointings found so far")
+  _ = @press("{keys}H", "RA, Dec 54.23")
+  _ = @press("L", "RA, Dec 54.18")
+  expect_no_pointings()
+  @screen.frame(0).text()
+}
+
+fn press_late_in_a_fill() {
+  var running = start_in_large_target(600)
+  stopped = running.press_late("\x1b\x1b")
+  if not [20, 21].any(count => stopped.contains("{count} pointings of 150 s")) {
+    panic("Esc left {stopped}")
+  }
+
+  _ = running.press("\x1b", "F fill")
+  offer = running.press_late("[s\r\r")
+  if not offer.contains("21 pointings of 150 s add 3,150 s. Stopped: no cell is short.") {
+    panic("the keys left {offer}")
+  }
+
+  _ = running.press("\r", "Added 21 pointings")
+  _ = running.quit()
+}
+
 fn main() {
   io.make_folders("sky")
   plan_the_demo()
@@ -267,4 +294,5 @@ fn main() {
   stop_a_fill_of_the_largest_field()
   shorten_the_largest_fill()
   stop_a_fill_and_press_on()
+  press_late_in_a_fill()
 }
