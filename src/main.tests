@@ -841,3 +841,69 @@ fn type_in_search(program: HostProcess, keys: Str) {
   program.type_text(keys)
   _ = tasks.sleep(1s)
 }
+
+type LateKey = Int where 0 <= it < 9
+
+fn typed_late(choices: [LateKey]) -> Text {
+  keys = ["\r", "\x1b", "s", "[", "]", "e", "5", " ", "u"]
+  choices.map(choice => Text(keys[choice])).join("")
+}
+
+test "however late in a search keys are pressed, what it found is then on offer" (
+  choices: [LateKey; 3],
+  half_slices: u8,
+) with scenarios {
+  set_time_limit(120s)
+  typed = typed_late(choices)
+  with_search(250, program => {
+    watch_for(program, "Searching: 5 pointings")
+    _ = tasks.sleep(500us * (half_slices % 32))
+    if screen(program).contains("Searching") { type_in_search(program, typed) }
+    has_all = screen(program).contains("6 pointings of 100 s add 600 s. Stopped: no cell is short.")
+    expect has_all or (typed.contains("\x1b") and screen(program).contains("500 s. Stopped: you"))
+    expect saved_plan().pointings.is_empty()
+    press(program, "\r", "Added")
+    quit(program)
+  })
+}
+
+test "no key that's pressed before an offer appears accepts, declines or changes it" (
+  choices: [LateKey; 3],
+) with scenarios {
+  set_time_limit(120s)
+
+  // In the last two, the same offer is declined and asked for again before anything is drawn.
+  (earlier, asking) = each(("", "F"), ("", "n"), ("F", "\x1bF"), ("n", "\x1bn"))
+  typed = typed_late(choices).replace("e", "")
+  with_field(() => {
+    program = start_in_box()
+    type_slowly(program, "g250\r \r{asking}")
+    (offer, saved) = (screen(program), read_file("sky/plan.json"))
+    expect offer.contains("Enter accept")
+    type_slowly(program, "\x1b{earlier}")
+
+    program.type_text("{asking}{typed}")
+    _ = tasks.sleep(1s)
+    expect screen(program) == offer and read_file("sky/plan.json") == saved
+    press(program, "\r", "F fill")
+    expect read_file("sky/plan.json") != saved
+    quit(program)
+  })
+}
+
+test "keys that are pressed in a search don't reach the plan if it finds nothing" (
+  choices: [LateKey; 3],
+) with scenarios {
+  set_time_limit(120s)
+  with_search(250, program => {
+    type_in_search(program, "\x1b")
+    type_slowly(program, "\x1b")
+    program.type_text("F")
+    watch_for(program, "Searching: 0")
+    type_in_search(program, "\x1b{typed_late(choices)}")
+    expect screen(program).contains("stopped before it found any")
+    expect saved_plan() == samples.box_plan()
+    press(program, " ", "1 pointing,")
+    quit(program)
+  })
+}
