@@ -27,6 +27,7 @@ rules that it doesn't name. The rules are kept. Is that what you want?
 10. A fill never changes or removes anything that was already in my plan. So the pointings that were
     there keep their own exposure times.
 11. Changing a fill's exposure time never moves a proposed pointing, or changes their order.
+12. An offer is only accepted, declined or changed by a key that I pressed after it appeared.
 
 ## Other rules
 - The map is the plane that touches the sky at the patch's center (the gnomonic projection), with
@@ -95,6 +96,10 @@ rules that it doesn't name. The rules are kept. Is that what you want?
   field, Esc stops it within two seconds and offers those found so far, and quitting is as prompt,
   though either may wait for one stamp. The cursor and zoom work meanwhile, and any other key, even
   Enter or `s`, is dropped.
+- A key that's pressed while the screen says "Searching" belongs to the search, however late, even if
+  it ends with no pointings. So Esc, once or twice, leaves those found on offer.
+- Enter, Esc, `s`, `[` and `]` are dropped if they're typed before an offer has appeared, whether
+  it's a fill or a nudge, and even right behind the `F` or the `n`.
 - A fill's offer gives the number of pointings, how long each is, the time that they add with
   overheads, and the short cells and missing seconds before and after. The map and the sidebar show
   the result, marked as a proposal. `[` drops the last pointing, down to one, and `]` puts it back.

@@ -74,6 +74,9 @@ Esc, `[` and a letter. So Esc and `[` count as two keys unless what arrives with
 key, or has a digit in it. Esc, `[` and `H` is Home, for instance, and `F`, `R` and `a` make other
 keys there too. Then press Esc again.
 
+An offer, of a fill or a nudge, only answers to keys that you press once it's on the screen. That
+goes by when the program sends the screen and gets the key, so it can't allow for a slow connection.
+
 ## The map and the sky
 The map is the plane that touches the sky at the patch's center (the gnomonic projection). Away from
 that center, north leans on it. Every angle that you read or export is the telescope's, from north
@@ -183,7 +186,8 @@ link just as it saves.
 
 ## What's only tested
 Besides what's named above: the size of a footprint's error, the shapes of patterns, the lock on the
-folder, how quickly a fill searches and stops, and that a saved plan reads back exactly as it was.
+folder, how quickly a fill searches and stops, that only a key pressed after an offer appeared acts
+on it, and that a saved plan reads back exactly as it was.
 
 ## The code
 | In src/ | Job |

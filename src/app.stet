@@ -39,6 +39,9 @@ pub type Mode =
   | filling(Fill)
   | reading_help
 
+// What decides whether a key that was pressed earlier may still act.
+pub type Stage = searching | offering | other
+
 // A pattern that's still being placed. Its pointings are already in the plan, from `first` on.
 pub data Stamp { around: Pose, first: Size }
 
@@ -129,6 +132,11 @@ pub fn App.plan(self) -> read Plan { @planner.mosaic.plan }
 // The fill that's on offer, once its search has stopped.
 pub fn App.proposal(self) -> read Fill? {
   if @mode is :filling(filling) and filling.stop is not none { filling } else { none }
+}
+
+pub fn App.stage(self) -> Stage {
+  if @proposal() is not none or @planner.offer is not none { return :offering }
+  if @mode is :filling(_) { :searching } else { :other }
 }
 
 // What the map and the sidebar show.

@@ -1,8 +1,11 @@
 // Stands between the terminal and the interface. Keys that are pressed while the program is busy
-// arrive together, and this tells them apart again.
+// arrive together and late. This tells them apart again, and remembers what was on the screen.
 import screen_io { ScreenIo }
 import tasks
 import extra/tui
+import ./app { Stage }
+
+const read_size = 4096
 
 // Whether an event is really Esc and the keys that followed it. An unknown sequence that a terminal
 // sends has a number in it, or is the keypad's middle key.
@@ -25,12 +28,32 @@ fn spelled_out(event: tui.Event, bytes: [u8]) -> List<u8> {
   }
 }
 
-pub shared port Keyboard = Typed { add, finish, hand_over }
+// One visit to a stage. The number tells one offer from the next, even if they look the same.
+data Visit { stage: Stage = :other, number: Int = 0 }
+
+// Whole keys, and what was on the screen when they were pressed.
+data Batch { keys: List<u8>, seen: Visit }
+
+pub shared port Keyboard = Typed {
+  add,
+  finish,
+  hand_over,
+  enter,
+  is_out_of_date,
+  is_stuck,
+  note_draw,
+}
 
 pub type Typed {
-  parser: tui.InputParser = tui.InputParser.new(4096),
-  // Whole keys that the interface hasn't had yet.
-  waiting: List<u8> = [],
+  parser: tui.InputParser = tui.InputParser.new(read_size),
+  // What the interface hasn't had yet.
+  waiting: Deque<Batch> = Deque(),
+  // Where the program is, what the screen shows, and what it showed for the keys being handled.
+  now: Visit = Visit {},
+  drawn: Visit = Visit {},
+  seen: Visit = Visit {},
+  // Whether the terminal didn't take the last frame.
+  is_stuck: Bool = false,
 }
 
 pub fn Typed.new() -> Typed { Typed {} }
@@ -52,18 +75,39 @@ fn Typed.finish(edit self) {
 }
 
 fn Typed.parse(edit self) {
+  var keys = List<u8>()
   while @parser.next_without_alt() is some(event) {
-    @waiting.append(spelled_out(event, @parser.last_bytes()))
+    keys.append(spelled_out(event, @parser.last_bytes()))
   }
+
+  if not keys.is_empty() { @waiting.push_back(Batch { keys, seen: @drawn }) }
 }
 
 fn Typed.hand_over(edit self, max_bytes: Size) -> List<u8>? {
-  if @waiting.is_empty() { return none }
-  rest = @waiting.split_off(min(max_bytes, @waiting.size))
-  replace(edit @waiting, rest)
+  var batch = try @waiting.pop_front()
+  if batch.keys.size > max_bytes {
+    @waiting.push_front(Batch { keys: batch.keys.split_off(max_bytes), seen: batch.seen })
+  }
+
+  @seen = batch.seen
+  batch.keys
 }
 
-const read_size = 4096
+// Call this in every pass. If the key that's being handled was pressed before this stage was drawn,
+// it returns the one that was on the screen then.
+pub fn Typed.enter(edit self, stage: Stage) -> Stage? {
+  if stage != @now.stage { @now = Visit { stage, number: @now.number + 1 } }
+  if @seen == @now { none } else { @seen.stage }
+}
+
+fn Typed.is_out_of_date(self) -> Bool { @drawn != @now }
+
+fn Typed.is_stuck(self) -> Bool { @is_stuck }
+
+fn Typed.note_draw(edit self, is_done: Bool) {
+  @is_stuck = not is_done
+  if is_done { @drawn = @now }
+}
 
 // Returns what has arrived, or arrives within this time. A deadline wouldn't do, since it can pass
 // before the read is tried.
@@ -82,12 +126,31 @@ fn take_in(take bytes: List<u8>) {
   }
 }
 
+// Before the screen moves on to another stage, takes in the keys that were pressed at this one.
+fn catch_up() {
+  if not Keyboard.is_out_of_date() { return }
+  while read_within(0s) is some(bytes) { take_in(bytes) }
+}
+
 pub data Screen {}
 
 pub Screen is ScreenIo {
-  forward size, palette, is_full_screen, hold, release, draw, write, wait_for_resize, suspend
+  forward size, palette, is_full_screen, hold, release, write, wait_for_resize, suspend
+
+  fn draw(self, text: Str) -> ScreenIo.draw {
+    catch_up()
+    outcome = ScreenIo.draw(text)
+    Keyboard.note_draw(outcome is :done)
+    outcome
+  }
 
   fn read(self, max_bytes: Size) -> ScreenIo.read {
+    // A frame that's just like the last one isn't drawn.
+    if not Keyboard.is_stuck() {
+      catch_up()
+      Keyboard.note_draw(true)
+    }
+
     loop {
       if Keyboard.hand_over(max_bytes) is some(keys) { return :bytes(keys) }
       match ScreenIo.read(read_size) {

@@ -1,7 +1,7 @@
 // What each key does.
 import extra/term_ui as ui
 import extra/tui
-import ./app { App }
+import ./app { App, Stage }
 
 table Direction | arrow: tui.Key | letter: Char | capital: Char | columns: Int | rows: Int {
   left          | :left          | 'h'          | 'H'           | -1           | 0
@@ -12,8 +12,24 @@ table Direction | arrow: tui.Key | letter: Char | capital: Char | columns: Int |
 
 fn pressed(letter: Char) -> Bool { ui.is_pressed(:char(letter)) }
 
-pub fn handle(edit state: App) {
-  ui.intercept_keys(_ => {
+// The cursor, zoom and quitting, and keys such as Ctrl-C, which are extra/term_ui's own.
+fn works_in_search(event: tui.Event) -> Bool {
+  :key(key, mods) = event else return false
+  mods is :ctrl
+    or key is :char('+' | '=' | '-' | 'q')
+    or Direction.all.any(way => [way.arrow, :char(way.letter), :char(way.capital)].has(key))
+}
+
+// `earlier` is what was on the screen when the key was pressed, if the program has moved on since.
+pub fn handle(edit state: App, earlier: Stage?) {
+  ui.intercept_keys(event => {
+    // A key belongs to the search that she saw, however late, and never to an offer that she
+    // didn't.
+    if earlier == some(:searching) { return not works_in_search(event) }
+    if earlier is not none and state.stage() is :offering {
+      return not works_in_search(event) and event is not :key(:char('e'), _)
+    }
+
     state.say("")
     false
   })
@@ -106,7 +122,6 @@ fn offer_keys(edit state: App) {
   if ui.is_pressed(:escape) { state.decline_nudge() }
 }
 
-// The timer only fires when no key is waiting.
 fn searching_keys(edit state: App) {
   move_keys(edit state)
   if ui.is_pressed(:escape) { state.interrupt_fill() }

@@ -122,14 +122,14 @@ fn export_pointings(path: Path, edit state: State) {
 fn run_pass(path: Path, edit state: State, rendering: sky_map.Rendering) {
   // Drawing or a key may take longer than a signal allows, so neither starts until the plan has
   // been saved, or a save has failed.
-  claim before view.show(shown, _) {
+  claim before view.show(shown, _, _) {
     identical(shown, old state.app)
       and (old (state.app.plan() == state.saved or not state.save_problem.is_empty())
         or save called)
   }
 
   autosave(path, edit state)
-  view.show(edit state.app, rendering)
+  view.show(edit state.app, rendering, Keyboard.enter(state.app.stage()))
   if keys.is_export_pressed(state.app) { export_pointings(path, edit state) }
   if not state.save_problem.is_empty() {
     ui.label("Not saved: {state.save_problem}", style: tui.Style { color: :red, bold: true })

@@ -98,20 +98,30 @@ test "the plan is there next time, however the program ended, and the inputs are
   })
 }
 
+// Types the keys and opens the help. It pauses after each n, so that Enter can accept the nudge.
+fn play_through(program: HostProcess, keys: Str) {
+  for run in keys.replace("n", "n|").split('|') {
+    program.type_text(run)
+    if run.ends_with("n") { _ = tasks.sleep(1s) }
+  }
+
+  press(program, "?", "North is up")
+}
+
 test "a kill loses nothing that the screen has shown" (choices: [u8; 5]) with scenarios {
   set_time_limit(120s)
   changes = [" \r", "\thhr\r", "\tx", "f", "g40\r", "\ts30\r\r", "ax\r", "pp]l\r", "n\r", "u", "U"]
   typed = "t lll\r{choices.map(choice => Text(changes[choice % changes.size])).join("")}"
   with_field(() => {
     killed = start()
-    press(killed, "{typed}?", "North is up")
+    play_through(killed, typed)
     killed.signal(:kill)
     expect killed.wait_for_exit(5s) is not none
     left = read_file("sky/plan.json")
 
     io.remove("sky/plan.json")
     program = start()
-    press(program, "{typed}?", "North is up")
+    play_through(program, typed)
     program.type_text("?")
     quit(program)
     expect left == read_file("sky/plan.json")
@@ -343,7 +353,8 @@ fn start_in_box() -> HostProcess {
 test "an accepted fill is exported as ordinary pointings" with scenarios {
   with_field(() => {
     program = start_in_box()
-    press(program, "F\re", "Exported 2 pointings")
+    press(program, "F", "PROPOSAL")
+    press(program, "\re", "Exported 2 pointings")
     expect read_file("sky/pointings.csv") == """
       id,ra,dec,angle,filter,seconds
       1,54.00000000,-70.00000000,0.000,r,100
@@ -360,7 +371,8 @@ test "nothing of an offer is saved or exported" with scenarios {
     program = start_in_box()
     press(program, "g250\r", "goal 250 s")
     saved = read_file("sky/plan.json")
-    press(program, "F[[[e]", "4 pointings of 100 s add 400 s")
+    press(program, "F", "PROPOSAL")
+    press(program, "[[[e]", "4 pointings of 100 s add 400 s")
     program.type_text("q")
     expect program.wait_for_exit(5s) == 1
     expect read_file("sky/plan.json") == saved and read_file("sky/pointings.csv") is none
@@ -375,7 +387,8 @@ test "a night is filled, overrun by hand, cleared, and there again next time" wi
   with_field(() => {
     program = start_in_box()
     press(program, "g250\ro30\rf fN390\r", "130 s used of 390")
-    press(program, "F\r ", "520 s used of 390")
+    press(program, "F", "PROPOSAL")
+    press(program, "\r ", "520 s used of 390")
     expect screen(program).contains("130 s over the night")
     press(program, "e", "Exported 4 pointings to pointings.csv. That's 130 s over the night.")
     expect io.read_text("sky/pointings.csv").count(",100\n") == 4
@@ -393,7 +406,8 @@ test "a night is filled, overrun by hand, cleared, and there again next time" wi
 test "a fill is exported with the time that it was given" with scenarios {
   with_field(() => {
     program = start_in_box()
-    press(program, "g250\rFs84\r\re", "Exported 6 pointings")
+    press(program, "g250\rF", "PROPOSAL")
+    press(program, "s84\r\re", "Exported 6 pointings")
     expect read_file("sky/pointings.csv") == """
       id,ra,dec,angle,filter,seconds
       1,54.00000000,-70.00000000,0.000,r,84
@@ -414,7 +428,8 @@ test "a fill is exported with the time that it was given" with scenarios {
 test "an offer with another time isn't saved either" with scenarios {
   with_field(() => {
     program = start_in_box()
-    press(program, "g250\rFs84\r", "6 pointings of 84 s")
+    press(program, "g250\rF", "PROPOSAL")
+    press(program, "s84\r", "6 pointings of 84 s")
     quit(program)
 
     again = start()
@@ -786,7 +801,7 @@ test "whatever arrives with Esc, the search stops" with scenarios {
 test "keys that arrive just after Esc work, in a search or out of one" with scenarios {
   set_time_limit(120s)
   is_searching = each(true, false)
-  between = each("", "[", "]", "[+", "[s", "[[[")
+  between = each("", "[", "]", "[+", "[r", "[[[")
   (typed, position) = each(("h", "54.04873"), ("\x1b[A", "-69.98333"), ("J", "-70.08333"))
   with_search(6000, program => {
     if not is_searching {
@@ -877,7 +892,7 @@ test "no key that's pressed before an offer appears accepts, declines or changes
   typed = typed_late(choices).replace("e", "")
   with_field(() => {
     program = start_in_box()
-    type_slowly(program, "g250\r \r{asking}")
+    type_slowly(program, " \r{asking}")
     (offer, saved) = (screen(program), read_file("sky/plan.json"))
     expect offer.contains("Enter accept")
     type_slowly(program, "\x1b{earlier}")
@@ -905,5 +920,32 @@ test "keys that are pressed in a search don't reach the plan if it finds nothing
     expect saved_plan() == samples.box_plan()
     press(program, " ", "1 pointing,")
     quit(program)
+  })
+}
+
+test "a key that arrives while a nudge is worked out doesn't accept it" with scenarios {
+  sim.set_max_delay(0ms)
+  with_field(() => {
+    program = start_in_box()
+
+    // The program is held up in the save that comes before the nudge.
+    _ = sim.pause_at_file_operation(
+      1,
+      1m,
+      () => press(program, " n", "by nudging"),
+      _ => { program.type_text("\r") },
+    )
+
+    _ = tasks.sleep(1s)
+    press(program, "", "by nudging")
+    press(program, "\r", "Nudged")
+    quit(program)
+  })
+}
+
+test "Ctrl-C works however late in a search it's pressed" with scenarios {
+  with_search(250, program => {
+    program.type_text("\x1b\x03")
+    expect program.wait_for_exit(1s) is not none
   })
 }

@@ -1,7 +1,7 @@
 // What the screen shows.
 import extra/term_ui as ui
 import extra/tui { Run, Style }
-import ./app { App }
+import ./app { App, Stage }
 import ./fill_text
 import ./geometry
 import ./keys
@@ -9,7 +9,7 @@ import ./offer_text
 import ./sidebar
 import ./sky_map { Mark, Overlay, Rendering }
 
-pub fn show(edit state: App, rendering: Rendering) {
+pub fn show(edit state: App, rendering: Rendering, earlier: Stage? = none) {
   if state.proposal() is not none {
     ui.label(
       " PROPOSAL: this is how the plan would be. Each * is a proposed pointing. ",
@@ -35,7 +35,7 @@ pub fn show(edit state: App, rendering: Rendering) {
   }
 
   hint_line(state)
-  keys.handle(edit state)
+  keys.handle(edit state, earlier)
 }
 
 fn prompt_of(state: App) -> Text {

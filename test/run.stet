@@ -29,7 +29,7 @@ fn Running.next_output(self) -> List<u8>? {
 fn Running.press(edit self, keys: Str, text: Str) -> Duration {
   began = Clock.monotonic()
   @send(keys)
-  while not @screen.frame(0).text().contains(text) {
+  while @screen.is_updating() or not @screen.frame(0).text().contains(text) {
     output = @next_output() else panic("it didn't show {text}, but {@screen.frame(0).text()}")
     _ = @screen.push(output)
   }
@@ -261,8 +261,10 @@ fn stop_a_fill_and_press_on() {
 // they've been dealt with.
 fn Running.press_late(edit self, keys: Str) -> Text {
   _ = @press("F", "20 pointings found so far")
+  _ = tasks.sleep(50ms)
   _ = @press("{keys}H", "RA, Dec 54.23")
   _ = @press("L", "RA, Dec 54.18")
+  _ = @press("", "PROPOSAL")
   expect_no_pointings()
   @screen.frame(0).text()
 }
