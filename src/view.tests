@@ -901,3 +901,12 @@ test "whatever is tried on an offer, it keeps the rules" (steps: [OfferStep; 10]
     expect bench.state.shown() == after
   }
 }
+
+test "an exposure from beyond the patch's edge adds what it reaches" {
+  angle = each(0, 45)
+  archive = "{samples.exposures_csv.lines()[0]}\ne1,54,-69.78333333,{angle},r,100,no,"
+  bench = in_box("", field_files.with_archive(box_field(), archive))
+  var totals = List.filled(21, List.filled(21, 0))
+  if angle == 45 { totals[0][10] = 100 }
+  expect bench.state.mosaic().depth.totals == totals
+}

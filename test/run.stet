@@ -286,6 +286,28 @@ fn press_late_in_a_fill() {
   _ = running.quit()
 }
 
+// A survey's whole list, none of which is within 15° of the patch.
+fn open_among_far_exposures() {
+  write_large_demo(6)
+  rows = List.filled_by(50_000, i => {
+    (ra, dec) = (F64(i % 250) * 0.4, F64(i / 250) * 0.1 - 20.0)
+    "far{i},{ra.to_fixed(1)},{dec.to_fixed(1)},0,r,90,no,\n"
+  })
+
+  io.save("sky/exposures.csv", concat([demo_exposures, rows.join("")]))
+  var running = start([])
+  opening = running.press("", "Depth here 870 s")
+  _ = running.press("ff", "Filter i")
+  returning = running.press("f", "Depth here 870 s")
+
+  // The limits are 3 s and 1 s in the real build.
+  scale = running.time_to_stop() / 2
+  expect_within(scale * 3, "opening", opening)
+  expect_within(scale, "returning to r", returning)
+  _ = running.press("a\x1b[Fx", "far49999: 90 s at 0°, rejected by you")
+  _ = running.quit()
+}
+
 fn main() {
   io.make_folders("sky")
   plan_the_demo()
@@ -297,4 +319,5 @@ fn main() {
   shorten_the_largest_fill()
   stop_a_fill_and_press_on()
   press_late_in_a_fill()
+  open_among_far_exposures()
 }
