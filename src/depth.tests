@@ -1,3 +1,4 @@
+import ./geometry
 import ./samples { NearPose, exposure, pose, small_camera, small_grid }
 
 fn depth_of(take exposures: List<Exposure>) -> Depth {
@@ -46,4 +47,30 @@ test "after any changes, the totals are those of a fresh start" (changes: List<C
     depth.set_exposures(exposures)
     expect depth.totals == depth_of(exposures).totals
   }
+}
+
+// Stamping these on every row would take a thousand times as long, which is over a test's limit.
+test "exposures that add nothing aren't stamped row by row" (
+  bearing: geometry.Angle,
+  angle: geometry.Angle,
+  beyond: u16,
+) {
+  // The patch's corners and the camera's are together under 1100 arcseconds from their centers.
+  grid = Grid { columns: 200, rows: 2000, cell_arcseconds: 1 }
+  (way, distance) = (geometry.in_degrees(bearing).to_radians(), 1100.0 + F64(beyond))
+  (east, north) = (distance * way.sin(), distance * way.cos())
+  center =
+    samples.point(east.to_int_clamped(-99_999, 99_999), north.to_int_clamped(-99_999, 99_999))
+
+  good = exposure(pose(0, 0))
+  useless = [
+    exposure(geometry.Pose { center, angle }),
+    Exposure { ..good, pose: none },
+    Exposure { ..good, is_rejected: true },
+    Exposure { ..good, filter: "g" },
+  ]
+
+  survey = List.filled_by(100_000, i => copy useless[i % 4])
+  expect Depth.new(grid, small_camera(), "r", survey + [good]).totals
+    == Depth.new(grid, small_camera(), "r", [good]).totals
 }
