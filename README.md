@@ -37,7 +37,8 @@ angles are degrees from north through east. A grid has up to 2000 cells a side, 
 arcseconds each. Choose cells narrower than the gaps, since only their centers count.
 
 At 2000 by 2000 cells, 500 exposures of 196 detectors take about 6 seconds to load, a move takes a
-tenth of a second, and a nudge a third of a second for each pointing that's tried.
+tenth of a second, and a nudge a third of a second for each pointing that's tried. Exposures that are
+far from the patch cost little: 50,000 of them add a tenth of a second.
 
 If plan.json goes while the program is open, it's written again at your next change or export, or at
 the end. If something else changes it, such as a restored backup or a second window, it's left alone.
@@ -186,7 +187,7 @@ link just as it saves.
 
 ## What's only tested
 Besides what's named above: the size of a footprint's error, the shapes of patterns, the lock on the
-folder, how quickly a fill searches and stops, that only a key pressed after an offer appeared acts
+folder, how quickly an archive opens and a fill searches and stops, that only a key pressed after an offer appeared acts
 on it, and that a saved plan reads back exactly as it was.
 
 ## The code

@@ -81,6 +81,7 @@ fn add_all(
     }
   }
 
+  counted = those_that_count(grid, camera, filter, exposures)
   for row in 0..grid.rows {
     invariant fits(totals, grid)
     invariant every later in row..grid.rows { totals[later] == (old totals)[later] }
@@ -92,10 +93,32 @@ fn add_all(
       }
     }
 
-    seconds = row_totals(grid, camera, filter, exposures, row)
+    seconds = row_totals(grid, camera, filter, counted, row)
     totals[row] =
       List.filled_by(grid.columns, column => totals[row][column] + sign * seconds[column])
   }
+}
+
+// An archive may list a whole survey, so those that plainly add nothing are left out once, and not
+// on every row.
+fn those_that_count(
+  grid: Grid,
+  camera: Camera,
+  filter: Str,
+  exposures: [Exposure],
+) -> List<Exposure> {
+  claim every row in 0..grid.rows {
+    every column in 0..grid.columns {
+      total_at(camera, result, filter, grid.center_of(column, row))
+        == total_at(camera, exposures, filter, grid.center_of(column, row))
+    }
+  }
+
+  exposures.filter(
+    exposure => not exposure.is_rejected
+      and exposure.filter == filter
+      and footprint.may_cover(grid, camera, exposure)
+  )
 }
 
 fn row_totals(

@@ -95,6 +95,73 @@ fn mark_detector(edit covered: List<Bool>, line: Line, detector: Detector) {
   }
 }
 
+// A box on the camera that all the cells' centers land in. It includes all its edges.
+data Bounds { low: CameraPoint, high: CameraPoint }
+
+spec fn Bounds.has(self, point: CameraPoint) -> Bool {
+  @low.x <= point.x <= @high.x and @low.y <= point.y <= @high.y
+}
+
+fn Bounds.meets(self, area: Rect) -> Bool {
+  unit = geometry.unit
+  area.low_x * unit <= @high.x
+    and @low.x < area.high_x * unit
+    and area.low_y * unit <= @high.y
+    and @low.y < area.high_y * unit
+}
+
+proof fn product_is_bounded(offset: Int, most: Int, factor: Int) {
+  require -most <= offset <= most
+
+  claim -most * factor.abs() <= offset * factor <= most * factor.abs()
+}
+
+fn bounds_of(grid: Grid, pose: geometry.Pose) -> Bounds {
+  claim every row in 0..grid.rows {
+    every column in 0..grid.columns {
+      result.has(geometry.rotation(pose.angle).project(pose.center, grid.center_of(column, row)))
+    }
+  }
+
+  turn = geometry.rotation(pose.angle)
+  middle = turn.project(pose.center, geometry.Point { east: 0, north: 0 })
+  corner = grid.center_of(0, 0)
+  half_x = corner.east * turn.cos.abs() + corner.north * turn.sin.abs()
+  half_y = corner.east * turn.sin.abs() + corner.north * turn.cos.abs()
+  bounds = Bounds {
+    low: CameraPoint { x: middle.x - half_x, y: middle.y - half_y },
+    high: CameraPoint { x: middle.x + half_x, y: middle.y + half_y },
+  }
+
+  // No center is farther from the middle than the corner's, along either axis.
+  prove every row in 0..grid.rows {
+    every column in 0..grid.columns {
+      bounds.has(turn.project(pose.center, grid.center_of(column, row)))
+    }
+  } by {
+    spec point = grid.center_of(column, row)
+    product_is_bounded(point.east, corner.east, turn.cos)
+    product_is_bounded(point.east, corner.east, turn.sin)
+    product_is_bounded(point.north, corner.north, turn.cos)
+    product_is_bounded(point.north, corner.north, turn.sin)
+  }
+
+  bounds
+}
+
+// A quick look, without going through the rows.
+pub fn may_cover(grid: Grid, instrument: Camera, exposure: Exposure) -> Bool {
+  claim result or every row in 0..grid.rows {
+    every column in 0..grid.columns {
+      not camera.covers(instrument, exposure, grid.center_of(column, row))
+    }
+  }
+
+  pose = exposure.pose else return false
+  bounds = bounds_of(grid, pose)
+  instrument.detectors.any(detector => bounds.meets(detector.area))
+}
+
 // Returns whether the exposure covers the center of each cell in this row.
 pub fn covered_in_row(grid: Grid, instrument: Camera, exposure: Exposure, row: Int) -> List<Bool> {
   require 0 <= row < grid.rows
