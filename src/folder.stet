@@ -85,18 +85,30 @@ pub fn load_plan(folder: Path, given: Field) -> Plan {
   plan_files.read_plan(given, text) catch e { fail Problem { message: "plan.json: {e.reason}" } }
 }
 
-// Whether plan.json is just as this program last read or saved it. That's false if it can't be
-// read.
+fn look_at_plan(folder: Path) -> Snapshot {
+  path = File.plan.path(folder)
+  {
+    // Reading a pipe could wait forever.
+    if io.stat(path) is some(found) and found.kind is not :file | :folder {
+      fail io.error(path, :not_file)
+    }
+
+    file_changes.snapshot(path)
+  } catch e {
+    fail Problem { message: e.unquoted() }
+  }
+}
+
+// Whether plan.json can be read, and is just as this program last read or saved it.
 pub fn is_plan_intact(folder: Path) -> Bool {
-  found = file_changes.snapshot(File.plan.path(folder)) catch _ { return false }
+  found = look_at_plan(folder) catch _ { return false }
   KnownPlan.is_latest(found)
 }
 
-const changed_elsewhere = "something else has changed plan.json. Move it away to save yours"
+const changed_elsewhere = "something else has changed plan.json, which is left alone"
 
 pub fn save_plan(folder: Path, given: Field, chosen: Plan) {
-  // It only replaces a file that's missing or is this program's own, and only while that's still
-  // so.
+  // It only replaces a file that's missing or is this program's own, and only while it stays so.
   claim before Snapshot.replace_if_unchanged(found, path, _, _) {
     is_apart(path, folder, :archive)
       and is_apart(path, folder, :field)
@@ -109,10 +121,7 @@ pub fn save_plan(folder: Path, given: Field, chosen: Plan) {
 
   keep_apart(folder, :plan, :archive)
   keep_apart(folder, :plan, :field)
-  found = file_changes.snapshot(File.plan.path(folder)) catch e {
-    fail Problem { message: e.unquoted() }
-  }
-
+  found = look_at_plan(folder)
   if found.bytes is some(bytes) {
     if not KnownPlan.is_own(bytes) { fail Problem { message: changed_elsewhere } }
     KnownPlan.note_held(bytes)

@@ -949,3 +949,19 @@ test "Ctrl-C works however late in a search it's pressed" with scenarios {
     expect program.wait_for_exit(1s) is not none
   })
 }
+
+test "something that isn't a file in the plan's place is a save that failed" with scenarios {
+  is_pipe = each(true, false)
+  with_field(() => {
+    program = start_in_box()
+    io.remove("sky/plan.json")
+    if is_pipe {
+      file_details.make_pipe("sky/plan.json", 0o600)
+    } else {
+      io.make_folders("sky/plan.json")
+    }
+
+    expect quit_unsaved(program).outline.size == 4
+    expect program.terminal_output().contains("it's printed above: sky/plan.json: ")
+  })
+}
