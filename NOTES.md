@@ -1,13 +1,7 @@
 # Notes
 
 ## Open questions
-The ticket lets a fill on offer take any time from 1 to 86,400 s, but a longer one can break two
-rules that it doesn't name. The rules are kept. Is that what you want?
-- Rule 9: a time is refused if a proposed pointing, even a dropped one, would then take away no
-  missing seconds. In the ticket's field that's 125 s or more, where two deep reaches the goal.
-  Should such pointings be allowed, or left out of the offer?
-- Rule 8: a time that takes the offer over the night can be tried, but Enter won't accept the offer
-  until it fits. Should it accept with a warning, as when you go over by hand?
+None.
 
 ## Rules that must always hold
 1. A cell's total is exactly the whole seconds from the working detectors that cover its center, in
@@ -96,8 +90,8 @@ rules that it doesn't name. The rules are kept. Is that what you want?
   field, Esc stops it within two seconds and offers those found so far, and quitting is as prompt,
   though either may wait for one stamp. The cursor and zoom work meanwhile, and any other key, even
   Enter or `s`, is dropped.
-- A key that's pressed while the screen says "Searching" belongs to the search, however late, even if
-  it ends with no pointings. So Esc, once or twice, leaves those found on offer.
+- A key that's pressed while the screen says "Searching" belongs to the search, however late, even
+  if it ends with no pointings. So Esc, once or twice, leaves those found on offer.
 - Enter, Esc, `s`, `[` and `]` are dropped if they're typed before an offer has appeared, whether
   it's a fill or a nudge, and even right behind the `F` or the `n`.
 - A fill's offer gives the number of pointings, how long each is, the time that they add with
@@ -110,7 +104,8 @@ rules that it doesn't name. The rules are kept. Is that what you want?
   and as many stay on offer. Esc goes back to the offer as it was. The next stamp keeps its time.
 - While that time differs from the one that it searched with, the offer leaves out why it stopped.
 - A time that's refused says why, changes nothing, and can be corrected. One that would leave a
-  proposed pointing with no missing seconds to take away is refused, and the first such is named.
+  proposed pointing, dropped or not, with no missing seconds to take away is refused, and the first
+  such is named.
 - While an offer is over the night, the sidebar says by how much, in place of its progress bar if
   it's short of rows. Enter then says so too, and leaves the offer there to be trimmed or shortened.
 - Accepted pointings join the end of the plan in the order chosen, as one change. Until then nothing
@@ -131,11 +126,13 @@ rules that it doesn't name. The rules are kept. Is that what you want?
   was one, and nothing has changed, none is written.
 - A plan is refused, and left alone, if it's damaged, was made for another center, or uses a filter
   that the field no longer has.
-- Only one copy of the program may have a folder open.
+- Only one copy of the program may have a folder open. A copy that's put in its place is another
+  folder, so a second may open that. Whichever saves there first keeps it, and the other's saves
+  fail.
 - An export lists the pointings of every filter, numbered from 1, and replaces the last one. With no
   pointings, nothing is written, and the last one stays. The plan is saved first.
-- While outlining, placing a pattern or browsing the archive, or with a nudge or a fill on offer, `e`
-  says that nothing was exported, and to finish or cancel first. That's an export that wasn't
+- While outlining, placing a pattern or browsing the archive, or with a nudge or a fill on offer,
+  `e` says that nothing was exported, and to finish or cancel first. That's an export that wasn't
   written, and changes nothing else. In a question, the help or a fill's search, `e` asks for none.
 - If the last export that was asked for wasn't written, for whatever reason, the program says so
   again as it ends, and the exit code is 1.

@@ -19,7 +19,12 @@ To try the demo, whose data is made up:
 3. Type `n` for a nudge, and Enter to accept it.
 4. Type `X` to delete those, and `F` to have a fill proposed instead. Type `s`, `140` and Enter to
    try it with shorter exposures, and Enter again to accept it.
-5. Type `e` to export, and `q` to quit.
+5. Type `e` to export, and `q` to quit. Finish or cancel what you're doing first, or `e` says that
+   nothing was exported.
+
+`s` sets the next stamp's exposure time, and also the selected pointing's, such as one that you've
+just stamped. Esc lets go of it first. With a pointing selected, Space copies it, and the copy keeps
+its original's time.
 
 ## Your own field
 Make a folder with the first two of these files. [demo/](demo) has a sample of each.
@@ -31,18 +36,20 @@ Make a folder with the first two of these files. [demo/](demo) has a sample of e
 | plan.json | Your target, goals, night, overhead, pointings and rejections, saved as you work. To start again, quit and remove it |
 | pointings.csv | What `e` writes: `id`, `ra`, `dec`, `angle`, `filter` and `seconds` |
 
+The archive is read only at the start, so quit and start again after you change it.
+
 A detector and its `dead` areas are ranges of `x` and `y`, in arcseconds from the camera's center.
 `"working": false` leaves one out of every exposure. At angle 0, x points east and y north, and
 angles are degrees from north through east. A grid has up to 2000 cells a side, of 1 to 300
 arcseconds each. Choose cells narrower than the gaps, since only their centers count.
 
 At 2000 by 2000 cells, 500 exposures of 196 detectors take about 6 seconds to load, a move takes a
-tenth of a second, and a nudge a third of a second for each pointing that's tried. Exposures that are
-far from the patch cost little: 50,000 of them add a tenth of a second.
+tenth of a second, and a nudge a third of a second for each pointing that's tried. Exposures that
+are far from the patch cost little: 50,000 of them add a tenth of a second.
 
 If plan.json goes while the program is open, it's written again at your next change or export, or at
-the end. If something else changes it, such as a restored backup or a second window, it's left alone.
-Your next change then says that it isn't saved, and it's saved once you move that file away.
+the end. If something else changes it, such as a restored backup or a second window, it's left
+alone. Your next change then says that it isn't saved, and it's saved once you move that file away.
 Otherwise your plan is printed at the end, and the exit code is 1. A file that another program puts
 there in the very moment of a save, between the last look and the write, can still be overwritten.
 
@@ -172,23 +179,23 @@ link just as it saves.
 - Nothing is saved over the archive or the field, and no export over the plan. That's checked on
   every save, and it's proved that no save skips the check. A save or an export only succeeds if the
   system has said that it wrote the file (src/folder.stet). The files' names are only tested.
-- A save only replaces a plan.json that's missing or that the program knows as its own. That's checked
-  on every save, and it's proved that no save skips the check (src/folder.stet). That it knows just
-  what it last read or saved, or has tried to save since, is only tested.
+- A save only replaces a plan.json that's missing or that the program knows as its own. That's
+  checked on every save, and it's proved that no save skips the check (src/folder.stet). That it
+  knows just what it last read or saved, or has tried to save since, is only tested.
 - No key is handled until the last change has been saved, unless a save has failed (src/main.stet).
   Trying again after that, and that nothing but a save marks a plan as saved, are only tested.
 - When the screen closes, your plan is in plan.json, or else it's printed and the exit code is 1.
-  It's proved that this last step always runs, and that it finds nothing changed, or saves, or prints
-  something and fails (src/main.stet). That it's given your latest plan, how it compares the file,
-  and the exit code are only tested.
+  It's proved that this last step always runs, and that it finds nothing changed, or saves, or
+  prints something and fails (src/main.stet). That it's given your latest plan, how it compares the
+  file, and the exit code are only tested.
 - An export is made from the current plan. If the last one wasn't written, the exit code is 1. It's
   proved that such an export is noted, and that the program fails if the note is there at the end
   (src/main.stet). That only a later export clears the note, and the exit code, are only tested.
 
 ## What's only tested
 Besides what's named above: the size of a footprint's error, the shapes of patterns, the lock on the
-folder, how quickly an archive opens and a fill searches and stops, that only a key pressed after an offer appeared acts
-on it, and that a saved plan reads back exactly as it was.
+folder, how quickly an archive opens and a fill searches and stops, that only a key pressed after an
+offer appeared acts on it, and that a saved plan reads back exactly as it was.
 
 ## The code
 | In src/ | Job |
