@@ -860,7 +860,7 @@ fn type_in_search(program: HostProcess, keys: Str) {
 type LateKey = Int where 0 <= it < 9
 
 fn typed_late(choices: [LateKey]) -> Text {
-  keys = ["\r", "\x1b", "s", "[", "]", "e", "5", " ", "u"]
+  keys = ["\r", "\x1b", "s", "[", "]", "e", "s5", " ", "u"]
   choices.map(choice => Text(keys[choice])).join("")
 }
 
