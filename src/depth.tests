@@ -74,3 +74,9 @@ test "exposures that add nothing aren't stamped row by row" (
   expect Depth.new(grid, small_camera(), "r", survey + [good]).totals
     == Depth.new(grid, small_camera(), "r", [good]).totals
 }
+
+test "nor is a turned exposure that just misses the patch" {
+  grid = Grid { columns: 200, rows: 2000, cell_arcseconds: 1 }
+  aim = geometry.Pose { center: samples.point(0, 1104), angle: each(45_000, 232_928) }
+  expect those_that_count(grid, small_camera(), "r", [exposure(aim)]).is_empty()
+}

@@ -95,58 +95,63 @@ fn mark_detector(edit covered: List<Bool>, line: Line, detector: Detector) {
   }
 }
 
-// A box on the camera that all the cells' centers land in. It includes all its edges.
-data Bounds { low: CameraPoint, high: CameraPoint }
+// One of the map's axes, as a direction on the camera.
+data Axis { x: geometry.Fraction, y: geometry.Fraction }
 
-spec fn Bounds.has(self, point: CameraPoint) -> Bool {
-  @low.x <= point.x <= @high.x and @low.y <= point.y <= @high.y
+// Whether the area, measured along the axis from the camera's center, meets `low..=high`.
+fn Axis.meets(self, area: Rect, low: Int, high: Int) -> Bool {
+  least = min(area.low_x * @x, area.high_x * @x) + min(area.low_y * @y, area.high_y * @y)
+  most = max(area.low_x * @x, area.high_x * @x) + max(area.low_y * @y, area.high_y * @y)
+
+  // This is only about `unit` squared, since sines are rounded.
+  scale = i128(@x * @x + @y * @y)
+  i128(least) * geometry.unit <= scale * high and scale * low <= i128(most) * geometry.unit
 }
 
-fn Bounds.meets(self, area: Rect) -> Bool {
-  unit = geometry.unit
-  area.low_x * unit <= @high.x
-    and @low.x < area.high_x * unit
-    and area.low_y * unit <= @high.y
-    and @low.y < area.high_y * unit
+// An area meets any stretch that one of its points is in.
+proof fn meets_at(axis: Axis, area: Rect, point: CameraPoint, at: Int, low: Int, high: Int) {
+  require point.x * axis.x + point.y * axis.y == (axis.x * axis.x + axis.y * axis.y) * at
+  require low <= at <= high
+
+  claim if area.has(point) and axis.meets(area, low, high) returns is_met { is_met }
 }
 
-proof fn product_is_bounded(offset: Int, most: Int, factor: Int) {
-  require -most <= offset <= most
-
-  claim -most * factor.abs() <= offset * factor <= most * factor.abs()
-}
-
-fn bounds_of(grid: Grid, pose: geometry.Pose) -> Bounds {
-  claim every row in 0..grid.rows {
-    every column in 0..grid.columns {
-      result.has(geometry.rotation(pose.angle).project(pose.center, grid.center_of(column, row)))
-    }
+// Whether the box around the area, as it lies on the map, meets the patch.
+fn may_reach(grid: Grid, aim: geometry.Point, turn: geometry.Rotation, area: Rect) -> Bool {
+  claim result or every row in 0..grid.rows {
+    every column in 0..grid.columns { not area.has(turn.project(aim, grid.center_of(column, row))) }
   }
 
-  turn = geometry.rotation(pose.angle)
-  middle = turn.project(pose.center, geometry.Point { east: 0, north: 0 })
+  (east, north) = (Axis { x: turn.cos, y: turn.sin }, Axis { x: -turn.sin, y: turn.cos })
   corner = grid.center_of(0, 0)
-  half_x = corner.east * turn.cos.abs() + corner.north * turn.sin.abs()
-  half_y = corner.east * turn.sin.abs() + corner.north * turn.cos.abs()
-  bounds = Bounds {
-    low: CameraPoint { x: middle.x - half_x, y: middle.y - half_y },
-    high: CameraPoint { x: middle.x + half_x, y: middle.y + half_y },
-  }
-
-  // No center is farther from the middle than the corner's, along either axis.
+  meets_east = east.meets(area, -corner.east - aim.east, corner.east - aim.east)
+  meets_north = north.meets(area, -corner.north - aim.north, corner.north - aim.north)
   prove every row in 0..grid.rows {
     every column in 0..grid.columns {
-      bounds.has(turn.project(pose.center, grid.center_of(column, row)))
+      if area.has(turn.project(aim, grid.center_of(column, row))) { meets_east and meets_north }
     }
   } by {
-    spec point = grid.center_of(column, row)
-    product_is_bounded(point.east, corner.east, turn.cos)
-    product_is_bounded(point.east, corner.east, turn.sin)
-    product_is_bounded(point.north, corner.north, turn.cos)
-    product_is_bounded(point.north, corner.north, turn.sin)
+    spec center = grid.center_of(column, row)
+    spec landed = turn.project(aim, center)
+    meets_at(
+      east,
+      area,
+      landed,
+      center.east - aim.east,
+      -corner.east - aim.east,
+      corner.east - aim.east,
+    )
+    meets_at(
+      north,
+      area,
+      landed,
+      center.north - aim.north,
+      -corner.north - aim.north,
+      corner.north - aim.north,
+    )
   }
 
-  bounds
+  meets_east and meets_north
 }
 
 // A quick look, without going through the rows.
@@ -158,8 +163,8 @@ pub fn may_cover(grid: Grid, instrument: Camera, exposure: Exposure) -> Bool {
   }
 
   pose = exposure.pose else return false
-  bounds = bounds_of(grid, pose)
-  instrument.detectors.any(detector => bounds.meets(detector.area))
+  turn = geometry.rotation(pose.angle)
+  instrument.detectors.any(detector => may_reach(grid, pose.center, turn, detector.area))
 }
 
 // Returns whether the exposure covers the center of each cell in this row.
