@@ -1,6 +1,5 @@
 import ./samples { exposures_csv, field_json, small_field }
-
-const header = "id,ra,dec,angle,filter,seconds,rejected,failed_detectors"
+import /test/archive_text { archive_csv }
 
 // Returns why the sample field is refused once `from` is replaced in it.
 fn field_refusal(from: Str, to: Str) -> Text {
@@ -12,6 +11,8 @@ fn archive_refusal(text: Str) -> Text {
   _ = with_archive(small_field(), text) catch e { return e.reason }
   "accepted"
 }
+
+fn row_refusal(take row: Text) -> Text { archive_refusal(archive_csv([row])) }
 
 test "the sample files hold the sample field" {
   expect with_archive(read_field(field_json), exposures_csv) == small_field()
@@ -33,13 +34,18 @@ test "every spelling of yes and no is read as what it says" {
     ("false", false),
     ("0", false),
   ] {
-    archive = with_archive(small_field(), "{header}\na,0,-60,0,r,1,{word},").archive
+    archive = with_archive(small_field(), archive_csv(["a,0,-60,0,r,1,{word},"])).archive
     expect archive[0].exposure.is_rejected == is_rejected
   }
 }
 
 test "an archive may be empty" {
-  expect with_archive(small_field(), header).archive.is_empty()
+  expect with_archive(small_field(), each(archive_csv(), Text(archive_csv().trim_end()))).archive
+    .is_empty()
+}
+
+test "its last row needs no line break" {
+  expect with_archive(read_field(field_json), exposures_csv.trim_end()) == small_field()
 }
 
 test "an impossible camera is refused" {
@@ -61,13 +67,12 @@ test "a patch that can't be flat is refused" {
 }
 
 test "a row that would give a wrong depth is refused" {
-  expect archive_refusal("{header}\na,0,0,0,r,1,no,\na,0,0,0,r,1,no,")
+  expect archive_refusal(archive_csv(["a,0,0,0,r,1,no,", "a,0,0,0,r,1,no,"]))
     == "exposure a is listed twice"
-  expect archive_refusal("{header}\na,0,0,0,r,1,,") == "exposure a: rejected must be yes or no"
-  expect archive_refusal("{header}\na,0,0,0,r,1,no,Q") == "exposure a: there's no detector named Q"
-  expect archive_refusal("{header}\na,0,0,0,r,{each("1.5", "-1", "86401")},no,")
-    .contains("whole number")
-  expect archive_refusal("{header}\na,0,{each("91", "NaN", "")},0,r,1,no,").contains("dec")
+  expect row_refusal("a,0,0,0,r,1,,") == "exposure a: rejected must be yes or no"
+  expect row_refusal("a,0,0,0,r,1,no,Q") == "exposure a: there's no detector named Q"
+  expect row_refusal("a,0,0,0,r,{each("1.5", "-1", "86401")},no,").contains("whole number")
+  expect row_refusal("a,0,{each("91", "NaN", "")},0,r,1,no,").contains("dec")
 }
 
 test "a misspelled column isn't taken for an empty one" {
@@ -104,13 +109,13 @@ test "the archive names a detector or a filter just as field.json spells it" (pi
   for index in 0..2 {
     var out = csv.Writer.for_programs(',', line_ending: :lf)
     out.write_row(["a", "0", "-60", "0", names[2], "1", "no", names[index]])
-    read = with_archive(copy given, "{header}\n{out.take_text()}").archive[0].exposure
+    read = with_archive(copy given, archive_csv() + out.take_text()).archive[0].exposure
     expect read.failed_detectors == [given.camera.detectors[index].name]
     expect read.filter == given.filters[0]
   }
 }
 
 test "a line break after a filter's name doesn't make another filter" {
-  read = with_archive(small_field(), "{header}\na,0,-60,0,\"r\n\",1,no,")
+  read = with_archive(small_field(), archive_csv(["a,0,-60,0,\"r\n\",1,no,"]))
   expect read.archive[0].exposure.filter == "r" and read.filters == ["r", "g"]
 }

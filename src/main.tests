@@ -9,6 +9,7 @@ import server/scenarios {
   main_host,
 }
 import ./samples { exposures_csv, field_json, flat_plan_json, southern_json }
+import /test/archive_text { archive_csv }
 
 fn with_field(scene: fn()) {
   files = [("sky/field.json", field_json), ("sky/exposures.csv", exposures_csv)]
@@ -307,7 +308,7 @@ test "an export still follows a link to a file of its own" with scenarios {
 
 fn write_southern_files(field_text: Str, plan_text: Str) {
   write_file("sky/field.json", field_text)
-  write_file("sky/exposures.csv", exposures_csv.lines()[0])
+  write_file("sky/exposures.csv", archive_csv())
   write_file("sky/plan.json", plan_text)
 }
 
@@ -344,7 +345,7 @@ test "a plan from the flat patch is refused and left alone if a pointing would b
 // Starts on the field with two detectors, and outlines the 5 by 5 cells around its center.
 fn start_in_box() -> HostProcess {
   write_file("sky/field.json", samples.box_json)
-  write_file("sky/exposures.csv", exposures_csv.lines()[0])
+  write_file("sky/exposures.csv", archive_csv())
   program = start()
   press(program, "thhkk lllljjjj\r", "25 of 25 cells short")
   program
@@ -750,7 +751,7 @@ fn with_search(goal: Int, scene: fn(HostProcess)) {
   given = samples.box_field()
   files = [
     ("sky/field.json", samples.box_json.replace(`"goal_seconds": 100`, "\"goal_seconds\": {goal}")),
-    ("sky/exposures.csv", Text(exposures_csv.lines()[0])),
+    ("sky/exposures.csv", archive_csv()),
     ("sky/plan.json", plan_files.plan_json(given, samples.box_plan())),
   ]
 

@@ -132,8 +132,7 @@ test "a pointing from the flat patch keeps its place on the sky, unless that's o
   given = Field { ..small_field(), center }
   flat = Pose { center: Point { east, north }, angle }
   queued = flat_export(center, flat)
-  header = samples.exposures_csv.lines()[0]
-  taken = field_files.with_archive(copy given, "{header}\n1,{queued},r,100,no,").archive[0].exposure
+  taken = samples.with_exposures(copy given, [queued]).archive[0].exposure
   opened = read_plan(given, flat_json(center, small_plan([pointing(flat)]))) catch e {
     expect e.reason.starts_with("pointing 1 ")
     expect taken.pose is some(far)

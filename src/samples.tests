@@ -6,6 +6,7 @@ import ./geometry { Grid, Point, Pose, Rect }
 import ./mosaic { Mosaic }
 import ./plan { Plan, Pointing }
 import ./sky
+import /test/archive_text { archive_csv }
 
 pub const small_grid = Grid { columns: 11, rows: 7, cell_arcseconds: 10 }
 
@@ -94,13 +95,11 @@ pub const field_json = `
   }
   `
 
-pub const exposures_csv = """
-  id,ra,dec,angle,filter,seconds,rejected,failed_detectors
-  good,0,-60,0,r,100,no,
-  cloudy,0.00555556,-60,0,r,100,yes,
-  green,360,-60,-360,g,40.0,no,
-
-  """
+pub const exposures_csv = archive_csv([
+  "good,0,-60,0,r,100,no,",
+  "cloudy,0.00555556,-60,0,r,100,yes,",
+  "green,360,-60,-360,g,40.0,no,",
+])
 
 // Far enough south that north leans by degrees across the patch. The detector spans 61 cells.
 pub const southern_json = `
@@ -112,11 +111,14 @@ pub const southern_json = `
   }
   `
 
-// Each of `aims` is the RA, Dec and angle of an archived exposure of 100 s.
+// Each of `aims` is the RA, Dec and angle of an archived exposure of 100 s in r.
+pub fn with_exposures(take given: Field, aims: [Str]) -> Field {
+  rows = List.filled_by(aims.size, i => "e{i + 1},{aims[i]},r,100,no,")
+  field_files.with_archive(given, archive_csv(rows))
+}
+
 pub fn southern_field(aims: [Str] = []) -> Field {
-  var archive = "id,ra,dec,angle,filter,seconds,rejected,failed_detectors\n"
-  for index, aim in aims { archive += "e{index + 1},{aim},r,100,no,\n" }
-  field_files.with_archive(field_files.read_field(southern_json), archive)
+  with_exposures(field_files.read_field(southern_json), aims)
 }
 
 // The program saved this for `southern_field` when the map was a flat patch.

@@ -1,6 +1,5 @@
 // These tests press keys and read the screen, with no terminal.
 import ./field { Field }
-import ./field_files
 import ./geometry
 import ./plan { Plan }
 import ./samples {
@@ -599,8 +598,7 @@ test "a fill stops for the night, which counts the overheads and the other filte
 }
 
 test "a fill counts the archive, unless that's rejected" {
-  archive = "{samples.exposures_csv.lines()[0]}\ne1,54,-70,0,r,100,no,"
-  var bench = in_box("F", field_files.with_archive(box_field(), archive))
+  var bench = in_box("F", samples.with_exposures(box_field(), ["54,-70,0"]))
   expect bench.state.shown().plan.pointings == [pointing(pose(60, 0))]
   bench.expect_texts(["1 pointing of 100 s adds", "Short cells 5 → 0"])
   bench.press("{escape}ax{escape}F")
@@ -904,8 +902,7 @@ test "whatever is tried on an offer, it keeps the rules" (steps: [OfferStep; 10]
 
 test "an exposure from beyond the patch's edge adds what it reaches" {
   angle = each(0, 45)
-  archive = "{samples.exposures_csv.lines()[0]}\ne1,54,-69.78333333,{angle},r,100,no,"
-  bench = in_box("", field_files.with_archive(box_field(), archive))
+  bench = in_box("", samples.with_exposures(box_field(), ["54,-69.78333333,{angle}"]))
   var totals = List.filled(21, List.filled(21, 0))
   if angle == 45 { totals[0][10] = 100 }
   expect bench.state.mosaic().depth.totals == totals

@@ -4,9 +4,8 @@ import exec
 import file_details
 import io
 import tasks
+import ./archive_text { archive_csv }
 import ./driver { demo_exposures, demo_field, expect_within, start }
-
-const archive_header = "id,ra,dec,angle,filter,seconds,rejected,failed_detectors\n"
 
 // Takes the steps, and quits.
 fn play(steps: [(Str, Str)], exit_code: Int = 0) { _ = start(steps).quit(exit_code) }
@@ -55,9 +54,9 @@ fn plan_the_largest_field() {
 
   rows = List.filled_by(
     200,
-    i => "e{i},10.{(i * 37 % 100).zero_pad(3)},-30.{(i * 53 % 100).zero_pad(3)},{i % 4 * 90},r,30,no,\n",
+    i => "e{i},10.{(i * 37 % 100).zero_pad(3)},-30.{(i * 53 % 100).zero_pad(3)},{i % 4 * 90},r,30,no,",
   )
-  io.save("sky/exposures.csv", "{archive_header}{rows.join("")}")
+  io.save("sky/exposures.csv", archive_csv(rows))
   io.remove("sky/plan.json")
   play([
     ("", "Largest"),
@@ -70,7 +69,7 @@ fn plan_the_largest_field() {
 
 // On the largest field, trying 38 pointings takes longer than the program is given to stop.
 fn stop_during_a_long_nudge() {
-  io.save("sky/exposures.csv", archive_header)
+  io.save("sky/exposures.csv", archive_csv())
   running = start([("", "Largest"), ("pp\rp\rp\rp\r", "37 pointings")])
   running.send(" \rn")
   _ = tasks.sleep(2s)
@@ -90,7 +89,7 @@ fn write_field_to_fill(side: Int, goal: Int) {
   size = "\"columns\": {side}, \"rows\": {side}, \"cell_arcseconds\": {12_000 / side},"
   times = "\"goal_seconds\": {goal}, \"exposure_seconds\": 100,"
   io.save("sky/field.json", "{start} {size} {times} \"detectors\": [{detectors.join(",")}]}")
-  io.save("sky/exposures.csv", archive_header)
+  io.save("sky/exposures.csv", archive_csv())
 
   corners = [(1, 1), (1, -1), (-1, -1), (-1, 1)].map(
     ((east, north)) => "\{\"east\": {east * 6_000_000}, \"north\": {north * 6_000_000}}"
