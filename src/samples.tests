@@ -72,6 +72,9 @@ pub fn small_field() -> Field {
   }
 }
 
+// As when there's no plan.json yet.
+pub fn no_plan() -> Plan { Plan { filter: "r" } }
+
 pub fn pointing(aim: Pose) -> Pointing { Pointing { pose: aim, filter: "r", seconds: 100 } }
 
 // The target is the 6 by 3 cells that the small camera spans, of which the good exposure leaves the

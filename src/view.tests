@@ -1,42 +1,13 @@
 // These tests press keys and read the screen, with no terminal.
+import ./bench { Bench, after, down, escape, in_box, left, poses_after, shift_right, shift_tab, up }
 import ./field { Field }
 import ./geometry
 import ./plan { Plan }
 import ./samples {
-  NearPose, box_field, box_plan, point, pointing, pose, small_field, small_plan, southern_field,
+  NearPose, box_field, box_plan, no_plan, point, pointing, pose, small_field, small_plan,
+  southern_field,
 }
 import ./sky
-
-const up = "\x1b[A"
-const down = "\x1b[B"
-const left = "\x1b[D"
-const shift_right = "\x1b[1;2C"
-const shift_tab = "\x1b[Z"
-const escape = "\x1b"
-
-data Bench { state: App, session: ui.Session, screen: Text = "" }
-
-fn Bench.new(take chosen: Plan) -> Bench {
-  Bench { state: App.new(small_field(), chosen), session: ui.Session.new((80, 24)) }
-}
-
-fn Bench.press(edit self, typed: Str) {
-  @session.send_keys(typed, uses_alt: false)
-  frame =
-    @session.render((edit provider) => with ui.View = edit provider { show(edit @state, :glyphs) })
-  @screen = frame.text()
-}
-
-// Starts with the sample target outlined, and the cursor at the patch's center.
-fn after(typed: Str) -> Bench {
-  var bench = Bench.new(small_plan())
-  bench.press(typed)
-  bench
-}
-
-fn poses_after(typed: Str) -> List<geometry.Pose> {
-  after(typed).state.plan().pointings.map(new => new.pose)
-}
 
 test "the cursor moves by cells or strides, and stops at the edge" {
   expect after("{up}{left}").state.cursor_point() == point(10, 10)
@@ -85,8 +56,7 @@ test "a run of moves is undone as one change, and can be redone" {
 }
 
 test "a pointing can leave the patch, but not the flat sky" {
-  var bench = Bench.new(small_plan([pointing(pose(35_990, 0))]))
-  bench.press("\thh")
+  bench = after("\thh", chosen: small_plan([pointing(pose(35_990, 0))]))
   expect bench.state.aim() == pose(36_000, 0) and bench.screen.contains("within 10°")
 }
 
@@ -104,10 +74,8 @@ test "the sidebar counts the short cells, and reads out the cursor's cell" {
 }
 
 test "a right ascension that rounds up to 360 is read out as 0" {
-  var bench = Bench.new(small_plan([
-    pointing(geometry.Pose { center: geometry.Point { east: -1, north: 0 } }),
-  ]))
-  bench.press("\t")
+  aim = geometry.Pose { center: geometry.Point { east: -1, north: 0 } }
+  bench = after("\t", chosen: small_plan([pointing(aim)]))
   expect bench.screen.contains("RA, Dec 0.00000 -60.00000")
 }
 
@@ -116,10 +84,8 @@ test "near 0 hours and the equator, the readout is the nearest position in range
   north: i8,
 ) {
   aim = geometry.Pose { center: geometry.Point { east, north } }
-  var bench = Bench.new(small_plan())
   given = Field { ..small_field(), center: sky.Center { ra: 0.0, dec: 0.0 } }
-  bench.state = App.new(given, small_plan([pointing(aim)]))
-  bench.press("\t")
+  bench = after("\t", given, small_plan([pointing(aim)]))
 
   // The last place is 36 milliarcseconds, so an offset of 18 more than a multiple is a tie.
   if [Int(east), Int(north)].any(offset => offset.floor_mod(36) == 18) { return }
@@ -144,8 +110,7 @@ test "each filter has its own depth, goal and pointings" {
 }
 
 test "f goes round every filter in order" {
-  var bench = Bench.new(small_plan())
-  bench.state = App.new(Field { ..small_field(), filters: ["r", "g", "i", "z"] }, small_plan())
+  var bench = after("", Field { ..small_field(), filters: ["r", "g", "i", "z"] })
   for filter in ["g", "i", "z", "r"] {
     bench.press("f")
     expect bench.screen.contains("Filter {filter},")
@@ -253,8 +218,7 @@ test "redo brings back a canceled pattern, as it last was" {
 }
 
 test "a pattern that would leave the flat sky isn't stamped" {
-  var bench = Bench.new(small_plan([pointing(pose(35_990, 0))]))
-  bench.press("\tp")
+  bench = after("\tp", chosen: small_plan([pointing(pose(35_990, 0))]))
   expect bench.state.plan().pointings.size == 1 and bench.state.mode is :planning
 }
 
@@ -293,20 +257,18 @@ test "a pointing that's beside the gaps is told which way to go, and goes there"
     (pose(10, -30), `30" north`, pose(10, 0)),
     (pose(10, 30), `30" south`, pose(10, 0)),
   )
-  var bench = Bench.new(small_plan([pointing(start)]))
-  bench.press("n")
+  var bench = after("n", chosen: small_plan([pointing(start)]))
   expect bench.screen.lines().any(line => line.trim().ends_with("No. 1: {told}"))
   bench.press("\r")
   expect bench.state.plan() == small_plan([pointing(end)])
 }
 
 test "accepting a nudge does what the screen said and traced" (first: NearPose, second: NearPose) {
-  var bench = Bench.new(Plan {
+  var bench = after("n", chosen: Plan {
     ..small_plan([pointing(first.pose()), pointing(second.pose())]),
     outline: [point(50, 30), point(-50, 30), point(-50, -30), point(50, -30)],
   })
 
-  bench.press("n")
   told = plan_as_told(bench) else return
   (offered, traced) = (bench.screen, overlay_of(bench.state).traced)
   before = copy bench.state.mosaic()
@@ -321,8 +283,7 @@ test "accepting a nudge does what the screen said and traced" (first: NearPose, 
 }
 
 test "with nothing selected, every pointing is tried" {
-  var bench = Bench.new(small_plan([pointing(pose(900, 0)), pointing(pose(0, 0))]))
-  bench.press("\tn")
+  var bench = after("\tn", chosen: small_plan([pointing(pose(900, 0)), pointing(pose(0, 0))]))
   expect bench.screen.contains("No small move of this pointing")
   bench.press("{escape}n")
   expect bench.screen.contains("nudging No. 2")
@@ -369,8 +330,7 @@ test "a verdict falls on the highlighted exposure alone" {
     ("fax{escape}f", "green", true),
   )
   start = small_plan([pointing(pose(0, 0))])
-  var bench = Bench.new(start)
-  bench.press(typed)
+  bench = after(typed, chosen: start)
   expect bench.state.plan() == Plan { ..start, verdicts: Map.of_pairs([(Text(id), is_rejected)]) }
 }
 
@@ -440,37 +400,29 @@ test "a key that has nothing to act on says so, and changes nothing" {
     ("f", "only one filter"),
     ("a", "nothing in this filter"),
   )
-  var bench = Bench.new(small_plan())
-  bench.state = App.new(Field { ..small_field(), filters: ["r"], archive: [] }, small_plan())
+  var bench = after("", Field { ..small_field(), filters: ["r"], archive: [] })
   before = copy bench.state.planner
   bench.press(typed)
   expect bench.screen.contains(notice) and bench.state.planner == before
-}
-
-// Starts on this field with no plan.
-fn after_in(take given: Field, typed: Str) -> Bench {
-  var bench = Bench.new(small_plan())
-  bench.state = App.new(copy given, Plan.new(given))
-  bench.press(typed)
-  bench
 }
 
 // Twelve strides of 5 cells.
 const sixty_east = "HHHHHHHHHHHH"
 
 test "the readout is the position on the real sky" {
-  expect after_in(southern_field(), sixty_east).screen.contains("RA, Dec 56.92127 -69.97604")
-  expect after_in(southern_field(), "{sixty_east}{"K".repeat(12)}").screen
+  expect after(sixty_east, southern_field(), no_plan()).screen
+    .contains("RA, Dec 56.92127 -69.97604")
+  expect after("{sixty_east}{"K".repeat(12)}", southern_field(), no_plan()).screen
     .contains("RA, Dec 56.78781 -68.97739")
 
   near_0_hours = Field { ..southern_field(), center: sky.Center { ra: 359.5, dec: -70.0 } }
-  expect after_in(near_0_hours, sixty_east).screen.contains("RA, Dec 2.42127 -69.97604")
+  expect after(sixty_east, near_0_hours, no_plan()).screen.contains("RA, Dec 2.42127 -69.97604")
 }
 
 test "a far exposure is listed with its own angle, and adds nothing" {
   angle = each("0", "12.5")
   given = southern_field(["234,70,{angle}", "144,0,{angle}", "0,-90,{angle}"])
-  var bench = after_in(given, "a")
+  var bench = after("a", given, no_plan())
   for id in ["e1", "e2", "e3"] {
     expect bench.screen.contains("{id}: 100 s at {angle}°")
     bench.press(down)
@@ -480,7 +432,7 @@ test "a far exposure is listed with its own angle, and adds nothing" {
 }
 
 test "a footprint stays upright on the map, and is shown at the telescope's angle" {
-  var bench = after_in(southern_field(), "{sixty_east} ")
+  var bench = after("{sixty_east} ", southern_field(), no_plan())
   expect bench.screen.contains("No. 1, 100 s at 357.255°") and bench.state.aim() == pose(3600, 0)
   bench.press("l")
   expect bench.screen.contains("No. 1, 100 s at 357.3°") and bench.state.aim() == pose(3540, 0)
@@ -489,36 +441,32 @@ test "a footprint stays upright on the map, and is shown at the telescope's angl
 }
 
 test "a pattern goes along the map's axes, and is shown at the telescope's angle" {
-  bench = after_in(southern_field(), "{sixty_east}ppp[")
+  bench = after("{sixty_east}ppp[", southern_field(), no_plan())
   expect bench.screen.contains("in steps of 120 arcsec, at 357.255°")
   expect bench.state.plan().pointings.map(new => new.pose) == [pose(3540, -60), pose(3660, 60)]
 }
 
 test "an archived exposure leans with its north, and is listed without that lean" {
   given = southern_field(["57,-70,0"])
-  expect after_in(copy given, "{"h".repeat(32)}{"k".repeat(28)}").screen.contains("Depth here 0 s")
-  expect after_in(copy given, "{"h".repeat(31)}{"j".repeat(28)}").screen
+  expect after("{"h".repeat(32)}{"k".repeat(28)}", copy given, no_plan()).screen
+    .contains("Depth here 0 s")
+  expect after("{"h".repeat(31)}{"j".repeat(28)}", copy given, no_plan()).screen
     .contains("Depth here 100 s")
-  expect after_in(given, "a").screen.contains("e1: 100 s at 0°")
+  expect after("a", given, no_plan()).screen.contains("e1: 100 s at 0°")
 }
 
 test "a long heading doesn't cut off the angle, or push anything off the screen" {
   long = plan.Pointing { ..pointing(pose(3600, 0)), seconds: 86_400 }
-  var bench = Bench.new(small_plan())
-  bench.state = App.new(southern_field(), small_plan(List.filled(100, long)))
-  bench.press(shift_tab)
-  for text in ["No. 100, 86400 s", "357.255°", "Depth here", "The next gets", "Esc let go"] {
-    expect bench.screen.contains(text)
-  }
+  after(shift_tab, southern_field(), small_plan(List.filled(100, long)))
+    .expect_texts(["No. 100, 86400 s", "357.255°", "Depth here", "The next gets", "Esc let go"])
 }
 
 // The row that warns of a failed save takes one of the 24.
 test "the fullest sidebar fits the screen" {
   long = plan.Pointing { ..pointing(pose(3600, 0)), seconds: 86_400 }
   (night, overhead) = (each(0, 86_400), each(0, 3600))
-  var bench = Bench.new(small_plan())
-  bench.state =
-    App.new(southern_field(), Plan { ..small_plan(List.filled(100, long)), night, overhead })
+  var bench =
+    after("", southern_field(), Plan { ..small_plan(List.filled(100, long)), night, overhead })
   bench.session.resize((80, each(23, 24)))
   bench.press(shift_tab)
   for text in ["Test patch", " s used", "357.255°", "100 pointings, 8,640,000 s", "The next gets"] {
@@ -529,18 +477,6 @@ test "the fullest sidebar fits the screen" {
     expect bench.screen.contains("9,000,000 s used of 86,400")
     expect bench.screen.contains("8,913,600 s over the night")
   }
-}
-
-// Starts on this field with the 5 by 5 cells around the center as the target.
-fn in_box(typed: Str, take given: Field = box_field()) -> Bench {
-  var bench = Bench.new(small_plan())
-  bench.state = App.new(given, box_plan())
-  bench.press(typed)
-  bench
-}
-
-fn Bench.expect_texts(self, texts: [Str]) {
-  for text in texts { expect @screen.contains(text) }
 }
 
 test "F offers a fill, Enter accepts it, and one undo takes it back" {
@@ -615,7 +551,7 @@ test "a fill lets go of the selection, and uses the filter and the next stamp's 
 
 test "a fill that finds nothing says why, and changes nothing" {
   (start, reason) = each(
-    (after_in(box_field(), " u"), "no target"),
+    (after(" u", box_field(), no_plan()), "no target"),
     (in_box("F\r u"), "no cell is short"),
     (in_box("o30\rf fN259\r u"), "none fits in the night"),
     (in_box(" u", samples.far_sighted_field()), "no position helps"),
@@ -664,10 +600,7 @@ test "the longest offer and the hints fit the screen" {
 
 // Starts a fill of 6 pointings, which is searched for in many small slices.
 fn searching() -> Bench {
-  var bench = Bench.new(small_plan())
-  bench.state = App.new(Field { ..box_field(), goal: 250 }, box_plan(), given_slice: 10_000)
-  bench.press("F")
-  bench
+  in_box("F", Field { ..box_field(), goal: 250 }, slice: 10_000)
 }
 
 fn Bench.wait_for(edit self, text: Str) {
