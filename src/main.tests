@@ -1,54 +1,47 @@
 // These tests run the real main on a simulated machine, where waiting takes no time.
 import file_details
-import io
 import sim
 import tasks
-import extra/tui
-import server/scenarios {
-  CommandResult, HostProcess, becomes_true, run_command, start_command, write_file, read_file,
-  main_host,
-}
+import server/scenarios { HostProcess, becomes_true, main_host, read_file, run_command, write_file }
 import ./samples { exposures_csv, field_json, flat_plan_json, southern_json }
+import ./simulated {
+  expect_inputs_untouched, link, press, quit, quit_unsaved, refusal, saved_plan, screen, sky_folder,
+  start, start_in_box, type_slowly, watch_for,
+}
 import /test/archive_text { archive_csv }
 
-fn with_field(scene: fn()) {
-  files = [("sky/field.json", field_json), ("sky/exposures.csv", exposures_csv)]
-  scenarios.run(main, autostart: false, files: files.map(x => (x.0, x.1.bytes)), scene)
+pub fn with_field(scene: fn()) {
+  scenarios.run(main, autostart: false, files: sky_folder(field_json, exposures_csv), scene)
 }
 
-fn screen(program: HostProcess) -> Text {
-  var pane = tui.Pane.new(80, 24, 0)
-  _ = pane.push(program.terminal_output().bytes)
-  pane.frame(0).text()
-}
-
-// Types the keys, and waits for the screen to show the text.
-fn press(program: HostProcess, keys: Str, expected: Str) {
-  program.type_text(keys)
-  expect becomes_true(2s, () => screen(program).contains(expected))
-}
-
-// Gives each key time to be handled and drawn.
-fn type_slowly(program: HostProcess, keys: Str) {
-  for key in keys.chars {
-    program.type_text("{key}")
-    _ = tasks.sleep(100ms)
+// Runs the program on the field with two detectors, in which a fill needs 6 pointings for each
+// 250 s of the goal. It's searched for in many small slices, a millisecond apart.
+fn search_slowly() -> u8 {
+  with KnownPlan = folder.PlanBytes.new() {
+    given = folder.load_field("sky") catch _ { return 1 }
+    saved = folder.load_plan("sky", given) catch _ { return 1 }
+    var state = State { app: App.new(given, saved, given_slice: 2000), saved }
+    _ = run_on_screen("sky", edit state) catch _ { return 1 }
+    0
   }
 }
 
-fn start() -> HostProcess {
-  program = start_command("sky", has_terminal: true)
-  press(program, "", "Test patch")
-  program
-}
+// The scene begins once a search has found its first pointing.
+pub fn with_search(goal: Int, scene: fn(HostProcess)) {
+  // A simulated read would otherwise take longer than the millisecond between two slices.
+  sim.set_max_delay(0ms)
+  files = sky_folder(
+    samples.box_json.replace(`"goal_seconds": 100`, "\"goal_seconds\": {goal}"),
+    archive_csv(),
+    plan_files.plan_json(samples.box_field(), samples.box_plan()),
+  )
 
-fn quit(program: HostProcess) {
-  program.type_text("q")
-  expect program.wait_for_exit(5s) == 0
-}
-
-fn refusal(message: Str) -> CommandResult {
-  CommandResult { exit_code: 1, stderr: "skymosaic: {message}\n" }
+  scenarios.run(search_slowly, autostart: false, files: files, () => {
+    program = start()
+    program.type_text("F")
+    watch_for(program, "Searching: 1 pointing")
+    scene(program)
+  })
 }
 
 test "it shows the field, and q quits" with scenarios { with_field(() => quit(start())) }
@@ -247,17 +240,6 @@ test "it only ends well if pointings.csv holds what she last asked to export" (
   })
 }
 
-// Makes `name` a symbolic link to `target`, both in the field's folder.
-fn link(name: Str, target: Str) {
-  io.remove("sky/{name}")
-  file_details.make_symlink(system.any_path(target), "sky/{name}")
-}
-
-fn expect_inputs_untouched() {
-  expect io.read_text("sky/exposures.csv") == exposures_csv
-  expect io.read_text("sky/field.json") == field_json
-}
-
 test "an export never replaces the archive, the field or the plan, whichever is the link"
     with scenarios {
   kept = each("exposures.csv", "field.json", "plan.json")
@@ -340,15 +322,6 @@ test "a plan from the flat patch is refused and left alone if a pointing would b
     )
     expect read_file("sky/plan.json") == text
   })
-}
-
-// Starts on the field with two detectors, and outlines the 5 by 5 cells around its center.
-fn start_in_box() -> HostProcess {
-  write_file("sky/field.json", samples.box_json)
-  write_file("sky/exposures.csv", archive_csv())
-  program = start()
-  press(program, "thhkk lllljjjj\r", "25 of 25 cells short")
-  program
 }
 
 test "an accepted fill is exported as ordinary pointings" with scenarios {
@@ -438,27 +411,6 @@ test "an offer with another time isn't saved either" with scenarios {
     press(again, "F", "6 pointings of 100 s")
     quit(again)
   })
-}
-
-// Quits, and expects the plan not to be saved. Returns the plan that was printed instead.
-fn quit_unsaved(program: HostProcess) -> Plan {
-  program.type_text("q")
-  expect program.wait_for_exit(5s) == 1
-  expect program.terminal_output().contains("the plan couldn't be saved, so it's printed above")
-  printed = screen_left(program).lines().first_where(line => line.starts_with("\{"))
-    else panic("nothing was printed")
-  plan_files.read_plan(samples.box_field(), printed)
-}
-
-// What's on a terminal that's too wide to wrap a plan, once the program has ended.
-fn screen_left(program: HostProcess) -> Text {
-  var pane = tui.Pane.new(2000, 24, 0)
-  _ = pane.push(program.terminal_output().replace("\n", "\r\n").bytes)
-  pane.frame(0).text()
-}
-
-fn saved_plan() -> Plan {
-  plan_files.read_plan(samples.box_field(), io.read_text("sky/plan.json"))
 }
 
 test "a plan whose file has gone is written again" with scenarios {
@@ -730,47 +682,6 @@ test "wherever e is pressed, it exports or says that it didn't, unless it's typi
     expect program.wait_for_exit(5s) == if has_failed { 1 } else { 0 }
     expect program.terminal_output().contains("the last export wasn't written") == has_failed
   })
-}
-
-// Runs the program on the field with two detectors, in which a fill needs 6 pointings for each
-// 250 s of the goal. It's searched for in many small slices, a millisecond apart.
-fn search_slowly() -> u8 {
-  with KnownPlan = folder.PlanBytes.new() {
-    given = folder.load_field("sky") catch _ { return 1 }
-    saved = folder.load_plan("sky", given) catch _ { return 1 }
-    var state = State { app: App.new(given, saved, given_slice: 2000), saved }
-    _ = run_on_screen("sky", edit state) catch _ { return 1 }
-    0
-  }
-}
-
-// The scene begins once a search has found its first pointing.
-fn with_search(goal: Int, scene: fn(HostProcess)) {
-  // A simulated read would otherwise take longer than the millisecond between two slices.
-  sim.set_max_delay(0ms)
-  given = samples.box_field()
-  files = [
-    ("sky/field.json", samples.box_json.replace(`"goal_seconds": 100`, "\"goal_seconds\": {goal}")),
-    ("sky/exposures.csv", archive_csv()),
-    ("sky/plan.json", plan_files.plan_json(given, samples.box_plan())),
-  ]
-
-  scenarios.run(search_slowly, autostart: false, files: files.map(x => (x.0, x.1.bytes)), () => {
-    program = start()
-    program.type_text("F")
-    watch_for(program, "Searching: 1 pointing")
-    scene(program)
-  })
-}
-
-// Returns within half a slice of when the screen shows the text.
-fn watch_for(program: HostProcess, text: Str) {
-  for _ in 0..1000 {
-    if screen(program).contains(text) { return }
-    _ = tasks.sleep(500us)
-  }
-
-  expect screen(program).contains(text)
 }
 
 // Keys that are pressed during one slice arrive together.
