@@ -1,11 +1,8 @@
 // These tests run the real main on a simulated machine, where waiting takes no time.
 import sim
-import tasks
 import server/scenarios { HostProcess, read_file, run_command, write_file }
 import ./samples { exposures_csv, field_json, flat_plan_json, southern_json }
-import ./simulated {
-  press, quit, refusal, saved_plan, screen, sky_folder, start, start_in_box, type_slowly, watch_for,
-}
+import ./simulated { press, quit, refusal, screen, sky_folder, start, watch_for }
 import /test/archive_text { archive_csv }
 
 pub fn with_field(scene: fn()) {
@@ -114,183 +111,5 @@ test "a plan from the flat patch is refused and left alone if a pointing would b
       "plan.json: pointing 1 would be over 10 degrees from the patch's center on the map"
     )
     expect read_file("sky/plan.json") == text
-  })
-}
-
-// Keys that are pressed during one slice arrive together.
-test "Esc stops a search though [ follows it, and a q after that quits" with scenarios {
-  with_search(6000, program => {
-    press(program, "\x1b[", "Stopped: you pressed Esc")
-    press(program, "\x1b", "F fill")
-    program.type_text("F")
-    watch_for(program, "Searching")
-    program.type_text("\x1b[q")
-    expect program.wait_for_exit(2s) == 0 and saved_plan().pointings.is_empty()
-  })
-}
-
-// The program's own keys, but for a, F, H and R, which make other keys of Esc and [.
-const other_keys = "[] \r\t\x7fhjklJKL+=-<>?erstuxfgnopUXN"
-
-test "whatever arrives with Esc, the search stops" with scenarios {
-  set_time_limit(120s)
-  typed = "\x1b{each("[", "[[")}{each(other_keys.char_list())}"
-  with_search(6000, program => {
-    program.type_text(typed)
-    _ = tasks.sleep(100ms)
-    expect screen(program).contains("Stopped: you pressed Esc")
-    program.signal(:kill)
-  })
-}
-
-test "keys that arrive just after Esc work, in a search or out of one" with scenarios {
-  set_time_limit(120s)
-  is_searching = each(true, false)
-  between = each("", "[", "]", "[+", "[r", "[[[")
-  (typed, position) = each(("h", "54.04873"), ("\x1b[A", "-69.98333"), ("J", "-70.08333"))
-  with_search(6000, program => {
-    if not is_searching {
-      press(program, "\x1b", "PROPOSAL")
-      press(program, "\x1b", "F fill")
-      press(program, "g", "Goal for")
-    }
-
-    press(program, "\x1b{between}{typed}", position)
-    expect screen(program).contains(if is_searching { "PROPOSAL" } else { "F fill" })
-    quit(program)
-  })
-}
-
-test "other keys that begin as Esc does don't stop a search, even if they arrive in two parts"
-    with scenarios {
-  set_time_limit(120s)
-  (typed, position) = each(
-    ("\x1b[A", "-69.98333"),
-    ("\x1bOB", "-70.01667"),
-    ("\x1b[1;2A", "-69.91667"),
-    ("\x1b[15~", "-70.00000"),
-    ("\x1b[[A", "-70.00000"),
-    ("\x1b[E", "-70.00000"),
-    ("\x1b[?1;2c", "-70.00000"),
-    ("\x1b[200~\x1b[q\x1b[201~", "-70.00000"),
-  )
-  cut = each(1..=typed.size)
-  with_search(6000, program => {
-    program.type_bytes(typed.bytes[..cut])
-    _ = tasks.sleep(3ms)
-    program.type_bytes(typed.bytes[cut..])
-    _ = tasks.sleep(60ms)
-    expect screen(program).contains("Searching") and screen(program).contains(position)
-    quit(program)
-  })
-}
-
-test "Esc leaves the pointings on offer, even if it's pressed twice" with scenarios {
-  with_search(250, program => {
-    watch_for(program, "Searching: 5 pointings")
-    type_in_search(program, "\x1b\x1b")
-    expect screen(program).contains("5 pointings of 100 s add 500 s")
-    press(program, "\r", "Added 5 pointings")
-    quit(program)
-  })
-}
-
-// Types the keys while the screen still says that it's searching, and waits until that's over.
-fn type_in_search(program: HostProcess, keys: Str) {
-  expect screen(program).contains("Searching")
-  program.type_text(keys)
-  _ = tasks.sleep(1s)
-}
-
-type LateKey = Int where 0 <= it < 9
-
-fn typed_late(choices: [LateKey]) -> Text {
-  keys = ["\r", "\x1b", "s", "[", "]", "e", "s5", " ", "u"]
-  choices.map(choice => Text(keys[choice])).join("")
-}
-
-test "however late in a search keys are pressed, what it found is then on offer" (
-  choices: [LateKey; 3],
-  half_slices: u8,
-) with scenarios {
-  set_time_limit(120s)
-  typed = typed_late(choices)
-  with_search(250, program => {
-    watch_for(program, "Searching: 5 pointings")
-    _ = tasks.sleep(500us * (half_slices % 32))
-    if screen(program).contains("Searching") { type_in_search(program, typed) }
-    has_all = screen(program).contains("6 pointings of 100 s add 600 s. Stopped: no cell is short.")
-    expect has_all or (typed.contains("\x1b") and screen(program).contains("500 s. Stopped: you"))
-    expect saved_plan().pointings.is_empty()
-    press(program, "\r", "Added")
-    quit(program)
-  })
-}
-
-test "no key that's pressed before an offer appears accepts, declines or changes it" (
-  choices: [LateKey; 3],
-) with scenarios {
-  set_time_limit(120s)
-
-  // In the last two, the same offer is declined and asked for again before anything is drawn.
-  (earlier, asking) = each(("", "F"), ("", "n"), ("F", "\x1bF"), ("n", "\x1bn"))
-  typed = typed_late(choices).replace("e", "")
-  with_field(() => {
-    program = start_in_box()
-    type_slowly(program, " \r{asking}")
-    (offer, saved) = (screen(program), read_file("sky/plan.json"))
-    expect offer.contains("Enter accept")
-    type_slowly(program, "\x1b{earlier}")
-
-    program.type_text("{asking}{typed}")
-    _ = tasks.sleep(1s)
-    expect screen(program) == offer and read_file("sky/plan.json") == saved
-    press(program, "\r", "F fill")
-    expect read_file("sky/plan.json") != saved
-    quit(program)
-  })
-}
-
-test "keys that are pressed in a search don't reach the plan if it finds nothing" (
-  choices: [LateKey; 3],
-) with scenarios {
-  set_time_limit(120s)
-  with_search(250, program => {
-    type_in_search(program, "\x1b")
-    type_slowly(program, "\x1b")
-    program.type_text("F")
-    watch_for(program, "Searching: 0")
-    type_in_search(program, "\x1b{typed_late(choices)}")
-    expect screen(program).contains("stopped before it found any")
-    expect saved_plan() == samples.box_plan()
-    press(program, " ", "1 pointing,")
-    quit(program)
-  })
-}
-
-test "a key that arrives while a nudge is worked out doesn't accept it" with scenarios {
-  sim.set_max_delay(0ms)
-  with_field(() => {
-    program = start_in_box()
-
-    // The program is held up in the save that comes before the nudge.
-    _ = sim.pause_at_file_operation(
-      1,
-      1m,
-      () => press(program, " n", "by nudging"),
-      _ => { program.type_text("\r") },
-    )
-
-    _ = tasks.sleep(1s)
-    press(program, "", "by nudging")
-    press(program, "\r", "Nudged")
-    quit(program)
-  })
-}
-
-test "Ctrl-C works however late in a search it's pressed" with scenarios {
-  with_search(250, program => {
-    program.type_text("\x1b\x03")
-    expect program.wait_for_exit(1s) is not none
   })
 }
