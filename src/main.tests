@@ -1,8 +1,9 @@
-// These tests run the real main on a simulated machine, where waiting takes no time.
+// Starting and stopping. These tests, and those that begin their scenes from here, run the real
+// program on a simulated machine.
 import sim
 import server/scenarios { HostProcess, read_file, run_command, write_file }
-import ./samples { exposures_csv, field_json, flat_plan_json, southern_json }
-import ./simulated { press, quit, refusal, screen, sky_folder, start, watch_for }
+import ./samples { exposures_csv, field_json }
+import ./simulated { press, quit, refusal, sky_folder, start, watch_for }
 import /test/archive_text { archive_csv }
 
 pub fn with_field(scene: fn()) {
@@ -75,41 +76,5 @@ test "a damaged plan is left alone" with scenarios {
     write_file("sky/plan.json", "shopping list")
     expect run_command("sky").stderr.starts_with("skymosaic: plan.json: ")
     expect read_file("sky/plan.json") == "shopping list"
-  })
-}
-
-fn write_southern_files(field_text: Str, plan_text: Str) {
-  write_file("sky/field.json", field_text)
-  write_file("sky/exposures.csv", archive_csv())
-  write_file("sky/plan.json", plan_text)
-}
-
-test "a plan from the flat patch opens, and its pointing stays put however often it's saved"
-    with scenarios {
-  with_field(() => {
-    write_southern_files(southern_json, flat_plan_json)
-    quit(start())
-    expect read_file("sky/plan.json") == flat_plan_json
-
-    for goal in [200, 300, 400] {
-      program = start()
-      expect screen(program).contains("121 of 121 cells short")
-      press(program, "\t", "No. 1, 100 s at 0°")
-      expect screen(program).contains("RA, Dec 56.92380 -70.00000")
-      press(program, "g{goal}\r", "goal {goal} s")
-      quit(program)
-    }
-  })
-}
-
-test "a plan from the flat patch is refused and left alone if a pointing would be out of reach"
-    with scenarios {
-  with_field(() => {
-    text = flat_plan_json.replace("-70", "0").replace("3600000", "36000000")
-    write_southern_files(southern_json.replace("-70", "0"), text)
-    expect run_command("sky") == refusal(
-      "plan.json: pointing 1 would be over 10 degrees from the patch's center on the map"
-    )
-    expect read_file("sky/plan.json") == text
   })
 }
