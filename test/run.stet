@@ -39,18 +39,58 @@ fn export_over_the_archive() {
   if io.read("sky/exposures.csv") != demo_exposures { panic("the archive was changed") }
 }
 
-// 2000 by 2000 cells, a camera of 196 detectors that nearly fills them, and 200 exposures.
-fn plan_the_largest_field() {
-  detectors = List.filled_by(196, i => {
-    (x, y) = (i % 14 * 850 - 5950, i / 14 * 850 - 5950)
-    dead = "\{\"x\": [{x + 90}, {x + 99}], \"y\": [{y}, {y + 800}]}"
-    "\{\"name\": \"D{i}\", \"x\": [{x}, {x + 800}], \"y\": [{y}, {y + 800}], \"dead\": [{dead}]}"
+// Square detectors in rows, each with one dead area. Lengths are in arcseconds.
+data LargeCamera {
+  count: Size,
+  per_row: Int,
+  side: Int,
+  // Where the first starts along both axes, and how far it is from there to the next.
+  low: Int,
+  spacing: Int,
+  // Each is this much farther along both axes than the one before, so that no edges line up.
+  drift: Int = 0,
+  // These are measured from the detector's low edges.
+  dead_x: (Int, Int),
+  dead_y: (Int, Int),
+}
+
+fn area_json(x: Int, y: Int, x_range: (Int, Int), y_range: (Int, Int)) -> Text {
+  "\"x\": [{x + x_range.0}, {x + x_range.1}], \"y\": [{y + y_range.0}, {y + y_range.1}]"
+}
+
+// `entries` are those of field.json besides the filters and the detectors.
+fn write_field(entries: [Text], camera: LargeCamera) {
+  detectors = List.filled_by(camera.count, i => {
+    x = camera.low + i % camera.per_row * camera.spacing + i * camera.drift
+    y = camera.low + i / camera.per_row * camera.spacing + i * camera.drift
+    whole = area_json(x, y, (0, camera.side), (0, camera.side))
+    dead = area_json(x, y, camera.dead_x, camera.dead_y)
+    "\{\"name\": \"D{i}\", {whole}, \"dead\": [\{{dead}}]}"
   })
 
-  start = `{"name": "Largest", "center": {"ra": 10, "dec": -30}, "filters": ["r"],`
-  size = `"columns": 2000, "rows": 2000, "cell_arcseconds": 7,`
-  times = `"goal_seconds": 5200, "exposure_seconds": 300,`
-  io.save("sky/field.json", "{start} {size} {times} \"detectors\": [{detectors.join(",")}]}")
+  io.save(
+    "sky/field.json",
+    "\{{entries.join(", ")}, \"filters\": [\"r\"], \"detectors\": [{detectors.join(",")}]}",
+  )
+}
+
+// 2000 by 2000 cells, a camera of 196 detectors that nearly fills them, and 200 exposures.
+fn plan_the_largest_field() {
+  entries: List<Text> = [
+    `"name": "Largest", "center": {"ra": 10, "dec": -30}`,
+    `"columns": 2000, "rows": 2000, "cell_arcseconds": 7`,
+    `"goal_seconds": 5200, "exposure_seconds": 300`,
+  ]
+
+  write_field(entries, LargeCamera {
+    count: 196,
+    per_row: 14,
+    side: 800,
+    low: -5950,
+    spacing: 850,
+    dead_x: (90, 99),
+    dead_y: (0, 800),
+  })
 
   rows = List.filled_by(
     200,
@@ -79,16 +119,23 @@ fn stop_during_a_long_nudge() {
 
 // A camera of 62 detectors over a square of 12,000 arcseconds, all of which is in the target.
 fn write_field_to_fill(side: Int, goal: Int) {
-  detectors = List.filled_by(62, i => {
-    (x, y) = (i % 8 * 1250 - 5000 + i, i / 8 * 1250 - 5000 + i)
-    dead = "\{\"x\": [{x + 90}, {x + 120}], \"y\": [{y + 300}, {y + 900}]}"
-    "\{\"name\": \"D{i}\", \"x\": [{x}, {x + 1100}], \"y\": [{y}, {y + 1100}], \"dead\": [{dead}]}"
+  entries: List<Text> = [
+    `"name": "To fill", "center": {"ra": 54, "dec": -70}`,
+    "\"columns\": {side}, \"rows\": {side}, \"cell_arcseconds\": {12_000 / side}",
+    "\"goal_seconds\": {goal}, \"exposure_seconds\": 100",
+  ]
+
+  write_field(entries, LargeCamera {
+    count: 62,
+    per_row: 8,
+    side: 1100,
+    low: -5000,
+    spacing: 1250,
+    drift: 1,
+    dead_x: (90, 120),
+    dead_y: (300, 900),
   })
 
-  start = `{"name": "To fill", "center": {"ra": 54, "dec": -70}, "filters": ["r"],`
-  size = "\"columns\": {side}, \"rows\": {side}, \"cell_arcseconds\": {12_000 / side},"
-  times = "\"goal_seconds\": {goal}, \"exposure_seconds\": 100,"
-  io.save("sky/field.json", "{start} {size} {times} \"detectors\": [{detectors.join(",")}]}")
   io.save("sky/exposures.csv", archive_csv())
 
   corners = [(1, 1), (1, -1), (-1, -1), (-1, 1)].map(
