@@ -12,6 +12,7 @@ pub const down = "\x1b[B"
 pub const left = "\x1b[D"
 pub const shift_right = "\x1b[1;2C"
 pub const shift_tab = "\x1b[Z"
+pub const delete = "\x1b[3~"
 pub const escape = "\x1b"
 
 pub data Bench { state: App, session: ui.Session, screen: Text = "" }

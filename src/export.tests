@@ -37,6 +37,18 @@ test "an export says if it's over the night, and leaves out the overhead" with s
   })
 }
 
+test "a copy is exported with its original's time, and a new stamp with the one that was set"
+    with scenarios {
+  with_field(() => {
+    program = start_in_box()
+    type_slowly(program, " \x1bs40\r\t \x1b ")
+    press(program, "e", "Exported 3 pointings")
+    expect io.read_text("sky/pointings.csv").lines()[1..].filter_map(row => row.cut_last(',').1)
+      == ["100", "100", "40"]
+    quit(program)
+  })
+}
+
 test "an accepted fill is exported as ordinary pointings" with scenarios {
   with_field(() => {
     program = start_in_box()

@@ -101,6 +101,19 @@ test "declining forgets the other time" {
   expect bench.screen == offered_after().screen
 }
 
+test "the zoom works on an offer, but its keys are typed into the question" {
+  var bench = offered_after()
+  first = bench.screen
+  bench.press("=")
+  expect bench.state.zoom == 2 and bench.screen != first
+  bench.press("-")
+  expect bench.screen == first
+  bench.press("s+")
+  expect bench.screen.contains("in seconds: +_") and bench.state.zoom == 1
+  bench.press(escape)
+  expect bench.screen == first
+}
+
 test "an offer that's over the night isn't accepted until it's trimmed or shortened" {
   var bench = offered_after("o10\rN660\r")
   before = copy bench.state.planner

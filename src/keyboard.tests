@@ -1,7 +1,7 @@
 // Esc is told from the keys that arrive with it.
-import server/scenarios
-import ./main { with_search }
-import ./simulated { press, quit, saved_plan, screen, watch_for }
+import server/scenarios { read_file }
+import ./main { with_field, with_search }
+import ./simulated { press, quit, saved_plan, screen, start_in_box, watch_for }
 
 // Keys that are pressed during one slice arrive together.
 test "Esc stops a search though [ follows it, and a q after that quits" with scenarios {
@@ -67,6 +67,19 @@ test "other keys that begin as Esc does don't stop a search, even if they arrive
     program.type_bytes(typed.bytes[cut..])
     _ = tasks.sleep(60ms)
     expect screen(program).contains("Searching") and screen(program).contains(position)
+    quit(program)
+  })
+}
+
+test "a paste isn't taken for keys, even in a question" with scenarios {
+  paste = "\x1b[200~ 5q\x1b[201~"
+  with_field(() => {
+    program = start_in_box()
+    (before, saved) = (screen(program), read_file("sky/plan.json"))
+    program.type_text(paste)
+    expect program.wait_for_exit(1s) is none
+    expect screen(program) == before and read_file("sky/plan.json") == saved
+    press(program, "g7{paste}\r", "goal 7 s")
     quit(program)
   })
 }

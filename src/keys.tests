@@ -1,8 +1,10 @@
 // What the keys do to the plan. Nudges and fills have files of their own.
-import ./bench { after, down, escape, left, poses_after, shift_right, shift_tab, up }
+import ./bench {
+  after, delete, down, escape, in_box, left, poses_after, shift_right, shift_tab, up,
+}
 import ./field { Field }
 import ./plan { Plan }
-import ./samples { point, pointing, pose, small_field, small_plan }
+import ./samples { box_field, point, pointing, pose, small_field, small_plan }
 
 test "the cursor moves by cells or strides, and stops at the edge" {
   expect after("{up}{left}").state.cursor_point() == point(10, 10)
@@ -100,6 +102,15 @@ test "a night or an overhead that isn't whole seconds in range is refused" {
   expect bench.state.planner == after("N390\ro30\r").state.planner
 }
 
+test "an answer that was refused can be corrected" {
+  var bench = in_box("N86401\r")
+  bench.expect_texts(["Type whole seconds, from 0 to 86400."])
+  bench.press("\x7f")
+  bench.expect_texts(["Length of the night (0 for no limit), in seconds: 8640_"])
+  bench.press("\r")
+  bench.expect_texts(["0 s used of 8,640"])
+}
+
 test "overhead adds no depth" {
   expect after("o30\r ").state.mosaic().depth == after(" ").state.mosaic().depth
 }
@@ -171,6 +182,17 @@ test "a verdict falls on the highlighted exposure alone" {
   start = small_plan([pointing(pose(0, 0))])
   bench = after(typed, chosen: start)
   expect bench.state.plan() == Plan { ..start, verdicts: Map.of_pairs([(Text(id), is_rejected)]) }
+}
+
+test "the keys that the hints leave out work too" {
+  var bench = in_box("a a", samples.with_exposures(box_field(), ["54,-70,0"]))
+  bench.expect_texts(["25 of 25 cells short", "F fill"])
+  bench.press("p \t{delete}")
+  expect bench.state.plan().pointings.size == 4
+  bench.press("?")
+  bench.expect_texts(["North is up"])
+  bench.press("q")
+  expect not bench.screen.contains("North is up") and not bench.session.has_quit()
 }
 
 test "a run of moves is undone as one change, and can be redone" {

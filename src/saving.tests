@@ -215,6 +215,21 @@ test "a plan whose file has gone is written again" with scenarios {
   })
 }
 
+test "it's written again at an export too, and at Ctrl-C" with scenarios {
+  with_field(() => {
+    program = start_in_box()
+    press(program, " ", "1 pointing,")
+    saved = io.read_text("sky/plan.json")
+    io.remove("sky/plan.json")
+    press(program, "e", "Exported 1 pointing")
+    expect read_file("sky/plan.json") == saved
+
+    io.remove("sky/plan.json")
+    program.type_text("\x03")
+    expect program.wait_for_exit(5s) == 130 and read_file("sky/plan.json") == saved
+  })
+}
+
 test "a backup that's restored is left alone, and the plan is printed unless it's moved away"
     with scenarios {
   (night, is_moved_away) = (each(0, 500), each(false, true))
@@ -235,6 +250,21 @@ test "a backup that's restored is left alone, and the plan is printed unless it'
     } else {
       expect quit_unsaved(program) == mine and read_file("sky/plan.json") == backup
     }
+  })
+}
+
+test "an export is written even if the plan can't be saved" with scenarios {
+  with_field(() => {
+    program = start_in_box()
+    backup = io.read_text("sky/plan.json")
+    press(program, " ", "1 pointing,")
+    write_file("sky/plan.json", backup)
+    press(program, "e", "Exported 1 pointing")
+    expect screen(program).contains("Not saved: something else has changed plan.json")
+    expect io.read_text("sky/pointings.csv").count(",r,100\n") == 1
+
+    expect quit_unsaved(program).pointings.size == 1 and read_file("sky/plan.json") == backup
+    expect not program.terminal_output().contains("the last export")
   })
 }
 

@@ -109,6 +109,19 @@ test "a key that arrives while a nudge is worked out doesn't accept it" with sce
   })
 }
 
+test "an Enter that comes with the n is dropped, but an e is refused" with scenarios {
+  with_field(() => {
+    program = start_in_box()
+    press(program, " ", "1 pointing,")
+    saved = read_file("sky/plan.json")
+    press(program, "n\re", "Nothing was exported")
+    expect screen(program).contains("Enter accept") and read_file("sky/plan.json") == saved
+    press(program, "\r", "Short cells fell from 19 to 5.")
+    program.type_text("q")
+    expect program.wait_for_exit(5s) == 1 and read_file("sky/pointings.csv") is none
+  })
+}
+
 test "Ctrl-C works however late in a search it's pressed" with scenarios {
   with_search(250, program => {
     program.type_text("\x1b\x03")
