@@ -139,7 +139,7 @@ rule out a panic. One on the screen takes back the key that caused it, and says 
   so its answer is checked on every call by the proved count. That it finds a nudge when there is
   one, and the best, is tested against trying every move.
 - A nudge's message is made from the true counts, and from directions that take the pointing to
-  where it would go (src/offer_text.stet). Putting those into words, as in `10" east`, is only
+  where it would go (src/nudge_text.stet). Putting those into words, as in `10" east`, is only
   tested.
 
 ### The night and the fill
@@ -204,4 +204,4 @@ offer appeared acts on it, and that a saved plan reads back exactly as it was.
 | footprint, depth, target, mosaic | Coverage, totals and the shortfall |
 | field, plan, planner, dither, nudge, fill, placement | What's given, what's decided, and ways to change it |
 | field_files, plan_files, flat_plan, folder, main | The files, and starting and stopping |
-| app, keyboard, keys, view, offer_text, fill_text, sidebar, sky_map, viewport, bands | The interface |
+| app, keyboard, keys, view, nudge_text, fill_text, sidebar, sky_map, viewport, bands | The interface |

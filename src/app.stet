@@ -5,6 +5,7 @@ import ./fill { Fill }
 import ./fill_text
 import ./geometry { Cell, Grid, Point, Pose }
 import ./mosaic { Mosaic }
+import ./nudge { Nudge }
 import ./plan { Plan, Pointing }
 import ./planner { Planner }
 import ./target
@@ -37,6 +38,7 @@ pub type Mode =
   | browsing(Size)
   // The plan stays as it is while a fill is searched for, and then offered.
   | filling(Fill)
+  | offering_nudge(Nudge)
   | reading_help
 
 // What decides whether a key that was pressed earlier may still act.
@@ -91,6 +93,8 @@ pub type App {
       }
     }
   }
+  // A nudge that's on offer helps the plan as it is now, and never just an earlier one.
+  claim if @mode is :offering_nudge(offered) { nudge.helps(offered, @planner.mosaic) }
   // A fill is for the plan as it is now, and is only offered if it has a pointing.
   claim if @mode is :filling(filling) {
     filling.starts_from(@planner.mosaic)
@@ -135,7 +139,7 @@ pub fn App.proposal(self) -> read Fill? {
 }
 
 pub fn App.stage(self) -> Stage {
-  if @proposal() is not none or @planner.offer is not none { return :offering }
+  if @proposal() is not none or @mode is :offering_nudge(_) { return :offering }
   if @mode is :filling(_) { :searching } else { :other }
 }
 
@@ -200,7 +204,11 @@ pub fn App.select_next(edit self, step: Int) {
 }
 
 // Goes back to planning, and leaves the plan as it is.
-pub fn App.leave_mode(edit self) { @mode = :planning }
+pub fn App.leave_mode(edit self) {
+  claim identical(self, App { ..old self, mode: :planning })
+
+  @mode = :planning
+}
 
 pub fn App.show_help(edit self) { @mode = :reading_help }
 
@@ -452,36 +460,43 @@ pub fn App.cancel_pattern(edit self) {
 pub fn App.suggest(edit self) {
   proved require @mode is not :filling(_)
 
+  claim identical(@planner, old @planner)
+
   if @plan().in_filter().is_empty() {
     return @say("There's nothing to nudge. Space stamps a pointing.")
   }
 
   if @mosaic().short_count == 0 { return @say("No target cell is short.") }
 
-  @planner.suggest(if @selected is some(index) { [index] } else { @plan().in_filter() })
-  if @planner.offer is some(offered) { return @select(offered.index) }
-  @say(
+  tried: List<Size> = if @selected is some(index) { [index] } else { @plan().in_filter() }
+  offered = nudge.suggest(@mosaic(), tried) else return @say(
     if @selected is none {
       "No small move of one pointing helps. Try another pointing, or longer ones."
     } else {
       "No small move of this pointing helps. Esc and then n tries them all."
     }
   )
+
+  @select(offered.index)
+  @mode = :offering_nudge(offered)
 }
 
 // The selection is dropped, so that the next suggestion looks at every pointing again.
 pub fn App.accept_nudge(edit self) {
-  proved require @mode is :planning
+  require @mode is :offering_nudge(_)
 
-  claim old @planner.offer is some(offered) and identical(@planner.mosaic, offered.after)
+  claim @mosaic().short_count < old @mosaic().short_count
+
+  // She gets the very plan that was offered, with the depth and the count that went with it.
+  claim old @mode is :offering_nudge(offered) and identical(@planner.mosaic, offered.after)
+  claim @planner.follows(old @planner) and @planner.undone.is_empty()
 
   before = @mosaic().short_count
-  @planner.accept()
+  :offering_nudge(offered) = replace(edit @mode, :planning) else panic("a nudge is required")
   @select(none)
+  @planner.adopt(offered.after)
   @say("Nudged. Short cells fell from {before} to {@mosaic().short_count}.")
 }
-
-pub fn App.decline_nudge(edit self) { @planner.decline() }
 
 pub fn App.start_fill(edit self) {
   claim identical(@planner, old @planner)

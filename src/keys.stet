@@ -35,14 +35,14 @@ pub fn handle(edit state: App, earlier: Stage?) {
   })
 
   match state.mode {
-    :planning if state.planner.offer is not none => offer_keys(edit state)
     :planning => planning_keys(edit state)
     :outlining(_) => outlining_keys(edit state)
     :dithering(_) => dithering_keys(edit state)
     :browsing(_) => browsing_keys(edit state)
     :filling(_) if state.proposal() is none => searching_keys(edit state)
     :filling(_) if state.typed_fill_time is some(typed) => return fill_time_keys(edit state, typed)
-    :filling(_) => proposal_keys(edit state)
+    :filling(_) => fill_offer_keys(edit state)
+    :offering_nudge(_) => nudge_offer_keys(edit state)
     :reading_help => return help_dialog(edit state)
     :asking(question, typed) => return asking_keys(edit state, question, typed)
   }
@@ -115,11 +115,9 @@ fn browsing_keys(edit state: App) {
   if ui.is_pressed(:escape) or ui.is_pressed(:enter) or pressed('a') { state.leave_mode() }
 }
 
-fn offer_keys(edit state: App) {
-  proved require state.mode is :planning
-
+fn nudge_offer_keys(edit state: App) {
   if ui.is_pressed(:enter) { state.accept_nudge() }
-  if ui.is_pressed(:escape) { state.decline_nudge() }
+  if ui.is_pressed(:escape) { state.leave_mode() }
 }
 
 fn searching_keys(edit state: App) {
@@ -128,7 +126,7 @@ fn searching_keys(edit state: App) {
   if ui.every("fill", 1ms) { state.continue_fill() }
 }
 
-fn proposal_keys(edit state: App) {
+fn fill_offer_keys(edit state: App) {
   move_keys(edit state)
   if pressed('[') { state.trim_fill(-1) }
   if pressed(']') { state.trim_fill(1) }
@@ -189,7 +187,6 @@ fn edited(typed: Str) -> Text {
 // The keys that matter most just now, and what each does.
 pub fn hints(state: App) -> List<(Str, Str)> {
   match state.mode {
-    :planning if state.planner.offer is not none => [("Enter", "accept"), ("Esc", "decline")]
     :planning if state.selected is none => [
       ("t", "target"),
       ("Space", "stamp"),
@@ -239,6 +236,7 @@ pub fn hints(state: App) -> List<(Str, Str)> {
       ("]", "put it back"),
       ("s", "exposure time"),
     ]
+    :offering_nudge(_) => [("Enter", "accept"), ("Esc", "decline")]
     :reading_help => [("Esc", "back")]
     :asking(_, _) => [("Enter", "set"), ("Esc", "cancel")]
   }

@@ -267,6 +267,7 @@ test "a key that has nothing to act on says so, and changes nothing" {
   before = copy bench.state.planner
   bench.press(typed)
   expect bench.screen.contains(notice) and bench.state.planner == before
+  expect bench.state.mode is :planning
 }
 
 test "whatever is pressed, the map matches a fresh start and any offer helps" (choices: [u8; 40]) {
@@ -281,7 +282,7 @@ test "whatever is pressed, the map matches a fresh start and any offer helps" (c
     fresh = App.new(small_field(), shown.plan)
     expect shown == fresh.mosaic()
     if bench.state.selected is some(index) { expect shown.plan.in_filter().has(index) }
-    if bench.state.planner.offer is some(offered) {
+    if bench.state.mode is :offering_nudge(offered) {
       expect App.new(small_field(), offered.after.plan).mosaic().short_count < shown.short_count
     }
   }

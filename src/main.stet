@@ -88,7 +88,7 @@ fn export_pointings(path: Path, edit state: State) {
   // Whatever keeps it from being written is remembered.
   claim (state.export_problem is none) == (folder.export_pointings returned _)
 
-  if state.app.mode is not :planning or state.app.planner.offer is not none {
+  if state.app.mode is not :planning {
     state.export_problem = "you had to finish or cancel something first"
     return state.app.say("Nothing was exported. Finish or cancel this first.")
   }

@@ -1,17 +1,13 @@
 // The mosaic that's being worked on, and the plans that came before it.
 import ./mosaic { Mosaic }
-import ./nudge { Nudge }
 import ./plan { Plan }
 
 pub type Planner {
   pub readonly mosaic: Mosaic,
-  pub readonly offer: Nudge? = none,
   // The plans that undo and redo bring back, each with the next one last.
   pub readonly past: List<Frozen<Plan>> = [],
   pub readonly undone: List<Frozen<Plan>> = [],
 }
-  // A nudge that's on offer helps the plan as it is now, and never just an earlier one.
-  claim if @offer is some(offered) { nudge.helps(offered, @mosaic) }
   // So the same plan always means the same depth and the same shortfall.
   claim every method { identical(@mosaic.field, old @mosaic.field) }
 
@@ -47,7 +43,7 @@ pub fn Planner.amend(edit self, take chosen: Plan) {
   claim identical(@mosaic.plan, chosen) and identical(@past, old @past) and @undone.is_empty()
 
   @undone.clear()
-  @show(chosen)
+  @mosaic.set_plan(chosen)
 }
 
 // Returns false if there's nothing to undo.
@@ -57,7 +53,7 @@ pub fn Planner.undo(edit self) -> Bool {
 
   earlier = @past.pop() else return false
   @undone.push(Frozen.of(@mosaic.plan))
-  @show(earlier.value)
+  @mosaic.set_plan(earlier.value)
   true
 }
 
@@ -68,38 +64,8 @@ pub fn Planner.redo(edit self) -> Bool {
 
   later = @undone.pop() else return false
   @past.push(Frozen.of(@mosaic.plan))
-  @show(later.value)
+  @mosaic.set_plan(later.value)
   true
-}
-
-fn Planner.show(edit self, take chosen: Plan) {
-  @offer = none
-  @mosaic.set_plan(chosen)
-}
-
-pub fn Planner.suggest(edit self, indexes: [Size]) {
-  claim identical(self, Planner { ..old self, offer: @offer })
-
-  @offer = nudge.suggest(@mosaic, indexes)
-}
-
-pub fn Planner.decline(edit self) {
-  claim identical(self, Planner { ..old self, offer: none })
-
-  @offer = none
-}
-
-pub fn Planner.accept(edit self) {
-  require @offer is not none
-
-  claim @mosaic.short_count < old @mosaic.short_count
-
-  // She gets the very plan that was offered, with the depth and the count that went with it.
-  claim old @offer is some(offered) and identical(@mosaic, offered.after)
-  claim @follows(old self) and @undone.is_empty()
-
-  offered = @offer.take() else panic("an offer is required")
-  @adopt(offered.after)
 }
 
 // Makes a change whose mosaic has already been worked out.
@@ -110,7 +76,6 @@ pub fn Planner.adopt(edit self, take after: Mosaic) {
 
   @past.push(Frozen.of(@mosaic.plan))
   @undone.clear()
-  @offer = none
   @mosaic = after
 }
 

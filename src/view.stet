@@ -5,7 +5,7 @@ import ./app { App, Stage }
 import ./fill_text
 import ./geometry
 import ./keys
-import ./offer_text
+import ./nudge_text
 import ./sidebar
 import ./sky_map { Mark, Overlay, Rendering }
 
@@ -40,8 +40,6 @@ pub fn show(edit state: App, rendering: Rendering, earlier: Stage? = none) {
 
 fn prompt_of(state: App) -> Text {
   match state.mode {
-    :planning if state.planner.offer is some(offered) =>
-      offer_text.describe(offered, state.mosaic())
     :planning if state.plan().outline.is_empty() => "Press t to outline a target."
     :planning | :reading_help => ""
     :outlining(corners) => "Outlining the target, with {corners.size.with_noun("corner", "corners")} so far. Two make a box."
@@ -52,6 +50,7 @@ fn prompt_of(state: App) -> Text {
     :browsing(_) => describe_archived(state)
     :filling(filling) if state.typed_fill_time is some(typed) => fill_text.question(filling, typed)
     :filling(filling) => fill_text.describe(filling)
+    :offering_nudge(offered) => nudge_text.describe(offered, state.mosaic())
     :asking(question, typed) => "{question.prompt}, in seconds: {typed}_"
   }
 }
@@ -100,7 +99,7 @@ fn overlay_of(state: App) -> Overlay {
 
   if state.selected is some(index) {
     // While a nudge is on offer, the footprint is traced where it would go.
-    overlay.traced = if state.planner.offer is some(offered) {
+    overlay.traced = if state.mode is :offering_nudge(offered) {
       offered.after.plan.pointings[index].exposure()
     } else {
       pointings[index].exposure()
