@@ -4,48 +4,14 @@ import ./field { Archived, Field, PlannedSeconds }
 import ./fill { Fill }
 import ./fill_text
 import ./geometry { Cell, Grid, Point, Pose }
+import ./mode { Mode, Setting, Stamp }
 import ./mosaic { Mosaic }
-import ./nudge { Nudge }
+import ./nudge
 import ./plan { Plan, Pointing }
 import ./planner { Planner }
 import ./target
 
 const max_zoom = 64
-
-// A number of seconds that the scientist types in.
-pub table Question | prompt: Str                            | least: Int | most: Int {
-  goal             | "Goal for this filter"                 | 1          | 1_000_000_000
-  exposure         | "Exposure time"                        | 1          | 86_400
-  night            | "Length of the night (0 for no limit)" | 0          | 86_400
-  overhead         | "Overhead of each pointing"            | 0          | 3_600
-}
-
-// This is none unless it's whole seconds in range.
-fn Question.seconds_in(self, typed: Str) -> Int? {
-  seconds = try typed.to_int()
-  if @least <= seconds <= @most { seconds } else { none }
-}
-
-fn Question.refusal(self) -> Text { "Type whole seconds, from {@least} to {@most}." }
-
-// What the keys are doing just now.
-pub type Mode =
-  | planning
-  | asking(Question, Text)
-  | outlining(List<Point>)
-  | dithering(Stamp)
-  // The place of the highlighted exposure among those in the selected filter.
-  | browsing(Size)
-  // The plan stays as it is while a fill is searched for, and then offered.
-  | filling(Fill)
-  | offering_nudge(Nudge)
-  | reading_help
-
-// What decides whether a key that was pressed earlier may still act.
-pub type Stage = searching | offering | other
-
-// A pattern that's still being placed. Its pointings are already in the plan, from `first` on.
-pub data Stamp { around: Pose, first: Size }
 
 pub type App {
   pub readonly mode: Mode = :planning,
@@ -56,8 +22,6 @@ pub type App {
   pub readonly selected: Size? = none,
   // The length of the next pointing to be stamped.
   pub readonly seconds: PlannedSeconds,
-  // What has been typed so far, while another exposure time is asked for the fill on offer.
-  pub readonly typed_fill_time: Text? = none,
   pub readonly dither: Dither = Dither {},
   // True during a run of moves and turns, which is undone as one change.
   pub readonly is_adjusting: Bool = false,
@@ -95,16 +59,16 @@ pub type App {
   }
   // A nudge that's on offer helps the plan as it is now, and never just an earlier one.
   claim if @mode is :offering_nudge(offered) { nudge.helps(offered, @planner.mosaic) }
-  // A fill is for the plan as it is now, and is only offered if it has a pointing.
-  claim if @mode is :filling(filling) {
-    filling.starts_from(@planner.mosaic)
-      and @selected is none
-      and not @is_adjusting
-      and (filling.stop is none or filling.count > 0)
+  // A fill, too, is for the plan as it is now.
+  claim if @mode.fill() is some(filling) {
+    filling.starts_from(@planner.mosaic) and @selected is none and not @is_adjusting
   }
+  // It's offered once its search has stopped, and only if it has a pointing.
+  claim if @mode is :searching(filling) { filling.stop is none }
+  claim if @mode.offered_fill() is some(offered) { offered.stop is not none and offered.count > 0 }
   // Nothing that's done during a fill, but accepting it, touches the plan, undo or redo.
   claim every pub method except [accept_fill] {
-    if old @mode is :filling(_) {
+    if (old @mode).fill() is not none {
       identical(@planner.mosaic, old @planner.mosaic)
         and identical(@planner.past, old @planner.past)
         and identical(@planner.undone, old @planner.undone)
@@ -112,10 +76,10 @@ pub type App {
   }
   // Nor does anything change the next stamp's time, not even accepting a fill with another.
   claim every pub method {
-    if old @mode is :filling(_) { @seconds == old @seconds }
+    if (old @mode).fill() is not none { @seconds == old @seconds }
   }
   claim every pub method except [start_fill] {
-    if @mode is :filling(_) { old @mode is :filling(_) }
+    if @mode.fill() is not none { (old @mode).fill() is not none }
   }
 
 // Esc may wait for two slices, each with the drawing that follows it. So the larger the grid, the
@@ -133,19 +97,9 @@ pub fn App.mosaic(self) -> read Mosaic { @planner.mosaic }
 
 pub fn App.plan(self) -> read Plan { @planner.mosaic.plan }
 
-// The fill that's on offer, once its search has stopped.
-pub fn App.proposal(self) -> read Fill? {
-  if @mode is :filling(filling) and filling.stop is not none { filling } else { none }
-}
-
-pub fn App.stage(self) -> Stage {
-  if @proposal() is not none or @mode is :offering_nudge(_) { return :offering }
-  if @mode is :filling(_) { :searching } else { :other }
-}
-
 // What the map and the sidebar show.
 pub fn App.shown(self) -> read Mosaic {
-  if @proposal() is some(offered) { offered.after } else { @planner.mosaic }
+  if @mode.offered_fill() is some(offered) { offered.after } else { @planner.mosaic }
 }
 
 pub fn App.grid(self) -> Grid { @mosaic().field.grid }
@@ -183,7 +137,7 @@ pub fn App.aim_degrees(self) -> F64 { geometry.in_degrees(@mosaic().field.center
 
 // The cursor stays under the selected pointing, so the map and the readout follow it.
 pub fn App.select(edit self, index: Size?) {
-  proved require index is none or @mode is not :filling(_)
+  proved require index is none or @mode.fill() is none
 
   @selected = index
   @is_adjusting = false
@@ -192,7 +146,7 @@ pub fn App.select(edit self, index: Size?) {
 
 // Selects the next pointing in this filter if `step` is 1, or the one before if it's -1.
 pub fn App.select_next(edit self, step: Int) {
-  proved require @mode is not :filling(_)
+  proved require @mode.stage() is :editing
 
   shown = @plan().in_filter()
   if shown.is_empty() {
@@ -215,7 +169,7 @@ pub fn App.show_help(edit self) { @mode = :reading_help }
 pub fn App.say(edit self, message: Str) { @notice = message }
 
 fn App.change(edit self, take chosen: Plan) {
-  proved require @mode is not :filling(_)
+  proved require @mode.stage() is :editing
 
   @is_adjusting = false
   @planner.change(chosen)
@@ -327,14 +281,38 @@ pub fn App.next_filter(edit self) {
   @change(Plan { ..@plan(), filter: filters[next] })
 }
 
-pub fn App.ask(edit self, question: Question, typed: Str = "") { @mode = :asking(question, typed) }
+pub fn App.ask(edit self, setting: Setting) { @mode = :asking(:setting(setting), "") }
+
+pub fn App.type_letter(edit self, letter: Char) {
+  if edit @mode is :asking(_, typed) { typed.push_char(letter) }
+}
+
+pub fn App.erase_letter(edit self) {
+  if edit @mode is :asking(_, typed) { _ = typed.pop() }
+}
+
+// Goes back to what she was doing before the question.
+pub fn App.close_question(edit self) {
+  match @mode {
+    :asking(:fill_time(_), _) => @mode = :offering_fill(@take_fill())
+    else => @mode = :planning
+  }
+}
 
 // An answer that's refused is kept, to be corrected.
-pub fn App.answer(edit self, question: Question, typed: Str) {
-  proved require @mode is not :filling(_)
+pub fn App.answer(edit self) {
+  match @mode {
+    :asking(:setting(setting), typed) => @set(setting, typed)
+    :asking(:fill_time(_), typed) => @set_fill_time(typed)
+    else => panic("there's a question")
+  }
+}
+
+fn App.set(edit self, setting: Setting, typed: Str) {
+  proved require @mode.stage() is :editing
 
   // A goal is set for the selected filter alone, and one that's refused changes nothing.
-  claim if question is :goal {
+  claim if setting is :goal {
     if typed.to_int() is some(seconds) and 1 <= seconds <= 1_000_000_000 {
       @plan().goal(@mosaic().field.value) == seconds
         and (identical(@plan(), old @plan()) or @plan().sets_goal(old @plan(), seconds))
@@ -344,22 +322,22 @@ pub fn App.answer(edit self, question: Question, typed: Str) {
   }
 
   // The night or the overhead becomes what she typed, if that's in range, and nothing else changes.
-  claim if question is :night {
+  claim if setting is :night {
     identical(@plan(), Plan { ..old @plan(), night: @plan().night })
       and @plan().night
         == if typed.to_int() is some(n) and 0 <= n <= 86_400 { n } else { old @plan().night }
   }
 
-  claim if question is :overhead {
+  claim if setting is :overhead {
     identical(@plan(), Plan { ..old @plan(), overhead: @plan().overhead })
       and @plan().overhead
         == if typed.to_int() is some(n) and 0 <= n <= 3_600 { n } else { old @plan().overhead }
   }
 
-  seconds = question.seconds_in(typed) else return @say(question.refusal())
+  seconds = setting.seconds_in(typed) else return @say(setting.refusal())
 
   var chosen = copy @plan()
-  match question {
+  match setting {
     :goal => chosen.goals[@plan().filter] = seconds
     :exposure => {
       @seconds = seconds
@@ -415,25 +393,25 @@ pub fn App.close_outline(edit self) {
 
 // Stamps a pattern at the cursor. It then moves as one, until it's kept or canceled.
 pub fn App.start_pattern(edit self) {
-  proved require @mode is not :filling(_)
+  proved require @mode.stage() is :editing
 
   @place_pattern(@aim(), @dither)
 }
 
 pub fn App.next_pattern(edit self) {
-  proved require @mode is not :filling(_)
+  proved require @mode.stage() is :editing
 
   @place_pattern(@aim(), Dither { ..@dither, pattern: @dither.pattern.next() })
 }
 
 pub fn App.spread_pattern(edit self, cells: Int) {
-  proved require @mode is not :filling(_)
+  proved require @mode.stage() is :editing
 
   @place_pattern(@aim(), Dither { ..@dither, step_cells: max(1, @dither.step_cells + cells) })
 }
 
 fn App.place_pattern(edit self, around: Pose, shape: Dither) {
-  proved require @mode is not :filling(_)
+  proved require @mode.stage() is :editing
 
   poses = shape.poses(@grid(), around)
   if not poses.all(pose => geometry.is_in_reach(pose.center)) { return @say(out_of_reach) }
@@ -448,7 +426,7 @@ fn App.place_pattern(edit self, around: Pose, shape: Dither) {
 }
 
 pub fn App.cancel_pattern(edit self) {
-  proved require @mode is not :filling(_)
+  proved require @mode.stage() is :editing
 
   claim (old @planner.past).is_empty() or @planner.precedes(old @planner)
 
@@ -458,7 +436,7 @@ pub fn App.cancel_pattern(edit self) {
 
 // Offers a nudge for the selected pointing, or for whichever gains most if none is selected.
 pub fn App.suggest(edit self) {
-  proved require @mode is not :filling(_)
+  proved require @mode.stage() is :editing
 
   claim identical(@planner, old @planner)
 
@@ -524,65 +502,66 @@ pub fn App.interrupt_fill(edit self) {
 }
 
 fn App.take_fill(edit self) -> Fill {
-  :filling(filling) = replace(edit @mode, :planning) else panic("there's a fill")
-  filling
+  match replace(edit @mode, :planning) {
+    :searching(filling) | :offering_fill(filling) | :asking(:fill_time(filling), _) => filling
+    else => panic("there's a fill")
+  }
 }
 
 fn App.show_fill(edit self, take filling: Fill) {
   proved require filling.starts_from(@mosaic()), @selected is none, not @is_adjusting
 
-  if filling.stop is some(stop) and filling.count == 0 { return @say(fill_text.why_none(stop)) }
-  @mode = :filling(filling)
+  match filling.stop {
+    none => @mode = :searching(filling)
+    some(stop) if filling.count == 0 => @say(fill_text.why_none(stop))
+    some(_) => @mode = :offering_fill(filling)
+  }
 }
 
 // Drops the last pointing on offer if `step` is -1, or puts one back if it's 1.
 pub fn App.trim_fill(edit self, step: Int) {
-  if edit @mode is :filling(filling) and 1 <= filling.count + step <= filling.found.size {
+  if edit @mode is :offering_fill(filling) and 1 <= filling.count + step <= filling.found.size {
     filling.offer_first(filling.count + step)
   }
 }
 
-pub fn App.ask_fill_time(edit self, typed: Str = "") { @typed_fill_time = Text(typed) }
+pub fn App.ask_fill_time(edit self) {
+  require @mode is :offering_fill(_)
 
-pub fn App.cancel_fill_time(edit self) { @typed_fill_time = none }
+  @mode = :asking(:fill_time(@take_fill()), "")
+}
 
-// An answer that's refused is kept, to be corrected.
-pub fn App.answer_fill_time(edit self, typed: Str) {
-  require @proposal() is not none
+fn App.set_fill_time(edit self, typed: Str) {
+  proved require @mode is :asking(:fill_time(_), _)
 
   // Only the offer changes, and not the plan or the next stamp's time.
-  claim identical(self, App {
-    ..old self,
-    mode: @mode,
-    typed_fill_time: @typed_fill_time,
-    notice: @notice,
-  })
+  claim identical(self, App { ..old self, mode: @mode, notice: @notice })
 
   // Its pointings stay where they are, and either all get the time that she typed or none changes.
-  claim old @mode is :filling(was)
-    and @mode is :filling(now)
+  claim (old @mode).offered_fill() is some(was)
+    and @mode.offered_fill() is some(now)
     and now.count == was.count
     and now.found.size == was.found.size
     and (every i, new in now.found { new.pose == was.found[i].pose })
     and (typed.to_int() == some(Int(now.seconds))
       or identical(self, App { ..old self, notice: @notice }))
 
-  seconds = Question.exposure.seconds_in(typed) else return @say(Question.exposure.refusal())
-  if edit @mode is :filling(offered) {
+  seconds = Setting.exposure.seconds_in(typed) else return @say(Setting.exposure.refusal())
+  if edit @mode is :asking(:fill_time(offered), _) {
     offered.set_seconds(@planner.mosaic, seconds) catch needless {
       return @say(fill_text.why_too_long(offered, needless))
     }
   }
 
-  @typed_fill_time = none
+  @close_question()
 }
 
 // An offer that has been lengthened past the night stays, to be trimmed or shortened.
 pub fn App.accept_fill(edit self) {
-  require @proposal() is not none
+  require @mode is :offering_fill(_)
 
   // She gets the very mosaic that was shown, as one change that only adds pointings.
-  claim old @mode is :filling(filling)
+  claim old @mode is :offering_fill(filling)
     and if filling.after.plan.fits_night() {
       identical(@planner.mosaic, old @shown())
         and @planner.follows(old @planner)
@@ -593,10 +572,10 @@ pub fn App.accept_fill(edit self) {
 
   // It never takes the plan over the night, and only refuses a fill that she has made longer.
   claim identical(@planner, old @planner) or @plan().fits_night()
-  claim old @mode is :filling(filling)
+  claim old @mode is :offering_fill(filling)
     and (filling.seconds > filling.searched_seconds or @planner.follows(old @planner))
 
-  proposed = @proposal() else panic("an offer is required")
+  proposed = @mode.offered_fill() else panic("an offer is required")
   proof fill.offer_is_true(proposed, @mosaic())
   if proposed.after.plan.overrun() is some(over) { return @say(fill_text.why_not_accepted(over)) }
 

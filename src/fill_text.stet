@@ -28,10 +28,6 @@ pub fn why_not_accepted(overrun: Int) -> Text {
   "Not accepted: {overrun.with_commas()} s over the night. Drop some, or set a shorter time."
 }
 
-pub fn question(filling: Fill, typed: Str) -> Text {
-  "Exposure time for this fill (now {filling.seconds} s), in seconds: {typed}_"
-}
-
 pub fn describe(filling: Fill) -> Text {
   pointings = filling.count.with_noun("pointing", "pointings")
   stop = filling.stop else return "Searching: {pointings} found so far."

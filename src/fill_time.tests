@@ -81,7 +81,8 @@ test "a time for an offer that's refused says why, and can be corrected or given
   )
   var bench = offered_after()
   bench.press("s{typed}\r")
-  expect bench.screen.contains(reason) and bench.state.mode == offered_after().state.mode
+  expect bench.screen.contains(reason)
+  expect bench.state.mode.offered_fill() == offered_after().state.mode.offered_fill()
 
   var corrected = copy bench
   corrected.press("{"\x7f".repeat(typed.size)}1\r")
@@ -163,7 +164,7 @@ test "whatever is tried on an offer, it keeps the rules" (steps: [OfferStep; 10]
       :give_up(seconds) => "s{seconds}"
     })
 
-    if bench.state.typed_fill_time is not none {
+    if bench.state.mode is :asking(_, _) {
       bench.press(escape)
       expect bench.state.shown() == shown
     }

@@ -3,7 +3,7 @@
 import screen_io { ScreenIo }
 import tasks
 import extra/tui
-import ./app { Stage }
+import ./mode { Stage }
 
 const read_size = 4096
 
@@ -29,7 +29,7 @@ fn spelled_out(event: tui.Event, bytes: [u8]) -> List<u8> {
 }
 
 // One visit to a stage. The number tells one offer from the next, even if they look the same.
-data Visit { stage: Stage = :other, number: Int = 0 }
+data Visit { stage: Stage = :editing, number: Int = 0 }
 
 // Whole keys, and what was on the screen when they were pressed.
 data Batch { keys: List<u8>, seen: Visit }

@@ -1,7 +1,8 @@
 // What each key does.
 import extra/term_ui as ui
 import extra/tui
-import ./app { App, Stage }
+import ./app { App }
+import ./mode { Stage }
 
 table Direction | arrow: tui.Key | letter: Char | capital: Char | columns: Int | rows: Int {
   left          | :left          | 'h'          | 'H'           | -1           | 0
@@ -26,7 +27,7 @@ pub fn handle(edit state: App, earlier: Stage?) {
     // A key belongs to the search that she saw, however late, and never to an offer that she
     // didn't.
     if earlier == some(:searching) { return not works_in_search(event) }
-    if earlier is not none and state.stage() is :offering {
+    if earlier is not none and state.mode.stage() is :offering {
       return not works_in_search(event) and event is not :key(:char('e'), _)
     }
 
@@ -39,12 +40,11 @@ pub fn handle(edit state: App, earlier: Stage?) {
     :outlining(_) => outlining_keys(edit state)
     :dithering(_) => dithering_keys(edit state)
     :browsing(_) => browsing_keys(edit state)
-    :filling(_) if state.proposal() is none => searching_keys(edit state)
-    :filling(_) if state.typed_fill_time is some(typed) => return fill_time_keys(edit state, typed)
-    :filling(_) => fill_offer_keys(edit state)
+    :searching(_) => searching_keys(edit state)
+    :offering_fill(_) => fill_offer_keys(edit state)
     :offering_nudge(_) => nudge_offer_keys(edit state)
     :reading_help => return help_dialog(edit state)
-    :asking(question, typed) => return asking_keys(edit state, question, typed)
+    :asking(_, _) => return asking_keys(edit state)
   }
 
   if pressed('+') or pressed('=') { state.zoom_in() }
@@ -54,16 +54,12 @@ pub fn handle(edit state: App, earlier: Stage?) {
 
 // Exporting needs the disk, so it's left to the caller.
 pub fn is_export_pressed(state: App) -> Bool {
-  match state.mode {
-    :asking(_, _) | :reading_help => false
-    :filling(_) if state.proposal() is none or state.typed_fill_time is not none => false
-    else => pressed('e')
-  }
+  state.mode is not :asking(_, _) | :reading_help | :searching(_) and pressed('e')
 }
 
 fn move_keys(edit state: App) {
   claim if old state.mode is :planning { state.mode is :planning }
-  claim if state.mode is :filling(_) { old state.mode is :filling(_) }
+  claim if state.mode.fill() is not none { (old state.mode).fill() is not none }
 
   for way in Direction.all {
     if ui.is_pressed(way.arrow) or pressed(way.letter) { state.move(way.columns, way.rows) }
@@ -75,7 +71,7 @@ fn move_keys(edit state: App) {
 
 fn turn_keys(edit state: App) {
   claim if old state.mode is :planning { state.mode is :planning }
-  claim if state.mode is :filling(_) { old state.mode is :filling(_) }
+  claim if state.mode.fill() is not none { (old state.mode).fill() is not none }
 
   if pressed('r') { state.turn(1) }
   if pressed('R') { state.turn(-1) }
@@ -135,12 +131,6 @@ fn fill_offer_keys(edit state: App) {
   if ui.is_pressed(:escape) { state.leave_mode() }
 }
 
-fn fill_time_keys(edit state: App, typed: Str) {
-  state.ask_fill_time(edited(typed))
-  if ui.is_pressed(:enter) { state.answer_fill_time(typed) }
-  if ui.is_pressed(:escape) { state.cancel_fill_time() }
-}
-
 fn dithering_keys(edit state: App) {
   proved require state.mode is :dithering(_)
 
@@ -161,27 +151,17 @@ fn outlining_keys(edit state: App) {
   if ui.is_pressed(:escape) { state.leave_mode() }
 }
 
-fn asking_keys(edit state: App, question: app.Question, typed: Str) {
-  proved require state.mode is :asking(_, _)
-
-  state.ask(question, edited(typed))
-  if ui.is_pressed(:enter) { state.answer(question, typed) }
-  if ui.is_pressed(:escape) { state.leave_mode() }
-}
-
-// An answer, after any character or Backspace that was pressed.
-fn edited(typed: Str) -> Text {
-  var text = Text(typed)
-
-  // Other characters are shown too, so that 1.5 is refused and isn't read as 15.
+fn asking_keys(edit state: App) {
+  // Any character is shown, and not just a digit, so that 1.5 is refused and isn't read as 15.
   ui.on_event(event => {
     :key(:char(letter), :plain) = event else return false
-    text.push_char(letter)
+    state.type_letter(letter)
     true
   })
 
-  if ui.is_pressed(:backspace) { _ = text.pop() }
-  text
+  if ui.is_pressed(:backspace) { state.erase_letter() }
+  if ui.is_pressed(:enter) { state.answer() }
+  if ui.is_pressed(:escape) { state.close_question() }
 }
 
 // The keys that matter most just now, and what each does.
@@ -221,15 +201,8 @@ pub fn hints(state: App) -> List<(Str, Str)> {
       ("Esc", "cancel"),
     ]
     :browsing(_) => [("↑ ↓", "choose"), ("x", "reject or restore"), ("Esc", "back")]
-    :filling(_) if state.proposal() is none => [
-      ("Esc", "stop, and offer those found"),
-      ("q", "quit"),
-    ]
-    :filling(_) if state.typed_fill_time is not none => [
-      ("Enter", "set"),
-      ("Esc", "back to the offer"),
-    ]
-    :filling(_) => [
+    :searching(_) => [("Esc", "stop, and offer those found"), ("q", "quit")]
+    :offering_fill(_) => [
       ("Enter", "accept"),
       ("Esc", "decline"),
       ("[", "drop the last"),
@@ -238,7 +211,8 @@ pub fn hints(state: App) -> List<(Str, Str)> {
     ]
     :offering_nudge(_) => [("Enter", "accept"), ("Esc", "decline")]
     :reading_help => [("Esc", "back")]
-    :asking(_, _) => [("Enter", "set"), ("Esc", "cancel")]
+    :asking(:setting(_), _) => [("Enter", "set"), ("Esc", "cancel")]
+    :asking(:fill_time(_), _) => [("Enter", "set"), ("Esc", "back to the offer")]
   }
 }
 

@@ -129,7 +129,7 @@ fn run_pass(path: Path, edit state: State, rendering: sky_map.Rendering) {
   }
 
   autosave(path, edit state)
-  view.show(edit state.app, rendering, Keyboard.enter(state.app.stage()))
+  view.show(edit state.app, rendering, Keyboard.enter(state.app.mode.stage()))
   if keys.is_export_pressed(state.app) { export_pointings(path, edit state) }
   if not state.save_problem.is_empty() {
     ui.label("Not saved: {state.save_problem}", style: tui.Style { color: :red, bold: true })

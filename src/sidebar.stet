@@ -21,7 +21,7 @@ pub fn show(edit state: App, rendering: Rendering) {
     has_room = rows >= other_rows + night.size
 
     // An offer leaves the fewest rows, so there the bar makes way for the warning about the night.
-    has_bar = has_room or state.proposal() is none or state.shown().plan.overrun() is none
+    has_bar = has_room or state.mode.offered_fill() is none or state.shown().plan.overrun() is none
     ui.label(state.mosaic().field.name, style: heading)
     ui.label("Filter {state.plan().filter}, goal {state.mosaic().goal().with_commas()} s")
     shortfall(state.shown(), has_bar)

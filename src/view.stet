@@ -1,16 +1,17 @@
 // What the screen shows.
 import extra/term_ui as ui
 import extra/tui { Run, Style }
-import ./app { App, Stage }
+import ./app { App }
 import ./fill_text
 import ./geometry
 import ./keys
+import ./mode { Question, Stage }
 import ./nudge_text
 import ./sidebar
 import ./sky_map { Mark, Overlay, Rendering }
 
 pub fn show(edit state: App, rendering: Rendering, earlier: Stage? = none) {
-  if state.proposal() is not none {
+  if state.mode.offered_fill() is not none {
     ui.label(
       " PROPOSAL: this is how the plan would be. Each * is a proposed pointing. ",
       style: Style { color: :cyan, bold: true, reverse: true },
@@ -30,7 +31,7 @@ pub fn show(edit state: App, rendering: Rendering, earlier: Stage? = none) {
     ui.label(state.notice, style: Style { color: :yellow })
   }
 
-  if state.proposal() is some(offered) {
+  if state.mode.offered_fill() is some(offered) {
     ui.text(fill_text.gains(offered, state.mosaic().short_count), style: Style { bold: true })
   }
 
@@ -48,10 +49,16 @@ fn prompt_of(state: App) -> Text {
       "{state.dither.pattern.title}, in steps of {step} arcsec, at {state.aim_degrees()}°"
     }
     :browsing(_) => describe_archived(state)
-    :filling(filling) if state.typed_fill_time is some(typed) => fill_text.question(filling, typed)
-    :filling(filling) => fill_text.describe(filling)
+    :searching(filling) | :offering_fill(filling) => fill_text.describe(filling)
     :offering_nudge(offered) => nudge_text.describe(offered, state.mosaic())
-    :asking(question, typed) => "{question.prompt}, in seconds: {typed}_"
+    :asking(question, typed) => "{subject_of(question)}, in seconds: {typed}_"
+  }
+}
+
+fn subject_of(question: Question) -> Text {
+  match question {
+    :setting(setting) => setting.prompt
+    :fill_time(offered) => "Exposure time for this fill (now {offered.seconds} s)"
   }
 }
 
