@@ -1,11 +1,23 @@
-// Stands between the terminal and the interface. Keys that are pressed while the program is busy
-// arrive together and late. This tells them apart again, and remembers what was on the screen.
-import screen_io { ScreenIo }
-import tasks
+// Tells Esc from the keys that arrive with it. A terminal sends an arrow as Esc, [ and a letter,
+// and keys that are pressed while the program is busy arrive together, so they can look just like
+// that.
 import extra/tui
-import ./mode { Stage }
 
-const read_size = 4096
+// The most that's read from the terminal at once.
+pub const read_size = 4096
+
+// Esc as the "CSI u" keyboard protocol spells it, by its character code. The interface reads this
+// as one whole key, whatever comes next.
+const whole_escape = "\x1b[27u"
+
+// The marks that a terminal puts before and after a paste, with nothing between them.
+const empty_paste = "\x1b[200~\x1b[201~"
+
+// Those of the program's keys that don't end a sequence when they follow Esc and [. The parser
+// would wait a second for the rest, so for these it gets no longer than for an Esc by itself.
+// Digits are left out, since real sequences have them, and a slow connection may cut one in two.
+const unending_keys = ascii_set("[ +-=<>?")
+const wait_after_escape = 50ms
 
 // Whether an event is really Esc and the keys that followed it. An unknown sequence that a terminal
 // sends has a number in it, or is the keypad's middle key.
@@ -20,143 +32,44 @@ fn is_escape_first(event: tui.Event, bytes: [u8]) -> Bool {
 
 // The keys that an event stands for, spelled so that none can run into the next.
 fn spelled_out(event: tui.Event, bytes: [u8]) -> List<u8> {
-  if is_escape_first(event, bytes) { return bytes.replace("\x1b", "\x1b[27u") }
+  if is_escape_first(event, bytes) { return bytes.replace("\x1b", whole_escape) }
   match event {
     :unknown(_) => []
-    :paste(_) => copy "\x1b[200~\x1b[201~".bytes  // Nothing here reads a paste's text.
+    :paste(_) => copy empty_paste.bytes  // Nothing here reads a paste's text.
     else => copy bytes
   }
 }
 
-// One visit to a stage. The number tells one offer from the next, even if they look the same.
-data Visit { stage: Stage = :editing, number: Int = 0 }
+pub shared port Keyboard = KeySplitter { add, time_to_wait, finish }
 
-// Whole keys, and what was on the screen when they were pressed.
-data Batch { keys: List<u8>, seen: Visit }
+pub type KeySplitter { parser: tui.InputParser = tui.InputParser.new(read_size) }
 
-pub shared port Keyboard = Typed {
-  add,
-  finish,
-  hand_over,
-  enter,
-  is_out_of_date,
-  is_stuck,
-  note_draw,
-}
+pub fn KeySplitter.new() -> KeySplitter { KeySplitter {} }
 
-pub type Typed {
-  parser: tui.InputParser = tui.InputParser.new(read_size),
-  // What the interface hasn't had yet.
-  waiting: Deque<Batch> = Deque(),
-  // Where the program is, what the screen shows, and what it showed for the keys being handled.
-  now: Visit = Visit {},
-  drawn: Visit = Visit {},
-  seen: Visit = Visit {},
-  // Whether the terminal didn't take the last frame.
-  is_stuck: Bool = false,
-}
-
-pub fn Typed.new() -> Typed { Typed {} }
-
-// If these bytes end partway through a key, returns how long to wait for the rest.
-fn Typed.add(edit self, bytes: [u8]) -> Duration? {
+// Returns the keys that are whole once these bytes have arrived.
+fn KeySplitter.add(edit self, bytes: [u8]) -> List<u8> {
   @parser.push(bytes)
-  @parse()
+  @whole_keys()
+}
+
+// If the bytes that were just added end partway through a key, this is how long to wait for the
+// rest.
+fn KeySplitter.time_to_wait(self, added: [u8]) -> Duration? {
   wait = try @parser.next_timeout()
-
-  // These may well be keys of their own, so Esc isn't kept waiting for them.
-  if bytes.last() is some('[' | ' ' | '+' | '-' | '=' | '<' | '>' | '?') { 50ms } else { wait }
+  if added.last() is some(byte) and unending_keys.has(byte) { wait_after_escape } else { wait }
 }
 
-// The rest hasn't come.
-fn Typed.finish(edit self) {
+// The rest hasn't come, so this returns the keys that the bytes make as they are.
+fn KeySplitter.finish(edit self) -> List<u8> {
   @parser.flush()
-  @parse()
+  @whole_keys()
 }
 
-fn Typed.parse(edit self) {
+fn KeySplitter.whole_keys(edit self) -> List<u8> {
   var keys = List<u8>()
   while @parser.next_without_alt() is some(event) {
     keys.append(spelled_out(event, @parser.last_bytes()))
   }
 
-  if not keys.is_empty() { @waiting.push_back(Batch { keys, seen: @drawn }) }
-}
-
-fn Typed.hand_over(edit self, max_bytes: Size) -> List<u8>? {
-  var batch = try @waiting.pop_front()
-  if batch.keys.size > max_bytes {
-    @waiting.push_front(Batch { keys: batch.keys.split_off(max_bytes), seen: batch.seen })
-  }
-
-  @seen = batch.seen
-  batch.keys
-}
-
-// Call this in every pass. If the key that's being handled was pressed before this stage was drawn,
-// it returns the one that was on the screen then.
-pub fn Typed.enter(edit self, stage: Stage) -> Stage? {
-  if stage != @now.stage { @now = Visit { stage, number: @now.number + 1 } }
-  if @seen == @now { none } else { @seen.stage }
-}
-
-fn Typed.is_out_of_date(self) -> Bool { @drawn != @now }
-
-fn Typed.is_stuck(self) -> Bool { @is_stuck }
-
-fn Typed.note_draw(edit self, is_done: Bool) {
-  @is_stuck = not is_done
-  if is_done { @drawn = @now }
-}
-
-// Returns what has arrived, or arrives within this time. A deadline wouldn't do, since it can pass
-// before the read is tried.
-fn read_within(time: Duration) -> List<u8>? {
-  (read, _) = tasks.uncanceled(
-    forever,
-    () => tasks.race(() => ScreenIo.read(read_size), () => tasks.sleep(time)),
-  )
-  if read is :bytes(bytes) { bytes } else { none }
-}
-
-// Takes in these bytes, and the rest of any key that they end partway through.
-fn take_in(take bytes: List<u8>) {
-  while Keyboard.add(bytes) is some(wait) {
-    bytes = read_within(wait) else return Keyboard.finish()
-  }
-}
-
-// Before the screen moves on to another stage, takes in the keys that were pressed at this one.
-fn catch_up() {
-  if not Keyboard.is_out_of_date() { return }
-  while read_within(0s) is some(bytes) { take_in(bytes) }
-}
-
-pub data Screen {}
-
-pub Screen is ScreenIo {
-  forward size, palette, is_full_screen, hold, release, write, wait_for_resize, suspend
-
-  fn draw(self, text: Str) -> ScreenIo.draw {
-    catch_up()
-    outcome = ScreenIo.draw(text)
-    Keyboard.note_draw(outcome is :done)
-    outcome
-  }
-
-  fn read(self, max_bytes: Size) -> ScreenIo.read {
-    // A frame that's just like the last one isn't drawn.
-    if not Keyboard.is_stuck() {
-      catch_up()
-      Keyboard.note_draw(true)
-    }
-
-    loop {
-      if Keyboard.hand_over(max_bytes) is some(keys) { return :bytes(keys) }
-      match ScreenIo.read(read_size) {
-        :bytes(bytes) => take_in(bytes)
-        other => return other
-      }
-    }
-  }
+  keys
 }

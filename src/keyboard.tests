@@ -1,4 +1,5 @@
 // Esc is told from the keys that arrive with it.
+import tasks
 import server/scenarios { read_file }
 import ./main { with_field, with_search }
 import ./simulated { press, quit, saved_plan, screen, start_in_box, watch_for }

@@ -16,6 +16,7 @@ import ./keys
 import ./plan { Plan }
 import ./plan_files
 import ./sky_map
+import ./type_ahead { TypeAhead }
 import ./view
 
 // A save and an export are the only ways to change a file, and each looks at what it would replace.
@@ -129,7 +130,7 @@ fn run_pass(path: Path, edit state: State, rendering: sky_map.Rendering) {
   }
 
   autosave(path, edit state)
-  view.show(edit state.app, rendering, Keyboard.enter(state.app.mode.stage()))
+  view.show(edit state.app, rendering, TypeAhead.enter(state.app.mode.stage()))
   if keys.is_export_pressed(state.app) { export_pointings(path, edit state) }
   if not state.save_problem.is_empty() {
     ui.label("Not saved: {state.save_problem}", style: tui.Style { color: :red, bold: true })
@@ -142,7 +143,9 @@ fn run_on_screen(path: Path, edit state: State) -> ui.Ending {
   rendering: sky_map.Rendering = if has_many_colors { :colors } else { :glyphs }
   options = ui.Options { uses_mouse: false, uses_alt: false }
   (ending, received) = terminal.full_screen(time_to_stop, screen => with ScreenIo = screen.io() {
-    with Keyboard = keyboard.Typed.new(), ScreenIo = keyboard.Screen {} {
+    with Keyboard = keyboard.KeySplitter.new(),
+        TypeAhead = type_ahead.Backlog.new(),
+        ScreenIo = type_ahead.Screen {} {
       ui.run(edit state, options, (edit draft, edit provider) => with ui.View = edit provider {
         run_pass(path, edit draft, rendering)
       })
