@@ -3,6 +3,7 @@ import extra/term_ui as ui
 import ./app { App }
 import ./field { Field }
 import ./geometry { Pose }
+import ./keys
 import ./plan { Plan }
 import ./samples { box_field, box_plan, small_field, small_plan }
 import ./view
@@ -17,12 +18,14 @@ pub const escape = "\x1b"
 
 pub data Bench { state: App, session: ui.Session, screen: Text = "" }
 
-// Each key here counts as pressed once the screen has answered the one before. So "F\r" accepts a
-// fill, though the real program drops an Enter that's typed before the offer is drawn.
+// Each key here is in time, as if she had waited for the screen to answer the one before. So "F\r"
+// accepts a fill, though the real program drops an Enter that's typed before the offer is drawn.
+// type_ahead.tests has the tests of that.
 pub fn Bench.press(edit self, typed: Str) {
   @session.send_keys(typed, uses_alt: false)
   frame = @session.render((edit provider) => with ui.View = edit provider {
     view.show(edit @state, :glyphs)
+    keys.handle(edit @state, :in_time)
   })
 
   @screen = frame.text()

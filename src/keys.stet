@@ -2,7 +2,7 @@
 import extra/term_ui as ui
 import extra/tui
 import ./app { App }
-import ./mode { Stage }
+import ./type_ahead { Timing }
 
 table Direction | arrow: tui.Key | letter: Char | capital: Char | columns: Int | rows: Int {
   left          | :left          | 'h'          | 'H'           | -1           | 0
@@ -11,28 +11,48 @@ table Direction | arrow: tui.Key | letter: Char | capital: Char | columns: Int |
   right         | :right         | 'l'          | 'L'           | 1            | 0
 }
 
-fn pressed(letter: Char) -> Bool { ui.is_pressed(:char(letter)) }
+fn Direction.has(self, key: tui.Key) -> Bool { [@arrow, :char(@letter), :char(@capital)].has(key) }
 
-// The cursor, zoom and quitting, and keys such as Ctrl-C, which are extra/term_ui's own.
-fn works_in_search(event: tui.Event) -> Bool {
-  :key(key, mods) = event else return false
-  mods is :ctrl
-    or key is :char('+' | '=' | '-' | 'q')
-    or Direction.all.any(way => [way.arrow, :char(way.letter), :char(way.capital)].has(key))
+// These work in every mode but a question and the help.
+table Shortcut | letters: Str {
+  zoom_in      | "+="
+  zoom_out     | "-"
+  quit         | "q"
 }
 
-// `earlier` is what was on the screen when the key was pressed, if the program has moved on since.
-pub fn handle(edit state: App, earlier: Stage?) {
-  ui.intercept_keys(event => {
-    // A key belongs to the search that she saw, however late, and never to an offer that she
-    // didn't.
-    if earlier == some(:searching) { return not works_in_search(event) }
-    if earlier is not none and state.mode.stage() is :offering {
-      return not works_in_search(event) and event is not :key(:char('e'), _)
-    }
+fn Shortcut.has(self, key: tui.Key) -> Bool { @letters.chars.any(letter => key == :char(letter)) }
 
-    state.say("")
-    false
+fn Shortcut.is_pressed(self) -> Bool { @letters.chars.any(letter => pressed(letter)) }
+
+const export_letter = 'e'
+
+fn pressed(letter: Char) -> Bool { ui.is_pressed(:char(letter)) }
+
+// A harmless key is one for the cursor, the zoom or quitting, or one such as Ctrl-C, which is
+// extra/term_ui's own.
+type KeyKind = harmless | export | other
+
+fn kind_of(event: tui.Event) -> KeyKind {
+  :key(key, mods) = event else return :other
+  if mods is :ctrl or Direction.all.any(way => way.has(key)) { return :harmless }
+  if Shortcut.all.any(shortcut => shortcut.has(key)) { return :harmless }
+  if key == :char(export_letter) { :export } else { :other }
+}
+
+// A key belongs to the search that she saw, however late, and never to an offer that she didn't.
+// An export that she asks for just before an offer still has to be refused out loud.
+table is_dropped(timing: Timing, kind: KeyKind) -> Bool {
+  :in_time      | _         => false
+  _             | :harmless => false
+  :before_offer | :export   => false
+  _             | _         => true
+}
+
+pub fn handle(edit state: App, timing: Timing) {
+  ui.intercept_keys(event => {
+    // A late key leaves the notice, since she may not have seen it yet.
+    if timing is :in_time { state.say("") }
+    is_dropped(timing, kind_of(event))
   })
 
   match state.mode {
@@ -47,14 +67,14 @@ pub fn handle(edit state: App, earlier: Stage?) {
     :asking(_, _) => return asking_keys(edit state)
   }
 
-  if pressed('+') or pressed('=') { state.zoom_in() }
-  if pressed('-') { state.zoom_out() }
-  if pressed('q') { ui.quit() }
+  if Shortcut.zoom_in.is_pressed() { state.zoom_in() }
+  if Shortcut.zoom_out.is_pressed() { state.zoom_out() }
+  if Shortcut.quit.is_pressed() { ui.quit() }
 }
 
 // Exporting needs the disk, so it's left to the caller.
 pub fn is_export_pressed(state: App) -> Bool {
-  state.mode is not :asking(_, _) | :reading_help | :searching(_) and pressed('e')
+  state.mode is not :asking(_, _) | :reading_help | :searching(_) and pressed(export_letter)
 }
 
 fn move_keys(edit state: App) {

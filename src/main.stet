@@ -123,14 +123,18 @@ fn export_pointings(path: Path, edit state: State) {
 fn run_pass(path: Path, edit state: State, rendering: sky_map.Rendering) {
   // Drawing or a key may take longer than a signal allows, so neither starts until the plan has
   // been saved, or a save has failed.
-  claim before view.show(shown, _, _) {
+  claim before view.show(shown, _) {
     identical(shown, old state.app)
       and (old (state.app.plan() == state.saved or not state.save_problem.is_empty())
         or save called)
   }
 
+  claim before keys.handle(_, _) { view.show returned _ }
+
   autosave(path, edit state)
-  view.show(edit state.app, rendering, TypeAhead.enter(state.app.mode.stage()))
+  TypeAhead.note_stage(state.app.mode.stage())
+  view.show(edit state.app, rendering)
+  keys.handle(edit state.app, TypeAhead.timing())
   if keys.is_export_pressed(state.app) { export_pointings(path, edit state) }
   if not state.save_problem.is_empty() {
     ui.label("Not saved: {state.save_problem}", style: tui.Style { color: :red, bold: true })

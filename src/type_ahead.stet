@@ -5,13 +5,29 @@ import tasks
 import ./keyboard { Keyboard, read_size }
 import ./mode { Stage }
 
+// When a key was pressed, as far as that matters to what it may do.
+pub type Timing =
+  | in_time
+  // The screen showed a search, which has ended since.
+  | during_ended_search
+  // There's an offer, which wasn't on the screen yet.
+  | before_offer
+
 // One visit to a stage. The number tells one offer from the next, even if they look the same.
 data Visit { stage: Stage = :editing, number: Int = 0 }
 
 // Whole keys, and what was on the screen when they were pressed.
 data Batch { keys: List<u8>, seen: Visit }
 
-pub shared port TypeAhead = Backlog { add, hand_over, enter, is_out_of_date, is_stuck, note_draw }
+pub shared port TypeAhead = Backlog {
+  add,
+  hand_over,
+  note_stage,
+  timing,
+  is_out_of_date,
+  is_stuck,
+  note_draw,
+}
 
 pub type Backlog {
   // What the interface hasn't had yet.
@@ -40,11 +56,19 @@ fn Backlog.hand_over(edit self, max_bytes: Size) -> List<u8>? {
   batch.keys
 }
 
-// Call this in every pass. If the key that's being handled was pressed before this stage was drawn,
-// it returns the one that was on the screen then.
-fn Backlog.enter(edit self, stage: Stage) -> Stage? {
+// Call this in every pass, before anything is drawn or a key is handled.
+fn Backlog.note_stage(edit self, stage: Stage) {
   if stage != @now.stage { @now = Visit { stage, number: @now.number + 1 } }
-  if @seen == @now { none } else { @seen.stage }
+}
+
+// This is about the key that's being handled.
+fn Backlog.timing(self) -> Timing {
+  if @seen == @now { return :in_time }
+  match (@seen.stage, @now.stage) {
+    (:searching, _) => :during_ended_search
+    (_, :offering) => :before_offer
+    (_, :editing | :searching) => :in_time
+  }
 }
 
 fn Backlog.is_out_of_date(self) -> Bool { @drawn != @now }

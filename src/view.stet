@@ -5,12 +5,13 @@ import ./app { App }
 import ./fill_text
 import ./geometry
 import ./keys
-import ./mode { Question, Stage }
+import ./mode { Question }
 import ./nudge_text
 import ./sidebar
 import ./sky_map { Mark, Overlay, Rendering }
 
-pub fn show(edit state: App, rendering: Rendering, earlier: Stage? = none) {
+// This only changes the highlighted exposure, since the archive's list takes its own arrows.
+pub fn show(edit state: App, rendering: Rendering) {
   if state.mode.offered_fill() is not none {
     ui.label(
       " PROPOSAL: this is how the plan would be. Each * is a proposed pointing. ",
@@ -36,7 +37,6 @@ pub fn show(edit state: App, rendering: Rendering, earlier: Stage? = none) {
   }
 
   hint_line(state)
-  keys.handle(edit state, earlier)
 }
 
 fn prompt_of(state: App) -> Text {
