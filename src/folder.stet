@@ -25,17 +25,18 @@ fn File.path(self, folder: Path) -> Path {
   }
 }
 
-fn read(path: Path) -> Text {
-  io.read_text(path) catch e { fail Problem { message: e.unquoted() } }
+// Takes a step on the disk, and fails with a Problem whatever goes wrong.
+fn on_disk<T>(step: fn() -> T fails io.Error | Problem) -> T {
+  step() catch io.Error(e) { fail Problem { message: e.unquoted() } }
 }
 
 pub fn load_field(folder: Path) -> Field {
-  field_text = read(File.field.path(folder))
+  field_text = on_disk(() => io.read_text(File.field.path(folder)))
   bare = field_files.read_field(field_text) catch e {
     fail Problem { message: "field.json: {e.reason}" }
   }
 
-  archive_text = read(File.archive.path(folder))
+  archive_text = on_disk(() => io.read_text(File.archive.path(folder)))
   field_files.with_archive(bare, archive_text) catch e {
     fail Problem { message: "exposures.csv: {e.reason}" }
   }
@@ -43,13 +44,9 @@ pub fn load_field(folder: Path) -> Field {
 
 // Two copies of the program would overwrite each other's plans, so only one may have the folder.
 pub fn lock(folder: Path) -> io.Lock {
-  io.lock("{folder}/", 0s) catch e {
-    if e.reason is :busy {
-      fail Problem { message: "that folder is open in another window" }
-    }
-
-    fail Problem { message: e.unquoted() }
-  }
+  on_disk(() => io.lock("{folder}/", 0s) catch io.Error { reason: :busy, .. } {
+    fail Problem { message: "that folder is open in another window" }
+  })
 }
 
 // What this program knows to be its own in plan.json. That's kept apart from the screen's state,
@@ -76,27 +73,25 @@ fn PlanBytes.note_held(edit self, bytes: [u8]) { self = PlanBytes { held: copy b
 fn PlanBytes.note_try(edit self, bytes: [u8]) { @tried = copy bytes }
 
 pub fn load_plan(folder: Path, given: Field) -> Plan {
-  text = io.read_text(File.plan.path(folder)) catch e {
-    if e.reason is :missing { return Plan.new(given) }
-    fail Problem { message: e.unquoted() }
-  }
-
+  text = on_disk(() => read_if_there(File.plan.path(folder))) else return Plan.new(given)
   KnownPlan.note_held(text)
   plan_files.read_plan(given, text) catch e { fail Problem { message: "plan.json: {e.reason}" } }
 }
 
+fn read_if_there(path: Path) -> Text? {
+  io.read_text(path) catch io.Error { reason: :missing, .. } { return none }
+}
+
 fn look_at_plan(folder: Path) -> Snapshot {
   path = File.plan.path(folder)
-  {
+  on_disk(() => {
     // Reading a pipe could wait forever.
     if io.stat(path) is some(found) and found.kind is not :file | :folder {
       fail io.error(path, :not_file)
     }
 
     file_changes.snapshot(path)
-  } catch e {
-    fail Problem { message: e.unquoted() }
-  }
+  })
 }
 
 // Whether plan.json can be read, and is just as this program last read or saved it.
@@ -129,10 +124,7 @@ pub fn save_plan(folder: Path, given: Field, chosen: Plan) {
 
   text = plan_files.plan_json(given, chosen)
   KnownPlan.note_try(text)
-  found.replace_if_unchanged(File.plan.path(folder), text) catch e {
-    fail Problem { message: e.unquoted() }
-  }
-
+  on_disk(() => found.replace_if_unchanged(File.plan.path(folder), text))
   KnownPlan.note_held(text)
 }
 
@@ -149,9 +141,7 @@ pub fn export_pointings(folder: Path, given: Field, chosen: Plan) {
   keep_apart(folder, :export, :archive)
   keep_apart(folder, :export, :field)
   keep_apart(folder, :export, :plan)
-  io.save(File.export.path(folder), plan_files.pointings_csv(given, chosen)) catch e {
-    fail Problem { message: e.unquoted() }
-  }
+  on_disk(() => io.save(File.export.path(folder), plan_files.pointings_csv(given, chosen)))
 }
 
 // Whether the system has said that the path leads to some other file than `kept`.
@@ -161,10 +151,7 @@ spec fn is_apart(path: Path, folder: Path, kept: File) -> Bool {
 
 // A save follows symbolic links, so a file's name doesn't say which file it would replace.
 fn keep_apart(folder: Path, file: File, kept: File) {
-  is_same = io.is_same_file(file.path(folder), kept.path(folder)) catch e {
-    fail Problem { message: e.unquoted() }
-  }
-
+  is_same = on_disk(() => io.is_same_file(file.path(folder), kept.path(folder)))
   if is_same {
     fail Problem { message: "{file.title} is the same file as {kept.title}" }
   }
