@@ -49,9 +49,17 @@ pub fn lock(folder: Path) -> io.Lock {
   })
 }
 
+// What plan.json holds now.
+type PlanFile =
+  // Just what was last read or saved, or nothing if there has been no file.
+  | as_left
+  | removed
+  | from_failed_save
+  | someone_elses
+
 // What this program knows to be its own in plan.json. That's kept apart from the screen's state,
 // since a panic takes that back, but doesn't take back a save.
-pub shared port KnownPlan = PlanBytes { is_latest, is_own, note_held, note_try }
+pub shared port KnownPlan = PlanBytes { recognize, note_held, note_try }
 
 pub type PlanBytes {
   // What was last read or saved. It's none if there has been no file.
@@ -62,10 +70,10 @@ pub type PlanBytes {
 
 pub fn PlanBytes.new() -> PlanBytes { PlanBytes {} }
 
-fn PlanBytes.is_latest(self, found: Snapshot) -> Bool { found.bytes == @held }
-
-fn PlanBytes.is_own(self, bytes: [u8]) -> Bool {
-  (@held is some(held) and held == bytes) or (@tried is some(tried) and tried == bytes)
+fn PlanBytes.recognize(self, found: Snapshot) -> PlanFile {
+  if found.bytes == @held { return :as_left }
+  if found.bytes is none { return :removed }
+  if found.bytes == @tried { :from_failed_save } else { :someone_elses }
 }
 
 fn PlanBytes.note_held(edit self, bytes: [u8]) { self = PlanBytes { held: copy bytes } }
@@ -95,9 +103,9 @@ fn look_at_plan(folder: Path) -> Snapshot {
 }
 
 // Whether plan.json can be read, and is just as this program last read or saved it.
-pub fn is_plan_intact(folder: Path) -> Bool {
+pub fn is_plan_file_as_left(folder: Path) -> Bool {
   found = look_at_plan(folder) catch _ { return false }
-  KnownPlan.is_latest(found)
+  KnownPlan.recognize(found) is :as_left
 }
 
 const changed_elsewhere = "something else has changed plan.json, which is left alone"
@@ -107,7 +115,7 @@ pub fn save_plan(folder: Path, given: Field, chosen: Plan) {
   claim before Snapshot.replace_if_unchanged(found, path, _, _) {
     is_apart(path, folder, :archive)
       and is_apart(path, folder, :field)
-      and if found.bytes is some(bytes) { KnownPlan.is_own(bytes) returned true }
+      and KnownPlan.recognize(found) returned (:as_left | :removed | :from_failed_save)
   }
 
   claim if succeeds {
@@ -117,10 +125,8 @@ pub fn save_plan(folder: Path, given: Field, chosen: Plan) {
   keep_apart(folder, :plan, :archive)
   keep_apart(folder, :plan, :field)
   found = look_at_plan(folder)
-  if found.bytes is some(bytes) {
-    if not KnownPlan.is_own(bytes) { fail Problem { message: changed_elsewhere } }
-    KnownPlan.note_held(bytes)
-  }
+  if KnownPlan.recognize(found) is :someone_elses { fail Problem { message: changed_elsewhere } }
+  if found.bytes is some(bytes) { KnownPlan.note_held(bytes) }
 
   text = plan_files.plan_json(given, chosen)
   KnownPlan.note_try(text)

@@ -13,8 +13,8 @@ import ./app { App }
 import ./folder { KnownPlan, Problem }
 import ./keyboard { Keyboard }
 import ./keys
-import ./plan { Plan }
 import ./plan_files
+import ./saving { Saver }
 import ./sky_map
 import ./type_ahead { TypeAhead }
 import ./view
@@ -36,48 +36,16 @@ Options is cli.Cli { folder as "FOLDER" }
 // How long the program has to finish after a signal such as SIGTERM.
 const time_to_stop = 5s
 
-const retry_interval = 500ms
-
 data State {
   app: App,
-  // The plan that was last read or saved.
-  saved: Plan,
-  save_problem: Text = "",
+  saver: Saver,
   // Why the last export that she asked for wasn't written.
   export_problem: Text? = none,
 }
 
-// A save that failed may still have replaced the file, so it's owed even if the change is undone.
-fn State.is_unsaved(self) -> Bool { @app.plan() != @saved or not @save_problem.is_empty() }
-
-// Whether the folder holds her plan, going by the file as it is now.
-fn is_in_folder(path: Path, state: State) -> Bool {
-  not state.is_unsaved() and folder.is_plan_intact(path)
-}
-
-fn save(path: Path, edit state: State) {
-  // A plan only counts as saved once that very plan has been written.
-  claim if succeeds {
-    last folder.save_plan(_, _, written) returned _
-      and identical(written, state.app.plan())
-      and identical(state.saved, written)
-  } else {
-    identical(state.saved, old state.saved)
-  }
-
-  claim identical(state.app, old state.app)
-
-  folder.save_plan(path, state.app.mosaic().field.value, state.app.plan())
-  state.saved = state.app.plan()
-  state.save_problem.clear()
-}
-
-// A change is saved at once, since a timer can't fire during a search or while keys are waiting.
-// Work goes on after a failure, and the save is tried again.
-fn autosave(path: Path, edit state: State) {
-  if state.is_unsaved() and (state.save_problem.is_empty() or ui.every("save", retry_interval)) {
-    save(path, edit state) catch e { state.save_problem = e.message }
-  }
+fn State.new(take app: App) -> State {
+  saver = Saver.new(app.plan())
+  State { app, saver }
 }
 
 fn export_pointings(path: Path, edit state: State) {
@@ -101,9 +69,7 @@ fn export_pointings(path: Path, edit state: State) {
   }
 
   // A link between plan.json and pointings.csv can only be noticed once one of them exists.
-  if not is_in_folder(path, state) {
-    save(path, edit state) catch e { state.save_problem = e.message }
-  }
+  state.saver.make_sure(path, state.app.mosaic())
 
   folder.export_pointings(path, state.app.mosaic().field.value, state.app.plan()) catch e {
     state.export_problem = e.message
@@ -125,19 +91,19 @@ fn run_pass(path: Path, edit state: State, rendering: sky_map.Rendering) {
   // been saved, or a save has failed.
   claim before view.show(shown, _) {
     identical(shown, old state.app)
-      and (old (state.app.plan() == state.saved or not state.save_problem.is_empty())
-        or save called)
+      and (old (state.saver.has_saved(state.app.plan()) or state.saver.last_save is :failed(_))
+        or Saver.save called)
   }
 
   claim before keys.handle(_, _) { view.show returned _ }
 
-  autosave(path, edit state)
+  state.saver.autosave(path, state.app.mosaic())
   TypeAhead.note_stage(state.app.mode.stage())
   view.show(edit state.app, rendering)
   keys.handle(edit state.app, TypeAhead.timing())
   if keys.is_export_pressed(state.app) { export_pointings(path, edit state) }
-  if not state.save_problem.is_empty() {
-    ui.label("Not saved: {state.save_problem}", style: tui.Style { color: :red, bold: true })
+  if state.saver.last_save is :failed(reason) {
+    ui.label("Not saved: {reason}", style: tui.Style { color: :red, bold: true })
   }
 }
 
@@ -167,16 +133,16 @@ fn save_or_print(path: Path, edit state: State) {
   // This only succeeds if the plan is saved now, or was saved and is still there. Otherwise it's
   // printed.
   claim if succeeds {
-    save returned _
-      or (old (state.app.plan() == state.saved) and folder.is_plan_intact returned true)
+    (last folder.save_plan(_, _, written) returned _ and identical(written, old state.app.plan()))
+      or (old state.saver.has_saved(state.app.plan()) and folder.is_plan_file_as_left returned true)
   } else {
     Console.print called
   }
 
-  if is_in_folder(path, state) { return }
-  save(path, edit state) catch e {
+  state.saver.make_sure(path, state.app.mosaic())
+  if state.saver.last_save is :failed(reason) {
     Console.print(plan_files.plan_json(state.app.mosaic().field.value, state.app.plan()).trim_end())
-    fail Problem { message: "the plan couldn't be saved, so it's printed above: {e.message}" }
+    fail Problem { message: "the plan couldn't be saved, so it's printed above: {reason}" }
   }
 }
 
@@ -193,8 +159,8 @@ fn run(path: Path) -> ui.Ending {
 
   given = folder.load_field(path)
   _lock = folder.lock(path)
-  saved = folder.load_plan(path, given)
-  var state = State { app: App.new(given, saved), saved }
+  opened = folder.load_plan(path, given)
+  var state = State.new(App.new(given, opened))
   ending = run_on_screen(path, edit state) catch e {
     save_or_print(path, edit state)
     fail e

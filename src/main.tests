@@ -16,7 +16,7 @@ fn search_slowly() -> u8 {
   with KnownPlan = folder.PlanBytes.new() {
     given = folder.load_field("sky") catch _ { return 1 }
     saved = folder.load_plan("sky", given) catch _ { return 1 }
-    var state = State { app: App.new(given, saved, given_slice: 2000), saved }
+    var state = State.new(App.new(given, saved, given_slice: 2000))
     _ = run_on_screen("sky", edit state) catch _ { return 1 }
     0
   }

@@ -4,7 +4,6 @@ import io
 import tasks
 import server/scenarios { HostProcess, becomes_true, main_host, read_file, write_file }
 import ./main { with_field }
-import ./plan { Plan }
 import ./samples { exposures_csv, field_json, flat_plan_json }
 import ./simulated {
   expect_inputs_untouched, link, press, quit, quit_unsaved, saved_plan, screen, start, start_in_box,
