@@ -203,5 +203,5 @@ offer appeared acts on it, and that a saved plan reads back exactly as it was.
 | geometry, sky, camera | Positions, and the rule for what an exposure adds |
 | footprint, depth, target, mosaic | Coverage, totals and the shortfall |
 | field, plan, planner, dither, nudge, fill, placement | What's given, what's decided, and ways to change it |
-| field_files, plan_files, flat_plan, folder, saving, main | The files, and starting and stopping |
+| field_files, plan_files, flat_plan, folder, saving, export, main | The files, and starting and stopping |
 | mode, app, keyboard, type_ahead, keys, view, nudge_text, fill_text, sidebar, sky_map, viewport, bands | The interface |

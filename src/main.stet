@@ -10,6 +10,7 @@ import terminal
 import extra/term_ui as ui
 import extra/tui
 import ./app { App }
+import ./export { Miss }
 import ./folder { KnownPlan, Problem }
 import ./keyboard { Keyboard }
 import ./keys
@@ -40,7 +41,7 @@ data State {
   app: App,
   saver: Saver,
   // Why the last export that she asked for wasn't written.
-  export_problem: Text? = none,
+  missed_export: Miss? = none,
 }
 
 fn State.new(take app: App) -> State {
@@ -48,41 +49,32 @@ fn State.new(take app: App) -> State {
   State { app, saver }
 }
 
-fn export_pointings(path: Path, edit state: State) {
+fn write_export(path: Path, edit state: State) {
+  if export.refusal(state.app) is some(miss) { fail miss }
+
+  // A link between plan.json and pointings.csv can only be noticed once one of them exists.
+  state.saver.make_sure(path, state.app.mosaic())
+  folder.export_pointings(path, state.app.mosaic().field.value, state.app.plan()) catch e {
+    fail Miss.write_failed(e.message)
+  }
+}
+
+fn export_and_report(path: Path, edit state: State) {
   // What's exported is the plan that she's looking at.
   claim before folder.export_pointings(_, given, chosen) {
     identical(given, old state.app.mosaic().field.value) and identical(chosen, old state.app.plan())
   }
 
   // Whatever keeps it from being written is remembered.
-  claim (state.export_problem is none) == (folder.export_pointings returned _)
+  claim (state.missed_export is none) == (folder.export_pointings returned _)
 
-  if state.app.mode is not :planning {
-    state.export_problem = "you had to finish or cancel something first"
-    return state.app.say("Nothing was exported. Finish or cancel this first.")
+  write_export(path, edit state) catch miss {
+    state.missed_export = miss
+    return state.app.say(miss.notice())
   }
 
-  count = state.app.plan().pointings.size
-  if count == 0 {
-    state.export_problem = "there were no pointings"
-    return state.app.say("There are no pointings to export.")
-  }
-
-  // A link between plan.json and pointings.csv can only be noticed once one of them exists.
-  state.saver.make_sure(path, state.app.mosaic())
-
-  folder.export_pointings(path, state.app.mosaic().field.value, state.app.plan()) catch e {
-    state.export_problem = e.message
-    return state.app.say("Not exported: {e.message}")
-  }
-
-  state.export_problem = none
-  var message = "Exported {count.with_noun("pointing", "pointings")} to pointings.csv."
-  if state.app.plan().overrun() is some(over) {
-    message += " That's {over.with_commas()} s over the night."
-  }
-
-  state.app.say(message)
+  state.missed_export = none
+  state.app.say(export.success_notice(state.app.plan()))
 }
 
 // Draws the screen and handles a key.
@@ -101,7 +93,7 @@ fn run_pass(path: Path, edit state: State, rendering: sky_map.Rendering) {
   TypeAhead.note_stage(state.app.mode.stage())
   view.show(edit state.app, rendering)
   keys.handle(edit state.app, TypeAhead.timing())
-  if keys.is_export_pressed(state.app) { export_pointings(path, edit state) }
+  if keys.is_export_pressed(state.app) { export_and_report(path, edit state) }
   if state.saver.last_save is :failed(reason) {
     ui.label("Not saved: {reason}", style: tui.Style { color: :red, bold: true })
   }
@@ -154,7 +146,7 @@ fn run(path: Path) -> ui.Ending {
   // It only ends well if the plan is saved, and her last export, if she asked for one, was written.
   claim if succeeds {
     save_or_print returned _
-      and every run_on_screen(_, ended) returned _ { ended.export_problem is none }
+      and every run_on_screen(_, ended) returned _ { ended.missed_export is none }
   }
 
   given = folder.load_field(path)
@@ -167,7 +159,7 @@ fn run(path: Path) -> ui.Ending {
   }
 
   // The next key clears a message on the screen, perhaps before it's drawn.
-  missed = state.export_problem.map(reason => "the last export wasn't written: {reason}")
+  missed = state.missed_export.map(miss => miss.reminder())
   save_or_print(path, edit state) catch e {
     if missed is some(message) { io.print_error("skymosaic: {message}") }
     fail e
