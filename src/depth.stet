@@ -107,6 +107,7 @@ fn those_that_count(
   filter: Str,
   exposures: [Exposure],
 ) -> List<Exposure> {
+  claim every exposure in result { not exposure.is_rejected and exposure.filter == filter }
   claim every row in 0..grid.rows {
     every column in 0..grid.columns {
       total_at(camera, result, filter, grid.center_of(column, row))
@@ -129,6 +130,9 @@ fn row_totals(
   row: Int,
 ) -> List<Int> {
   require 0 <= row < grid.rows
+  proved require every exposure in exposures {
+    not exposure.is_rejected and exposure.filter == filter
+  }
 
   claim result.size == grid.columns
   claim every column in 0..grid.columns {
@@ -142,7 +146,6 @@ fn row_totals(
       totals[column] == total_at(camera, exposures[..done], filter, grid.center_of(column, row))
     }
 
-    if exposure.is_rejected or exposure.filter != filter { continue }
     add_where(edit totals, footprint.covered_in_row(grid, camera, exposure, row), exposure.seconds)
   }
 

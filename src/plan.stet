@@ -45,9 +45,6 @@ pub spec fn Plan.sets_goal(self, other: Plan, seconds: Int) -> Bool {
 }
 
 pub fn Plan.rejects(self, past: Archived) -> Bool {
-  // What the archive rejects only counts if she has restored it herself.
-  claim if past.exposure.is_rejected and not result { @verdicts.get(past.id) == some(false) }
-
   // Her verdict stands if she gave one, and otherwise the archive's does, either way.
   claim if @verdicts.has(past.id) {
     result == @verdicts[past.id]
