@@ -58,7 +58,7 @@ test "an impossible camera is refused" {
   expect field_refusal("working", "works").contains("line 8: the name at column 50 isn't allowed")
 }
 
-test "a patch that can't be flat is refused" {
+test "a patch that's too near a pole or too wide is refused" {
   expect field_refusal("-60", "-80.1").contains("too near a pole")
   expect field_refusal(
     `11, "rows": 7, "cell_arcseconds": 10`,

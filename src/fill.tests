@@ -57,7 +57,7 @@ test "an interrupted fill has the first pointings of the whole one" {
   expect fill.found == whole.found[..count] and fill.stop == :interrupted
 }
 
-// The fill in the ticket's own words, by stamping on every cell.
+// The slow way to make a fill: by its rules alone, and by stamping on every cell.
 fn plain_fill(take now: Mosaic, seconds: Int) -> (Mosaic, Stop) {
   var count = 0
   loop {

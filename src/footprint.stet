@@ -96,10 +96,10 @@ fn mark_detector(edit covered: List<Bool>, line: Line, detector: Detector) {
 }
 
 // One of the map's axes, as a direction on the camera.
-data Axis { x: geometry.Fraction, y: geometry.Fraction }
+data MapAxis { x: geometry.Fraction, y: geometry.Fraction }
 
 // Whether the area, measured along the axis from the camera's center, meets `low..=high`.
-fn Axis.meets(self, area: Rect, low: Int, high: Int) -> Bool {
+fn MapAxis.meets(self, area: Rect, low: Int, high: Int) -> Bool {
   least = min(area.low_x * @x, area.high_x * @x) + min(area.low_y * @y, area.high_y * @y)
   most = max(area.low_x * @x, area.high_x * @x) + max(area.low_y * @y, area.high_y * @y)
 
@@ -109,7 +109,7 @@ fn Axis.meets(self, area: Rect, low: Int, high: Int) -> Bool {
 }
 
 // An area meets any stretch that one of its points is in.
-proof fn meets_at(axis: Axis, area: Rect, point: CameraPoint, at: Int, low: Int, high: Int) {
+proof fn meets_at(axis: MapAxis, area: Rect, point: CameraPoint, at: Int, low: Int, high: Int) {
   require point.x * axis.x + point.y * axis.y == (axis.x * axis.x + axis.y * axis.y) * at
   require low <= at <= high
 
@@ -122,7 +122,7 @@ fn may_reach(grid: Grid, aim: geometry.Point, turn: geometry.Rotation, area: Rec
     every column in 0..grid.columns { not area.has(turn.project(aim, grid.center_of(column, row))) }
   }
 
-  (east, north) = (Axis { x: turn.cos, y: turn.sin }, Axis { x: -turn.sin, y: turn.cos })
+  (east, north) = (MapAxis { x: turn.cos, y: turn.sin }, MapAxis { x: -turn.sin, y: turn.cos })
   corner = grid.center_of(0, 0)
   meets_east = east.meets(area, -corner.east - aim.east, corner.east - aim.east)
   meets_north = north.meets(area, -corner.north - aim.north, corner.north - aim.north)
@@ -154,7 +154,8 @@ fn may_reach(grid: Grid, aim: geometry.Point, turn: geometry.Rotation, area: Rec
   meets_east and meets_north
 }
 
-// A quick look, without going through the rows.
+// Returns false only if the exposure covers no cell's center. It's a quick look that doesn't go
+// through the rows, so it may return true for one that covers none.
 pub fn may_cover(grid: Grid, instrument: Camera, exposure: Exposure) -> Bool {
   claim result or every row in 0..grid.rows {
     every column in 0..grid.columns {

@@ -45,7 +45,7 @@ test "X deletes this filter's pointings as one change, and says how many" {
   expect bench.state.plan() == before
 }
 
-test "a pointing can leave the patch, but not the flat sky" {
+test "a pointing can leave the patch, but not go over 10° from its center" {
   bench = after("\thh", chosen: small_plan([pointing(pose(35_990, 0))]))
   expect bench.state.aim() == pose(36_000, 0) and bench.screen.contains("within 10°")
 }
@@ -158,7 +158,7 @@ test "redo brings back a canceled pattern, as it last was" {
   expect poses_after("ppp[h{escape}U") == [pose(0, -10), pose(20, 10)]
 }
 
-test "a pattern that would leave the flat sky isn't stamped" {
+test "a pattern that would go over 10° from the center isn't stamped" {
   bench = after("\tp", chosen: small_plan([pointing(pose(35_990, 0))]))
   expect bench.state.plan().pointings.size == 1 and bench.state.mode is :planning
 }

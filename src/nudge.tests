@@ -32,7 +32,7 @@ test "the widest field leaves room for the search's margin" {
 }
 
 // The one target cell is two cells east of the only detector.
-test "a nudge never takes a pointing beyond the flat sky" {
+test "a nudge never takes a pointing over 10° from the center" {
   (east, is_offered) = each((35_980, true), (35_990, false))
   detector = camera.Detector { name: "W", area: samples.rect(-35_985, -35_975, -5, 5) }
   given = field.Field {

@@ -2,11 +2,11 @@
 import ./footprint { Span }
 import ./geometry { Cell, Grid }
 
-// One direction of the map. `pixels` pixels show `cells` cells, and the grid starts at pixel
-// `start`.
-pub data Axis { cells: Int, pixels: Int, start: Int, side: Int }
+// How one direction of the map is laid on the screen. `pixels` pixels show `cells` cells, and the
+// grid starts at pixel `start`.
+pub data Scale { cells: Int, pixels: Int, start: Int, side: Int }
 
-pub data Viewport { across: Axis, down: Axis }
+pub data Viewport { across: Scale, down: Scale }
 
 // At a `zoom` of 1 the whole grid fits. Beyond that, the view follows `focus`.
 pub fn Viewport.new(grid: Grid, width: Int, height: Int, zoom: Int, focus: Cell) -> Viewport {
@@ -18,32 +18,32 @@ pub fn Viewport.new(grid: Grid, width: Int, height: Int, zoom: Int, focus: Cell)
   // Once a cell is larger than a pixel, it takes a whole number of them, so that all look alike.
   (cells, pixels) = if room * zoom >= side { (1, room * zoom / side) } else { (side, room * zoom) }
   Viewport {
-    across: axis(cells, pixels, grid.columns, width, focus.column),
-    down: axis(cells, pixels, grid.rows, height, focus.row),
+    across: scale_for(cells, pixels, grid.columns, width, focus.column),
+    down: scale_for(cells, pixels, grid.rows, height, focus.row),
   }
 }
 
-fn axis(cells: Int, pixels: Int, side: Int, room: Int, focus: Int) -> Axis {
+fn scale_for(cells: Int, pixels: Int, side: Int, room: Int, focus: Int) -> Scale {
   extent = (side * pixels).ceil_div(cells)
-  focus_pixel = Axis { cells, pixels, start: 0, side }.pixel_of(focus)
+  focus_pixel = Scale { cells, pixels, start: 0, side }.pixel_of(focus)
   start = if extent <= room {
     (room - extent) / 2
   } else {
     (room / 2 - focus_pixel).clamp(room - extent, 0)
   }
 
-  Axis { cells, pixels, start, side }
+  Scale { cells, pixels, start, side }
 }
 
 // The cells that a pixel shows, which are none if it's off the grid.
-pub fn Axis.cells_at(self, pixel: Int) -> Span {
+pub fn Scale.cells_at(self, pixel: Int) -> Span {
   first = ((pixel - @start) * @cells).floor_div(@pixels)
   end = max(first + 1, ((pixel - @start + 1) * @cells).floor_div(@pixels))
   Span { first: max(first, 0), end: min(end, @side) }
 }
 
 // A pixel that shows this cell.
-pub fn Axis.pixel_of(self, cell: Int) -> Int {
+pub fn Scale.pixel_of(self, cell: Int) -> Int {
   last = ((cell + 1) * @pixels - 1).floor_div(@cells)
   @start + last - @pixels / @cells / 2
 }

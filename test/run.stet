@@ -10,6 +10,16 @@ import ./driver { demo_exposures, demo_field, expect_within, start }
 // Takes the steps, and quits.
 fn play(steps: [(Str, Str)], exit_code: Int = 0) { _ = start(steps).quit(exit_code) }
 
+const demo_export = """
+  id,ra,dec,angle,filter,seconds
+  1,54.56371047,-35.48748692,0.033,r,140
+  2,54.76859952,-35.59574181,359.914,r,140
+  3,54.68642076,-35.36248190,359.961,r,140
+  4,54.59442974,-35.43749730,0.015,r,140
+  5,54.62511458,-35.44583323,359.997,r,140
+
+  """
+
 // This is the walk through in README.md.
 fn plan_the_demo() {
   io.save("sky/field.json", demo_field)
@@ -21,10 +31,11 @@ fn plan_the_demo() {
     ("n", "by nudging"),
     ("\r", "Nudged"),
     ("XF", "5 pointings of 150 s add 750 s"),
+    ("s140\r", "5 pointings of 140 s add 700 s"),
     ("\r", "Added 5 pointings"),
     ("e", "Exported 5 pointings"),
   ])
-  if io.read_text("sky/pointings.csv").lines().size != 6 { panic("the export is wrong") }
+  if io.read_text("sky/pointings.csv") != demo_export { panic("the export is wrong") }
   play([("", "5 pointings")])
 }
 
