@@ -220,6 +220,10 @@ pub fn App.start_over(edit self) {
 }
 
 pub fn App.move(edit self, columns: Int, rows: Int) {
+  proved require @mode is not :offering_nudge(_)
+
+  claim @mode.continues(old @mode)
+
   if @selected is none and @mode is not :dithering(_) {
     return @put_cursor(Cell { column: @cursor.column + columns, row: @cursor.row + rows })
   }
@@ -227,11 +231,21 @@ pub fn App.move(edit self, columns: Int, rows: Int) {
   @adjust(Pose { ..@aim(), center: @grid().shifted(@aim().center, columns, rows) })
 }
 
-pub fn App.turn(edit self, degrees: Int) { @adjust(@aim().turned_by(degrees)) }
+pub fn App.turn(edit self, degrees: Int) {
+  proved require @mode is not :offering_nudge(_)
+
+  claim @mode.continues(old @mode)
+
+  @adjust(@aim().turned_by(degrees))
+}
 
 const out_of_reach = "A pointing has to stay within 10° of the patch's center."
 
 fn App.adjust(edit self, pose: Pose) {
+  proved require @mode is not :offering_nudge(_)
+
+  claim @mode.continues(old @mode)
+
   if @mode is :dithering(_) { return @place_pattern(pose, @dither) }
   index = @selected else return @say(none_selected)
   if not geometry.is_in_reach(pose.center) { return @say(out_of_reach) }
@@ -395,11 +409,15 @@ pub fn App.close_outline(edit self) {
 pub fn App.start_pattern(edit self) {
   proved require @mode.stage() is :editing
 
+  claim @mode.stage() is :editing
+
   @place_pattern(@aim(), @dither)
 }
 
 pub fn App.next_pattern(edit self) {
   proved require @mode.stage() is :editing
+
+  claim @mode.stage() is :editing
 
   @place_pattern(@aim(), Dither { ..@dither, pattern: @dither.pattern.next() })
 }
@@ -407,11 +425,15 @@ pub fn App.next_pattern(edit self) {
 pub fn App.spread_pattern(edit self, cells: Int) {
   proved require @mode.stage() is :editing
 
+  claim @mode.stage() is :editing
+
   @place_pattern(@aim(), Dither { ..@dither, step_cells: max(1, @dither.step_cells + cells) })
 }
 
 fn App.place_pattern(edit self, around: Pose, shape: Dither) {
   proved require @mode.stage() is :editing
+
+  claim @mode is :dithering(_) or identical(@mode, old @mode)
 
   poses = shape.poses(@grid(), around)
   if not poses.all(pose => geometry.is_in_reach(pose.center)) { return @say(out_of_reach) }

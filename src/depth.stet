@@ -146,6 +146,7 @@ fn row_totals(
       totals[column] == total_at(camera, exposures[..done], filter, grid.center_of(column, row))
     }
 
+    prove not exposure.is_rejected and exposure.filter == filter
     add_where(edit totals, footprint.covered_in_row(grid, camera, exposure, row), exposure.seconds)
   }
 

@@ -78,8 +78,9 @@ pub fn is_export_pressed(state: App) -> Bool {
 }
 
 fn move_keys(edit state: App) {
-  claim if old state.mode is :planning { state.mode is :planning }
-  claim if state.mode.fill() is not none { (old state.mode).fill() is not none }
+  proved require state.mode is not :offering_nudge(_)
+
+  claim state.mode.continues(old state.mode)
 
   for way in Direction.all {
     if ui.is_pressed(way.arrow) or pressed(way.letter) { state.move(way.columns, way.rows) }
@@ -90,8 +91,9 @@ fn move_keys(edit state: App) {
 }
 
 fn turn_keys(edit state: App) {
-  claim if old state.mode is :planning { state.mode is :planning }
-  claim if state.mode.fill() is not none { (old state.mode).fill() is not none }
+  proved require state.mode is not :offering_nudge(_)
+
+  claim state.mode.continues(old state.mode)
 
   if pressed('r') { state.turn(1) }
   if pressed('R') { state.turn(-1) }
@@ -137,12 +139,16 @@ fn nudge_offer_keys(edit state: App) {
 }
 
 fn searching_keys(edit state: App) {
+  proved require state.mode is :searching(_)
+
   move_keys(edit state)
   if ui.is_pressed(:escape) { state.interrupt_fill() }
   if ui.every("fill", 1ms) { state.continue_fill() }
 }
 
 fn fill_offer_keys(edit state: App) {
+  proved require state.mode is :offering_fill(_)
+
   move_keys(edit state)
   if pressed('[') { state.trim_fill(-1) }
   if pressed(']') { state.trim_fill(1) }
@@ -164,6 +170,8 @@ fn dithering_keys(edit state: App) {
 }
 
 fn outlining_keys(edit state: App) {
+  proved require state.mode is :outlining(_)
+
   move_keys(edit state)
   if pressed(' ') { state.add_corner() }
   if ui.is_pressed(:backspace) { state.remove_corner() }

@@ -50,6 +50,11 @@ pub fn Mode.offered_fill(self) -> read Fill? {
   }
 }
 
+// Whether this is still the same mode as before, though a pattern may have been moved or changed.
+pub spec fn Mode.continues(self, before: Mode) -> Bool {
+  if before is :dithering(_) { self is :dithering(_) } else { identical(self, before) }
+}
+
 // During a search or an offer the plan stays as it is, and it matters when a key was pressed.
 pub type Stage = editing | searching | offering
 
