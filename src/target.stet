@@ -104,7 +104,7 @@ pub proof fn box_is_exact(a: Point, b: Point, point: Point) {
     ray_meets(box[edge], end_of(box, edge), point)
   }
 
-  prove if is_in_box(a, b, point) { is_inside(box, point) } by { unfold crossings(box, point, 4) 5 }
+  prove if is_in_box(a, b, point) { is_inside(box, point) }
 }
 
 // However an outline is drawn, nothing that's beyond all its corners is in the target.
