@@ -115,7 +115,8 @@ pub fn save_plan(folder: Path, given: Field, chosen: Plan) {
   claim before Snapshot.replace_if_unchanged(found, path, _, _) {
     is_apart(path, folder, :archive)
       and is_apart(path, folder, :field)
-      and KnownPlan.recognize(found) returned (:as_left | :removed | :from_failed_save)
+      and (found.bytes is none
+        or KnownPlan.recognize(found) returned (:as_left | :from_failed_save))
   }
 
   claim if succeeds {

@@ -83,8 +83,10 @@ fn run_pass(path: Path, edit state: State, rendering: sky_map.Rendering) {
   // been saved, or a save has failed.
   claim before view.show(shown, _) {
     identical(shown, old state.app)
-      and (old (state.saver.has_saved(state.app.plan()) or state.saver.last_save is :failed(_))
-        or Saver.save called)
+      and if old state.saver.last_save is :wrote(saved) {
+        saved == old state.app.plan()
+          or any Saver.save(_, _, now) returned _ { identical(now, old state.app.mosaic()) }
+      }
   }
 
   claim before keys.handle(_, _) { view.show returned _ }
@@ -126,7 +128,9 @@ fn save_or_print(path: Path, edit state: State) {
   // printed.
   claim if succeeds {
     (last folder.save_plan(_, _, written) returned _ and identical(written, old state.app.plan()))
-      or (old state.saver.has_saved(state.app.plan()) and folder.is_plan_file_as_left returned true)
+      or (old state.saver.last_save is :wrote(saved)
+        and saved == old state.app.plan()
+        and folder.is_plan_file_as_left returned true)
   } else {
     Console.print called
   }

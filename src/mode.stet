@@ -40,10 +40,15 @@ pub fn Setting.refusal(self) -> Text { "Type whole seconds, from {@least} to {@m
 
 // The fill that's being searched for, or is on offer.
 pub fn Mode.fill(self) -> read Fill? {
+  claim (result is not none)
+    == (self is :searching(_) | :offering_fill(_) | :asking(:fill_time(_), _))
+
   if self is :searching(filling) { filling } else { @offered_fill() }
 }
 
 pub fn Mode.offered_fill(self) -> read Fill? {
+  claim (result is not none) == (self is :offering_fill(_) | :asking(:fill_time(_), _))
+
   match self {
     :offering_fill(offered) | :asking(:fill_time(offered), _) => offered
     else => none

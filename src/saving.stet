@@ -17,9 +17,7 @@ pub type Saver { pub readonly last_save: LastSave }
 
 pub fn Saver.new(take opened: Plan) -> Saver { Saver { last_save: :wrote(opened) } }
 
-pub fn Saver.has_saved(self, chosen: Plan) -> Bool {
-  @last_save is :wrote(saved) and saved == chosen
-}
+fn Saver.has_saved(self, chosen: Plan) -> Bool { @last_save is :wrote(saved) and saved == chosen }
 
 // A change is saved at once, since a timer can't fire during a search or while keys are waiting.
 // Work goes on after a failure, and the save is tried again.

@@ -1,10 +1,10 @@
 // What the screen shows, and that it fits.
 import ./bench { after, down, escape, in_box, poses_after, shift_tab }
+import ./camera
 import ./field { Field }
 import ./plan { Plan }
 import ./samples { box_field, no_plan, pointing, pose, small_field, small_plan, southern_field }
 import ./sky
-import ./camera
 
 // The exposure whose footprint is outlined on the map.
 pub fn traced(state: App) -> camera.Exposure? { overlay_of(state).traced }
