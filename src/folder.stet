@@ -53,9 +53,9 @@ pub fn lock(folder: Path) -> io.Lock {
 type PlanFile =
   // Just what was last read or saved, or nothing if there has been no file.
   | as_left
-  | removed
   | from_failed_save
-  | someone_elses
+  // Something else has written or removed it.
+  | changed_elsewhere
 
 // What this program knows to be its own in plan.json. That's kept apart from the screen's state,
 // since a panic takes that back, but doesn't take back a save.
@@ -72,8 +72,7 @@ pub fn PlanBytes.new() -> PlanBytes { PlanBytes {} }
 
 fn PlanBytes.recognize(self, found: Snapshot) -> PlanFile {
   if found.bytes == @held { return :as_left }
-  if found.bytes is none { return :removed }
-  if found.bytes == @tried { :from_failed_save } else { :someone_elses }
+  if @tried is not none and found.bytes == @tried { :from_failed_save } else { :changed_elsewhere }
 }
 
 fn PlanBytes.note_held(edit self, bytes: [u8]) { self = PlanBytes { held: copy bytes } }
@@ -108,7 +107,7 @@ pub fn is_plan_file_as_left(folder: Path) -> Bool {
   KnownPlan.recognize(found) is :as_left
 }
 
-const changed_elsewhere = "something else has changed plan.json, which is left alone"
+const left_alone = "something else has changed plan.json, which is left alone"
 
 pub fn save_plan(folder: Path, given: Field, chosen: Plan) {
   // It only replaces a file that's missing or is this program's own, and only while it stays so.
@@ -126,8 +125,10 @@ pub fn save_plan(folder: Path, given: Field, chosen: Plan) {
   keep_apart(folder, :plan, :archive)
   keep_apart(folder, :plan, :field)
   found = look_at_plan(folder)
-  if KnownPlan.recognize(found) is :someone_elses { fail Problem { message: changed_elsewhere } }
-  if found.bytes is some(bytes) { KnownPlan.note_held(bytes) }
+  if found.bytes is some(bytes) {
+    if KnownPlan.recognize(found) is :changed_elsewhere { fail Problem { message: left_alone } }
+    KnownPlan.note_held(bytes)
+  }
 
   text = plan_files.plan_json(given, chosen)
   KnownPlan.note_try(text)
